@@ -1,0 +1,29 @@
+test "a description gives a capacity, and may give a format" {
+  expect parse("16GB") == Drive { capacity: 16_000_000_000 }
+  expect parse("1MiB,fat32") == Drive { capacity: 1 << 20, block: 32_768, max_file: 4_294_967_295 }
+  expect parse("9,exfat") == Drive { capacity: 9, block: 131_072 }
+  expect parse("9,fat32,block=512,max-file=2kB")
+    == Drive { capacity: 9, block: 512, max_file: 2000 }
+}
+
+test "a mistake in a description is refused" {
+  expect parse(each("", "big", "-1", "1000PB", ",fat32", "9,block=")) fails :bad_size
+  expect parse(each("9,block=32K", "9,block=0", "9,block=2GiB")) fails :bad_block
+  expect parse("9,max-file=4095") fails :small_max_file
+  expect parse(each("9,", "9,ntfs", "9,block")) fails :unknown_setting
+}
+
+test "a file takes whole blocks, and a folder takes one" {
+  drive = Drive { capacity: 0 }
+  expect [0, 1, 4096, 4097].map(size => drive.file_cost("a", size)) == [260, 4356, 4356, 8452]
+  expect drive.folder_cost("ab") == 4360
+}
+
+test "a name's allowance covers what FAT, exFAT and ext4 use for it" {
+  size = each(1..256)
+  allowance = listing_cost("a".repeat(size)) - 64  // A folder also lists . and ..
+  stored = min(size + 24, 255)
+  expect allowance >= 32 * (1 + stored.ceil_div(13))
+  expect allowance >= 32 * (2 + stored.ceil_div(15))
+  expect allowance >= 2 * (8 + stored.round_up(4))  // Its blocks may be half full.
+}
