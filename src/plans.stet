@@ -1,0 +1,147 @@
+// Which bytes go on which drive. A Plan can only be made by checking an assignment, so the planner
+// needs no proof of its own, and an index from a drive is held to the same rules.
+import ./drives { Drive, DriveId }
+import ./tree { Entry, EntryId, Tree }
+
+// A range of a file's bytes, on one drive. A file that isn't cut has one piece. A folder has an
+// empty piece on each drive where it appears, and a link has none, since the index holds all of it.
+pub data Piece { drive: DriveId, offset: Size = 0, size: Size = 0 }
+
+// `pieces` has a list for each of the tree's entries. `index_room` is the number of bytes that are
+// set aside for the index on each drive.
+pub data Assignment { tree: Tree, drives: List<Drive>, index_room: Size, pieces: List<List<Piece>> }
+
+pub type Plan { pub readonly assignment: Assignment }
+  claim @assignment.pieces.size == @assignment.tree.entries.size
+  // Every byte of every file is assigned to exactly one drive.
+  claim every id, entry in @assignment.tree.entries {
+    covers_once(@assignment.pieces[id], entry.size())
+      and every piece in @assignment.pieces[id] { piece.drive < @assignment.drives.size }
+  }
+  // No drive's planned load exceeds its stated capacity.
+  claim every id, drive in @assignment.drives { planned_load(@assignment, id) <= drive.capacity }
+  // A file is cut only if it's too large for every drive.
+  claim every id, entry in @assignment.tree.entries {
+    if entry.kind is :file(_) and @assignment.pieces[id].size > 1 {
+      every drive in @assignment.drives {
+        not fits_alone(@assignment.tree, id, drive, @assignment.index_room)
+      }
+    }
+  }
+
+spec fn covers_once(pieces: [Piece], size: Int) -> Bool {
+  every byte: Int {
+    holders(pieces, byte) == if 0 <= byte < size { 1 } else { 0 }
+  }
+}
+
+spec fn holders(pieces: [Piece], byte: Int) -> Int {
+  pieces.count(piece => piece.offset <= byte < piece.offset + piece.size)
+}
+
+spec fn planned_load(assignment: Assignment, drive: DriveId) -> Int {
+  range_list(0, assignment.pieces.size).sum(id => entry_load(assignment, id, drive))
+}
+
+// Returns none if the assignment breaks a rule.
+pub fn Plan.of(take assignment: Assignment) -> Plan? {
+  claim if result is some(plan) { identical(plan.assignment, old assignment) }
+
+  count = assignment.tree.entries.size
+  if assignment.pieces.size != count or assignment.pieces[tree.root].is_empty() { return none }
+  if not every id in 0..count { assignment.is_whole(id) } { return none }
+  if not every id in 0..count { assignment.is_storable(id) } { return none }
+  if not every id in 0..count { not assignment.is_cut_needlessly(id) } { return none }
+  if not every id, drive in assignment.drives { assignment.load(id) <= drive.capacity } {
+    return none
+  }
+
+  Plan { assignment }
+}
+
+fn Assignment.is_whole(self, id: EntryId) -> Bool {
+  is_tiling(@pieces[id], @tree.entries[id].size())
+    and @pieces[id].all(piece => piece.drive < @drives.size)
+}
+
+// Returns whether the pieces follow each other, from a file's first byte to its last.
+fn is_tiling(pieces: [Piece], size: Size) -> Bool {
+  claim if result { covers_once(pieces, size) }
+
+  var end: Size = 0
+  for at, piece in pieces {
+    invariant covers_once(pieces[..at], end)
+
+    if piece.offset != end or piece.size > size - end { return false }
+    end += piece.size
+  }
+
+  end == size
+}
+
+// A piece needs its folder on the same drive, which is how a load comes to include every folder
+// above each file.
+fn Assignment.is_storable(self, id: EntryId) -> Bool {
+  entry = @tree.entries[id]
+  pieces = @pieces[id]
+  has_right_count = match entry.kind {
+    :file(_) => pieces.size == 1 or (pieces.size > 1 and pieces.all(piece => piece.size > 0))
+    :folder => Set.of(pieces.map(piece => piece.drive)).size == pieces.size
+    :link(_) => pieces.is_empty()
+  }
+
+  has_right_count
+    and pieces.all(
+      piece => piece.size <= @drives[piece.drive].max_file and @is_on(entry.parent, piece.drive)
+    )
+}
+
+fn Assignment.is_cut_needlessly(self, id: EntryId) -> Bool {
+  @is_cut(id) and @drives.any(drive => fits_alone(@tree, id, drive, @index_room))
+}
+
+// Returns whether a file would fit on the drive with only the index and the folders above it.
+pub fn fits_alone(tree: Tree, file: EntryId, drive: Drive, index_room: Size) -> Bool {
+  size = tree.entries[file].size()
+  size <= drive.max_file
+    and tree.lineage(file).sum(id => cost(tree, id, tree.entries[id].size(), drive, index_room))
+      <= drive.capacity
+}
+
+// Returns the room that a piece of this size takes. The root stands for the drive being in use.
+pub fn cost(tree: Tree, id: EntryId, size: Size, drive: Drive, index_room: Size) -> Int {
+  entry = tree.entries[id]
+  if id == 0 { return drive.base_cost(index_room) }
+
+  if entry.kind is :folder {
+    drive.folder_cost(entry.name)
+  } else {
+    drive.file_cost(entry.name, size)
+  }
+}
+
+fn entry_load(assignment: Assignment, id: EntryId, drive: DriveId) -> Int {
+  assignment.pieces[id].sum(piece => if piece.drive == drive {
+    cost(assignment.tree, id, piece.size, assignment.drives[drive], assignment.index_room)
+  } else {
+    0
+  })
+}
+
+// Returns the room that all of a drive's share takes, with the index.
+pub fn Assignment.load(self, drive: DriveId) -> Int {
+  claim result == planned_load(self, drive)
+
+  var load = 0
+  for id in 0..@pieces.size { load += entry_load(self, id, drive) }
+
+  load
+}
+
+pub fn Assignment.is_on(self, id: EntryId, drive: DriveId) -> Bool {
+  @pieces[id].any(piece => piece.drive == drive)
+}
+
+pub fn Assignment.is_cut(self, id: EntryId) -> Bool {
+  @tree.entries[id].kind is :file(_) and @pieces[id].size > 1
+}
