@@ -1,0 +1,82 @@
+// The planner's working state: what has been put on each drive so far, and the room that's left.
+import ./drives { Drive, DriveId }
+import ./plans { Assignment, Piece }
+import ./tree { EntryId, Tree }
+
+pub type Loading { pub readonly assignment: Assignment, pub readonly free: List<Int> }
+
+pub fn Loading.new(tree: Tree, drives: [Drive], index_room: Size) -> Loading {
+  pieces = List.filled(tree.entries.size, List<Piece>())
+  Loading {
+    assignment: Assignment { tree, drives, index_room, pieces },
+    free: drives.map(drive => Int(drive.capacity)),
+  }
+}
+
+fn Loading.cost(self, id: EntryId, size: Size, drive: DriveId) -> Int {
+  plans.cost(@assignment.tree, id, size, @assignment.drives[drive], @assignment.index_room)
+}
+
+// Returns the folders above an entry that aren't on the drive yet.
+fn Loading.missing_folders(self, id: EntryId, drive: DriveId) -> List<EntryId> {
+  var missing = List<EntryId>(), at = id
+  while at != tree.root {
+    at = @assignment.tree.entries[at].parent
+    if @assignment.is_on(at, drive) { break }
+    missing.push(at)
+  }
+
+  missing
+}
+
+// Returns the room that a drive has for an entry, once the folders above it are paid for.
+pub fn Loading.room_for(self, id: EntryId, drive: DriveId) -> Int {
+  @free[drive] - @missing_folders(id, drive).sum(folder => @cost(folder, 0, drive))
+}
+
+// Puts a piece on its drive, along with the folders above it.
+pub fn Loading.put(edit self, id: EntryId, piece: Piece) {
+  for folder in @missing_folders(id, piece.drive) { @charge(folder, Piece { drive: piece.drive }) }
+  @charge(id, piece)
+}
+
+fn Loading.charge(edit self, id: EntryId, piece: Piece) {
+  @free[piece.drive] -= @cost(id, piece.size, piece.drive)
+  @assignment.pieces[id].push(piece)
+}
+
+// Returns the drives with room for an entry, best first. `need` gives the room that it would take
+// on a drive, or none if the drive can't store it. A drive that has the entry's folder is best, and
+// then the tightest fit, which leaves the large spaces for others.
+pub fn Loading.drives_for(self, id: EntryId, need: fn(Drive) -> Int?) -> List<DriveId> {
+  parent = @assignment.tree.entries[id].parent
+  var ranked = List<(Bool, Int, DriveId)>()
+  for drive_id, drive in @assignment.drives {
+    needed = need(drive) else continue
+    if needed > @free[drive_id] { continue }
+
+    left = @room_for(id, drive_id) - needed
+    if left >= 0 {
+      ranked.push((not @assignment.is_on(parent, drive_id), left, drive_id))
+    }
+  }
+
+  ranked.sorted().map(rank => rank.2)
+}
+
+// Returns the drives with room for this many bytes of a file as one piece, best first.
+pub fn Loading.drives_for_piece(self, file: EntryId, size: Size) -> List<DriveId> {
+  name = @assignment.tree.entries[file].name
+  @drives_for(file, drive => if size <= drive.max_file {
+    drive.file_cost(name, size)
+  } else {
+    none
+  })
+}
+
+// Returns the most whole blocks of a file that one piece could hold, in bytes.
+pub fn Loading.largest_piece(self, file: EntryId, drive: DriveId) -> Size {
+  Drive { block, max_file, .. } = @assignment.drives[drive]
+  room = min(@room_for(file, drive) - @cost(file, 0, drive), max_file)
+  if room > 0 { room - room % block } else { 0 }
+}

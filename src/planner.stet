@@ -1,0 +1,154 @@
+// Chooses a drive for everything. Branches are placed largest first, whole if they fit and split
+// into their children if they don't. Files that have to be cut come last, and fill what's left.
+import ./drives { Drive }
+import ./loading { Loading }
+import ./plans { Piece, Plan }
+import ./tree { EntryId, Tree }
+
+// No room was found for this entry. For the root, that means for the index.
+pub data NoRoom { entry: EntryId }
+
+pub fn plan(tree: Tree, drives: [Drive], index_room: Size) -> Plan {
+  claim if succeeds {
+    identical(result.assignment.tree, tree)
+      and result.assignment.drives == drives
+      and result.assignment.index_room == index_room
+  }
+
+  var whole = List<EntryId>(), oversized = List<EntryId>()
+  for id in files_by_size(tree) {
+    fits = drives.any(drive => plans.fits_alone(tree, id, drive, index_room))
+    if fits { whole.push(id) } else { oversized.push(id) }
+  }
+
+  var loading = Loading(tree, drives, index_room)
+  place_branches(edit loading, Branches(tree, drives, whole))
+  for file in oversized { place_in_pieces(edit loading, file) }
+  if whole.is_empty() and oversized.is_empty() { place_index(edit loading) }
+
+  assignment = plans.Assignment { tree, drives, index_room, pieces: loading.assignment.pieces }
+  Plan.of(assignment) else panic("the planner broke a rule")
+}
+
+// Returns the files, largest first.
+fn files_by_size(tree: Tree) -> List<EntryId> {
+  var files = List<EntryId>()
+  for id, entry in tree.entries {
+    if entry.kind is :file(_) { files.push(id) }
+  }
+
+  files.sort_by_int(id => -tree.entries[id].size())
+  files
+}
+
+// Some of a tree's files, with the folders above them.
+type Branches {
+  children: List<List<EntryId>>,
+  largest_file: List<Size>,
+  // The room that each branch takes, for each block size that's in use.
+  costs: Map<Int, List<Int>>,
+}
+
+fn Branches.new(tree: Tree, drives: [Drive], files: [EntryId]) -> Branches {
+  count = tree.entries.size
+  var branches = Branches {
+    children: List.filled(count, List<EntryId>()),
+    largest_file: tree.entries.map(_ => Size(0)),
+    costs: Map.of(drives, drive => (Int(drive.block), List.filled(count, 0))),
+  }
+
+  var is_chosen = List.filled(count, false)
+  for file in files { is_chosen[file] = true }
+
+  // Going backward finishes each branch before it's added to its parent.
+  for id in reverse 1..count {
+    if not is_chosen[id] and branches.children[id].is_empty() { continue }
+
+    entry = tree.entries[id]
+    branches.children[entry.parent].push(id)
+    largest = max(branches.largest_file[id], entry.size())
+    branches.largest_file[id] = largest
+    branches.largest_file[entry.parent] = max(branches.largest_file[entry.parent], largest)
+    for block, edit costs in branches.costs {
+      costs[id] += plans.cost(tree, id, entry.size(), Drive { capacity: 0, block }, 0)
+      costs[entry.parent] += costs[id]
+    }
+  }
+
+  branches
+}
+
+// Returns the room that a branch takes on a drive, or none if one of its files is over the drive's
+// limit. The root's leaves out the index.
+fn Branches.need(self, branch: EntryId, drive: Drive) -> Int? {
+  if @largest_file[branch] > drive.max_file { none } else { @costs[drive.block][branch] }
+}
+
+fn Branches.files(self, branch: EntryId) -> List<EntryId> {
+  var files = List<EntryId>(), waiting: List<EntryId> = [branch]
+  while waiting.pop() is some(id) {
+    if @children[id].is_empty() { files.push(id) } else { waiting.extend(@children[id]) }
+  }
+
+  files
+}
+
+fn place_branches(edit loading: Loading, branches: Branches) {
+  if branches.children[tree.root].is_empty() { return }
+
+  // Largest first, and then in the tree's order.
+  var waiting = Heap<(Int, EntryId)>()
+  waiting.push((0, tree.root), (a, b) => a < b)
+  while waiting.pop((a, b) => a < b) is some((_, branch)) {
+    if drive_for_branch(loading, branches, branch) is some(drive) {
+      for file in branches.files(branch) {
+        loading.put(file, Piece { drive, size: loading.assignment.tree.entries[file].size() })
+      }
+
+      continue
+    }
+
+    if branches.children[branch].is_empty() { fail NoRoom { entry: branch } }
+    for child in branches.children[branch] {
+      waiting.push(
+        (-branches.costs[loading.assignment.drives[0].block][child], child),
+        (a, b) => a < b,
+      )
+    }
+  }
+}
+
+fn drive_for_branch(loading: Loading, branches: Branches, branch: EntryId) -> drives.DriveId? {
+  loading
+    .drives_for(branch, drive => {
+      need = try branches.need(branch, drive)
+      if branch == tree.root { need + drive.base_cost(loading.assignment.index_room) } else { need }
+    })
+    .first()
+}
+
+// Cuts a file into as few pieces as it can, by filling the largest space first.
+fn place_in_pieces(edit loading: Loading, file: EntryId) {
+  size = loading.assignment.tree.entries[file].size()
+  var offset: Size = 0
+  loop {
+    rest = size - offset
+    if loading.drives_for_piece(file, rest).first() is some(drive) {
+      return loading.put(file, Piece { drive, offset, size: rest })
+    }
+
+    spaces = List.filled_by(loading.free.size, drive => loading.largest_piece(file, drive))
+    drive = spaces.find_max_by(space => space) else fail NoRoom { entry: file }
+    if spaces[drive] == 0 { fail NoRoom { entry: file } }
+
+    loading.put(file, Piece { drive, offset, size: spaces[drive] })
+    offset += spaces[drive]
+  }
+}
+
+// A tree with no files still needs one drive, for the index.
+fn place_index(edit loading: Loading) {
+  index_room = loading.assignment.index_room
+  choices = loading.drives_for(tree.root, drive => drive.base_cost(index_room))
+  loading.put(tree.root, Piece { drive: choices.first() else fail NoRoom { entry: tree.root } })
+}

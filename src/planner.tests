@@ -1,0 +1,86 @@
+import ./samples { id_of, tree_of }
+
+const mb = 1_000_000
+
+fn plan_in_mb(files: [(Text, Int)], capacities: [Int]) -> Plan {
+  tree = tree_of(files.map(((path, size)) => (copy path, Size(size * mb))))
+
+  // Each drive has a little more, for the overheads.
+  plan(tree, capacities.map(size => Drive { capacity: size * mb + 200_000 }), 1000)
+}
+
+fn drives_of(plan: Plan, path: Str) -> List<Int> {
+  plan.assignment.pieces[id_of(plan.assignment.tree, path)].map(piece => Int(piece.drive))
+}
+
+test "a tree that fits on one drive goes on the smallest such" {
+  expect drives_of(plan_in_mb([("a/1", 3), ("b/1", 4)], [5, 20, 8]), "") == [2]
+}
+
+test "branches stay whole where they fit" {
+  planned = plan_in_mb([("a/1", 4), ("a/2", 1), ("b/1", 4), ("b/c/2", 3)], [5, 8])
+  expect drives_of(planned, "a") == [0] and drives_of(planned, "b") == [1]
+}
+
+test "a branch that fits nowhere is split, and its own branches stay whole" {
+  planned = plan_in_mb([("a/x/1", 3), ("a/x/2", 3), ("a/y/1", 4), ("a/y/2", 1)], [7, 7])
+  expect drives_of(planned, "a/x") == [0] and drives_of(planned, "a/y") == [1]
+}
+
+test "a file too large for every drive fills the largest spaces, and its folder's rest stays together" {
+  planned = plan_in_mb([("a/big", 14), ("a/1", 1), ("a/2", 1)], [3, 10, 2, 5])
+  expect drives_of(planned, "a/big") == [1, 3]
+  expect drives_of(planned, "a/1") == [2] and drives_of(planned, "a/2") == [2]
+}
+
+test "a file that would fit on a drive isn't cut to make room" {
+  expect plan_in_mb([("a", 6), ("b", 6), ("c", 6)], [10, 10]) fails NoRoom { .. }
+}
+
+test "a file over a format's limit goes to a drive that can hold it, or else is cut" {
+  tree = tree_of([("film", 10 << 30)])
+  stick = drives.parse("64GB,fat32")
+  expect drives_of(plan(tree, [stick, drives.parse("1TB")], 1000), "film") == [1]
+  expect drives_of(plan(tree, [stick], 1000), "film") == [0, 0, 0]
+}
+
+test "block rounding decides what fits" {
+  tree = tree_of(List.filled_by(100, n => ("{n}", Size(1))))
+  expect drives_of(plan(tree, [drives.parse("1MB,fat32"), drives.parse("2MB")], 1000), "") == [1]
+  expect plan(tree, [drives.parse("1MB,fat32")], 1000) fails NoRoom { .. }
+}
+
+test "a tree with no files takes one drive, if there's room for the index" {
+  expect drives_of(plan_in_mb([], [1, 5]), "") == [0]
+  expect plan(tree_of([]), [Drive { capacity: 20_000 }], 10_000) fails NoRoom { entry: 0 }
+}
+
+type Place = top | a | a_x | a_y | b
+type Format = small_blocks | large_blocks | limited
+
+fn generated_tree(files: [(Place, u8)]) -> Tree {
+  tree_of(List.filled_by(files.size, n => {
+    (place, size) = files[n]
+    folder = if place is :top { "" } else { place.name.replace("_", "/") + "/" }
+    ("{folder}{n}", Size(Int(size) * 301))
+  }))
+}
+
+fn generated_drive(format: Format, size: u8) -> Drive {
+  capacity = 5000 + Int(size) * 401
+  match format {
+    :small_blocks => Drive { capacity, block: 512 }
+    :large_blocks => Drive { capacity, block: 4096 }
+    :limited => Drive { capacity, block: 1024, max_file: 9999 }
+  }
+}
+
+// The planner panics if its answer breaks a rule, so every plan here is checked in full as well.
+test "any tree fits on drives with room to spare" (
+  files: List<(Place, u8)>,
+  owned: List<(Format, u8)>,
+) {
+  // Each of these holds any one file.
+  spare = List.filled(files.size + 1, Drive { capacity: 90_000, block: 512 })
+  _ = plan(generated_tree(files), owned.map(((f, size)) => generated_drive(f, size)) + spare, 700)
+}
