@@ -45,20 +45,38 @@ fn Loading.charge(edit self, id: EntryId, piece: Piece) {
   @assignment.pieces[id].push(piece)
 }
 
+// Puts a file on a drive in one piece, and returns what `take_back` needs to undo that.
+pub fn Loading.put_whole(edit self, file: EntryId, drive: DriveId) -> List<EntryId> {
+  added = @missing_folders(file, drive) + [file]
+  @put(file, Piece { drive, size: @assignment.tree.entries[file].size() })
+  added
+}
+
+// Undoes the latest `put_whole`.
+pub fn Loading.take_back(edit self, added: [EntryId]) {
+  for id in added {
+    piece = @assignment.pieces[id].pop() else panic("the entry wasn't placed")
+    @free[piece.drive] += @cost(id, piece.size, piece.drive)
+  }
+}
+
 // Returns the drives with room for an entry, best first. `need` gives the room that it would take
-// on a drive, or none if the drive can't store it. A drive that has the entry's folder is best, and
-// then the tightest fit, which leaves the large spaces for others.
+// on a drive, or none if the drive can't store it. The drive that has the most of the entry's path
+// is best, and then the tightest fit, which leaves the large spaces for others.
 pub fn Loading.drives_for(self, id: EntryId, need: fn(Drive) -> Int?) -> List<DriveId> {
-  parent = @assignment.tree.entries[id].parent
-  var ranked = List<(Bool, Int, DriveId)>()
+  var ranked = List<(Int, Int, DriveId)>()
   for drive_id, drive in @assignment.drives {
     needed = need(drive) else continue
     if needed > @free[drive_id] { continue }
 
     left = @room_for(id, drive_id) - needed
-    if left >= 0 {
-      ranked.push((not @assignment.is_on(parent, drive_id), left, drive_id))
+    distance = if @assignment.is_on(id, drive_id) {
+      -1
+    } else {
+      @missing_folders(id, drive_id).size
     }
+
+    if left >= 0 { ranked.push((distance, left, drive_id)) }
   }
 
   ranked.sorted().map(rank => rank.2)

@@ -1,6 +1,9 @@
 // Chooses a drive for everything. Branches are placed largest first, whole if they fit and split
 // into their children if they don't. Files that have to be cut come last, and fill what's left.
-import ./drives { Drive }
+//
+// That can leave a large file with nowhere to go, since it may not be cut. The planner then starts
+// again, and seats the large files before the branches, more of them each time.
+import ./drives { Drive, DriveId }
 import ./loading { Loading }
 import ./plans { Piece, Plan }
 import ./tree { EntryId, Tree }
@@ -21,13 +24,62 @@ pub fn plan(tree: Tree, drives: [Drive], index_room: Size) -> Plan {
     if fits { whole.push(id) } else { oversized.push(id) }
   }
 
-  var loading = Loading(tree, drives, index_room)
-  place_branches(edit loading, Branches(tree, drives, whole))
-  for file in oversized { place_in_pieces(edit loading, file) }
-  if whole.is_empty() and oversized.is_empty() { place_index(edit loading) }
+  empty = Loading(tree, drives, index_room)
+  pieces = arrange(empty, whole, oversized).assignment.pieces
+  Plan.of(plans.Assignment { tree, drives, index_room, pieces })
+    else panic("the planner broke a rule")
+}
 
-  assignment = plans.Assignment { tree, drives, index_room, pieces: loading.assignment.pieces }
-  Plan.of(assignment) else panic("the planner broke a rule")
+// Both lists of files are in order of size, largest first.
+fn arrange(empty: Loading, whole: [EntryId], oversized: [EntryId]) -> Loading {
+  var seated = 0
+  loop {
+    var loading = copy empty
+    seat_files(edit loading, whole[..seated])
+    place_rest(edit loading, whole[seated..], oversized) catch failure {
+      if seated == whole.size { fail failure }
+
+      // Take in the file that was left out. Doubling keeps the attempts few.
+      reach = (whole.find(failure.entry) else 0) + 1
+      seated = min(max(reach, 2 * seated), whole.size)
+      continue
+    }
+
+    return loading
+  }
+}
+
+fn place_rest(edit loading: Loading, whole: [EntryId], oversized: [EntryId]) {
+  branches = Branches(loading.assignment.tree, loading.assignment.drives, whole)
+  place_branches(edit loading, branches)
+  for file in oversized { place_in_pieces(edit loading, file) }
+  if loading.assignment.pieces[tree.root].is_empty() { place_index(edit loading) }
+}
+
+// Packing is NP-hard, so a search gives up after this many changes of mind.
+const max_backtracks = 500_000
+
+// One file's place in a search: the rank of the drive that it's on, and how to take it off again.
+type Seat { rank: Size, added: List<EntryId> }
+
+// Puts each file on its best drive, and goes back on earlier choices when one has no room.
+fn seat_files(edit loading: Loading, files: [EntryId]) {
+  var seats = List<Seat>(), rank: Size = 0, furthest = 0, backtracks = 0
+  while files.get(seats.size) is some(file) {
+    furthest = max(furthest, seats.size)
+    size = loading.assignment.tree.entries[file].size()
+    if loading.drives_for_piece(file, size).get(rank) is some(drive) {
+      seats.push(Seat { rank, added: loading.put_whole(file, drive) })
+      rank = 0
+      continue
+    }
+
+    if backtracks == max_backtracks { fail NoRoom { entry: files[furthest] } }
+    last = seats.pop() else fail NoRoom { entry: files[furthest] }
+    loading.take_back(last.added)
+    rank = last.rank + 1
+    backtracks += 1
+  }
 }
 
 // Returns the files, largest first.
@@ -101,10 +153,7 @@ fn place_branches(edit loading: Loading, branches: Branches) {
   waiting.push((0, tree.root), (a, b) => a < b)
   while waiting.pop((a, b) => a < b) is some((_, branch)) {
     if drive_for_branch(loading, branches, branch) is some(drive) {
-      for file in branches.files(branch) {
-        loading.put(file, Piece { drive, size: loading.assignment.tree.entries[file].size() })
-      }
-
+      for file in branches.files(branch) { _ = loading.put_whole(file, drive) }
       continue
     }
 
@@ -118,7 +167,7 @@ fn place_branches(edit loading: Loading, branches: Branches) {
   }
 }
 
-fn drive_for_branch(loading: Loading, branches: Branches, branch: EntryId) -> drives.DriveId? {
+fn drive_for_branch(loading: Loading, branches: Branches, branch: EntryId) -> DriveId? {
   loading
     .drives_for(branch, drive => {
       need = try branches.need(branch, drive)

@@ -37,6 +37,23 @@ test "a file that would fit on a drive isn't cut to make room" {
   expect plan_in_mb([("a", 6), ("b", 6), ("c", 6)], [10, 10]) fails NoRoom { .. }
 }
 
+test "a branch gives way to a file that needs its drive" {
+  planned =
+    plan_in_mb([("a/x/1", 2), ("a/x/2", 2), ("a/3", 4), ("b/big", 7), ("b/4", 1)], [9, 4, 4])
+  expect drives_of(planned, "b") == [0] and drives_of(planned, "a/x").size == 1
+}
+
+test "a packing is found even where the tightest fits lead nowhere" {
+  sizes = [5, 4, 3, 3, 3, 2]
+  planned = plan_in_mb(List.filled_by(6, n => ("{n}", sizes[n])), [10, 10])
+  expect drives_of(planned, "0") != drives_of(planned, "1")
+}
+
+test "a hopeless search ends" {
+  set_time_limit(120s)
+  expect plan_in_mb(List.filled_by(21, n => ("{n}", 4)), List.filled(10, 11)) fails NoRoom { .. }
+}
+
 test "a file over a format's limit goes to a drive that can hold it, or else is cut" {
   tree = tree_of([("film", 10 << 30)])
   stick = drives.parse("64GB,fat32")
@@ -83,4 +100,33 @@ test "any tree fits on drives with room to spare" (
   // Each of these holds any one file.
   spare = List.filled(files.size + 1, Drive { capacity: 90_000, block: 512 })
   _ = plan(generated_tree(files), owned.map(((f, size)) => generated_drive(f, size)) + spare, 700)
+}
+
+// Tries every way to put each file whole on one of the drives.
+fn can_be_packed(sizes: [Int], take free: List<Int>) -> Bool {
+  size = sizes.first() else return true
+  for drive in 0..free.size {
+    free[drive] -= size
+    if free[drive] >= 0 and can_be_packed(sizes[1..], free) { return true }
+    free[drive] += size
+  }
+
+  false
+}
+
+type Megabytes = Int where 1 <= it <= 6
+
+test "a small set is planned whenever any packing exists" (
+  files: [(Place, Megabytes); 6],
+  extras: [Megabytes; 3],
+) {
+  capacities = extras.map(extra => 4 + extra)
+  paths = List.filled_by(6, n => ("{files[n].0.name}/{n}", Int(files[n].1)))
+  if paths.any(((_, size)) => capacities.all(capacity => size > capacity)) { return }
+
+  if can_be_packed(paths.map(path => path.1), capacities) {
+    _ = plan_in_mb(paths, capacities)
+  } else {
+    expect plan_in_mb(paths, capacities) fails NoRoom { .. }
+  }
 }
