@@ -34,7 +34,7 @@ pub fn Drive.base_cost(self, index_room: Size) -> Int {
   @file_cost("index", index_room) + @folder_cost("spread") + @folder_cost("drive")
 }
 
-pub table DriveError | message: Str {
+pub table DriveError | message: LogLine {
   bad_size           | "expected a size such as 500MB or 32KiB"
   bad_block          | "a block is a power of two up to 1GiB, such as 4096 or 32KiB"
   small_max_file     | "max-file is less than a block"
