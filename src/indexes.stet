@@ -4,6 +4,8 @@
 // It's stored as a line that names the format, the SHA-256 of the rest, and then a `Saved`.
 import bytes { Bytes }
 import codec
+import error
+import io
 import sha256
 import ./drives { Drive }
 import ./plans { Assignment, Piece, Plan }
@@ -86,7 +88,7 @@ pub fn Index.new(take plan: Plan, take checksums: List<List<Checksum>>) -> Index
 }
 
 // Returns none if the bytes are damaged, or don't describe a sound plan.
-pub fn decode(take encoded: List<u8>) -> Index? {
+fn decode(take encoded: List<u8>) -> Index? {
   if encoded.size < header_size or not encoded.starts_with(first_line) { return none }
 
   body = encoded[header_size..]
@@ -105,6 +107,15 @@ pub fn decode(take encoded: List<u8>) -> Index? {
   with_folders = add_folders(tree, pieces)
   plan = try Plan.of(Assignment { tree, drives, index_room, pieces: with_folders })
   Index { plan, checksums, encoded }
+}
+
+pub fn read(file: io.File) -> Index {
+  // This keeps a large file that was named by mistake from being read whole.
+  if file.read_exact(0, first_line.size) != first_line.bytes {
+    fail error.other("{file.name} isn't an index that this version can read")
+  }
+
+  decode(file.read_all()) else fail error.other("the index {file.name} is damaged")
 }
 
 // Puts each folder on every drive that has something below it.

@@ -3,22 +3,25 @@ import cli
 import error
 import io
 import ./drives { Drive }
+import ./indexes
 import ./planning
 import ./report
 
 // Divides a tree among small drives, and reassembles it from them in any order.
 type Command =
   | plan(source: cli.File, PlanOptions)  // decide what goes on each drive
+  | show(plan: cli.File)                 // list what goes on each drive
 
 Command is cli.Cli
 
 data PlanOptions {
   drives: Descriptions,  // a capacity such as 16GB, then any of ,fat32 ,exfat ,block=N ,max-file=N
+  out: cli.File?,        // save the plan here, which reads every file for its checksum
 }
 
 type Descriptions = List<Text> where it.size > 0, "is needed, once for each drive"
 
-PlanOptions is cli.Cli { drives as "-d --drive SIZE" }
+PlanOptions is cli.Cli { drives as "-d --drive SIZE", out as "-o --out PLAN" }
 
 fn parse_drives(descriptions: [Text]) -> List<Drive> {
   descriptions.map(description => drives.parse(description) catch e {
@@ -30,8 +33,15 @@ fn parse_drives(descriptions: [Text]) -> List<Drive> {
 fn run(command: Command) -> u8 {
   match command {
     :plan(source, options) => {
-      plan = planning.plan_folder(source.path(), parse_drives(options.drives))
+      plan = planning.plan_folder(source.path(), parse_drives(options.drives), options.out?.path())
       io.write_stdout(report.loads(plan.assignment))
+    }
+    :show(plan) => {
+      index = indexes.read(io.open(plan.path()))
+      assignment = index.plan.assignment
+      io.write_stdout(
+        "set {index.set_name()}\n{report.loads(assignment)}{report.contents(assignment)}"
+      )
     }
   }
 

@@ -1,5 +1,5 @@
 // These tests run the real main on a simulated machine.
-import server/scenarios { CommandResult, run_command, write_file }
+import server/scenarios { CommandResult, read_file_bytes, run_command, write_file }
 
 // Returns bytes that differ from file to file, and from one part of a file to the next.
 fn contents(path: Str, size: Size) -> List<u8> {
@@ -34,9 +34,9 @@ test "plan prints each drive's load" with scenarios {
     expect run_command("plan src {three_drives} -d 1kB") == CommandResult {
       stdout: """
         drive  capacity     load  files  pieces
-            1   40.0 kB  34.0 kB      4       0
+            1   40.0 kB  35.6 kB      4       0
             2   40.0 kB  39.8 kB      0       1
-            3   40.0 kB  26.5 kB      0       1
+            3   40.0 kB  29.6 kB      0       1
             4    1.0 kB   unused
 
         """,
@@ -57,5 +57,46 @@ test "plan says why a tree doesn't fit" with scenarios {
 test "a mistake on the command line exits with 2" with scenarios {
   with_source(office, () => {
     expect run_command(each("", "plan src", "plan -d 1GB", "plan src -d big")).exit_code == 2
+  })
+}
+
+test "show lists each drive's whole branches and pieces" with scenarios {
+  with_source(office, () => {
+    loads = run_command("plan src {three_drives} --out plan").stdout
+    (heading, rest) = run_command("show plan").stdout.cut('\n')
+    expect heading.starts_with("set ")
+    expect rest == loads + """
+
+      drive 1:
+        accounts/
+        letters/
+
+      drive 2:
+        video/film.mov (piece 1 of 2)
+
+      drive 3:
+        video/film.mov (piece 2 of 2)
+
+      """
+
+    _ = run_command("plan src -d 1GB --out plan")
+    expect run_command("show plan").stdout.ends_with("drive 1:\n  everything\n")
+  })
+}
+
+test "a plan isn't saved in its own source" with scenarios {
+  with_source(office, () => {
+    expect run_command("plan src -d 1GB --out src/letters/ann.txt")
+      == refusal("the plan can't be saved inside the folder that it describes")
+  })
+}
+
+test "a damaged plan, or another kind of file, is refused" with scenarios {
+  with_source(office, () => {
+    _ = run_command("plan src -d 1GB --out plan")
+    write_file("plan", (read_file_bytes("plan") else [])[..100])
+    expect run_command("show plan") == refusal("the index plan is damaged")
+    expect run_command("show src/accounts/empty")
+      == refusal(`"src/accounts/empty" isn't an index that this version can read`)
   })
 }

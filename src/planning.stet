@@ -2,13 +2,41 @@
 import error
 import io
 import ./drives { Drive }
+import ./indexes { Checksum, Index }
 import ./planner
 import ./plans { Plan }
+import ./ranges
 import ./source
-import ./tree { Tree }
+import ./tree { EntryId, Tree }
 
-pub fn plan_folder(folder: Path, drives: [Drive]) -> Plan {
-  plan_tree(source.scan(io.Folder.open_to_read(folder)), drives)
+// Plans a folder. With `out`, it also reads every file for its checksums, and saves the index
+// there.
+pub fn plan_folder(folder: Path, drives: [Drive], out: Path?) -> Plan {
+  if out is some(path) and io.is_within(path, folder) {
+    fail error.other("the plan can't be saved inside the folder that it describes")
+  }
+
+  top = io.Folder.open_to_read(folder)
+  plan = plan_tree(source.scan(top), drives)
+  if out is some(path) {
+    checksums = List.filled_by(plan.assignment.pieces.size, id => read_checksums(top, plan, id))
+    io.save(path, Index(plan, checksums).encoded)
+  }
+
+  plan
+}
+
+fn read_checksums(top: io.Folder, plan: Plan, id: EntryId) -> List<Checksum> {
+  entry = plan.assignment.tree.entries[id]
+  :file(size) = entry.kind else return []
+
+  file = top.open(plan.assignment.tree.path(id))
+  checksums =
+    plan.assignment.pieces[id].map(piece => ranges.checksum(file, piece.offset, piece.size))
+  now = file.stat()
+  if now.size != size or now.modified != entry.modified { fail file.error(:changed) }
+
+  checksums
 }
 
 fn plan_tree(tree: Tree, drives: [Drive]) -> Plan {
@@ -17,7 +45,7 @@ fn plan_tree(tree: Tree, drives: [Drive]) -> Plan {
     fail error.other("the files alone need {Int(shortfall)} more bytes than the drives have")
   }
 
-  planner.plan(tree, drives, 0) catch e {
+  planner.plan(tree, drives, indexes.room_needed(tree, drives)) catch e {
     if e.entry == 0 { fail error.other("no drive has room for the index") }
     fail error.other("found no room for {tree.path(e.entry)}: add a drive, or use a larger one")
   }

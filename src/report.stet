@@ -3,7 +3,7 @@ import printf
 import unicode
 import ./drives { DriveId }
 import ./plans { Assignment }
-import ./tree
+import ./tree { EntryId }
 
 pub fn size_text(bytes: Int) -> Text { printf.format_size(bytes, :decimal) }
 
@@ -28,4 +28,38 @@ fn load_cells(assignment: Assignment, drive: DriveId) -> List<Text> {
   }
 
   [size_text(assignment.load(drive)), files.with_commas(), pieces.with_commas()]
+}
+
+// Lists what each drive holds. A branch that's whole on a drive takes one line.
+pub fn contents(assignment: Assignment) -> Text {
+  var lines = assignment.drives.map(_ => List<Text>())
+  for id, pieces in assignment.pieces {
+    entry = assignment.tree.entries[id]
+    is_in_whole_branch = id != tree.root and assignment.pieces[entry.parent].size == 1
+    is_split_folder = entry.kind is :folder and pieces.size > 1
+    if (is_in_whole_branch and not assignment.is_cut(id)) or is_split_folder { continue }
+
+    for number, piece in pieces { lines[piece.drive].push(piece_label(assignment, id, number)) }
+  }
+
+  var text = ""
+  for drive, held in lines {
+    if not held.is_empty() { text.add("\ndrive {drive + 1}:\n") }
+    for line in held.sorted() { text.add("  {printf.replace_control_chars(line)}\n") }
+  }
+
+  text
+}
+
+pub fn piece_label(assignment: Assignment, id: EntryId, number: Size) -> Text {
+  path = assignment.tree.path(id)
+  if id == tree.root {
+    "everything"
+  } else if assignment.tree.entries[id].kind is :folder {
+    "{path}/"
+  } else if assignment.is_cut(id) {
+    "{path} (piece {number + 1} of {assignment.pieces[id].size})"
+  } else {
+    path
+  }
 }
