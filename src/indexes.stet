@@ -7,7 +7,7 @@ import codec
 import error
 import io
 import sha256
-import ./drives { Drive }
+import ./drives { Drive, DriveId }
 import ./plans { Assignment, Piece, Plan }
 import ./tree { Entry, EntryId, Tree }
 
@@ -132,3 +132,26 @@ fn add_folders(tree: Tree, take pieces: List<List<Piece>>) -> List<List<Piece>> 
 
 // Returns the set's name, which differs for any two indexes.
 pub fn Index.set_name(self) -> Text { codec.hex(@encoded[first_line.size..][..8]) }
+
+// One piece of a file. A file that isn't cut has only piece 0.
+pub data PieceId { file: EntryId, number: Size }
+
+pub fn Index.piece(self, id: PieceId) -> Piece { @plan.assignment.pieces[id.file][id.number] }
+
+pub fn Index.checksum(self, id: PieceId) -> Checksum { @checksums[id.file][id.number] }
+
+pub fn Index.drives_in_use(self) -> List<DriveId> {
+  @plan.assignment.pieces[tree.root].map(piece => piece.drive).sorted()
+}
+
+pub fn Index.pieces_on(self, drive: DriveId) -> List<PieceId> {
+  var found = List<PieceId>()
+  for file, entry in @plan.assignment.tree.entries {
+    if entry.kind is not :file(_) { continue }
+    for number, piece in @plan.assignment.pieces[file] {
+      if piece.drive == drive { found.push(PieceId { file, number }) }
+    }
+  }
+
+  found
+}

@@ -6,11 +6,15 @@ import ./drives { Drive }
 import ./indexes
 import ./planning
 import ./report
+import ./volumes
+import ./writing
 
 // Divides a tree among small drives, and reassembles it from them in any order.
 type Command =
   | plan(source: cli.File, PlanOptions)  // decide what goes on each drive
-  | show(plan: cli.File)                 // list what goes on each drive
+  | show(plan: cli.File)  // list what goes on each drive
+  | write(plan: cli.File, number: DriveNumber, WriteOptions)  // copy one drive's share onto it
+  | check(drive: cli.File)  // test a written drive against its checksums
 
 Command is cli.Cli
 
@@ -22,6 +26,15 @@ data PlanOptions {
 type Descriptions = List<Text> where it.size > 0, "is needed, once for each drive"
 
 PlanOptions is cli.Cli { drives as "-d --drive SIZE", out as "-o --out PLAN" }
+
+type DriveNumber = Int where 1 <= it <= Size.largest()
+
+data WriteOptions {
+  from: cli.File,  // the folder that was planned
+  to: cli.File,    // where the drive is mounted
+}
+
+WriteOptions is cli.Cli { from as "--from SOURCE", to as "--to DRIVE" }
 
 fn parse_drives(descriptions: [Text]) -> List<Drive> {
   descriptions.map(description => drives.parse(description) catch e {
@@ -42,6 +55,16 @@ fn run(command: Command) -> u8 {
       io.write_stdout(
         "set {index.set_name()}\n{report.loads(assignment)}{report.contents(assignment)}"
       )
+    }
+    :write(plan, number, options) => {
+      index = indexes.read(io.open(plan.path()))
+      writing.write_drive(index, number - 1, options.from.path(), options.to.path())
+      io.write_stdout("drive {number} is written\n")
+    }
+    :check(drive) => {
+      volume = volumes.open(io.Folder.open_to_read(drive.path()))
+      volume.check()
+      io.write_stdout("drive {volume.drive + 1} of set {volume.index.set_name()} is intact\n")
     }
   }
 

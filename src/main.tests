@@ -1,5 +1,8 @@
 // These tests run the real main on a simulated machine.
-import server/scenarios { CommandResult, read_file_bytes, run_command, write_file }
+import server/scenarios {
+  CommandResult, check_all_or_nothing, check_concurrent, main_host, read_file, read_file_bytes,
+  remove_file, run_command, write_file,
+}
 
 // Returns bytes that differ from file to file, and from one part of a file to the next.
 fn contents(path: Str, size: Size) -> List<u8> {
@@ -98,5 +101,120 @@ test "a damaged plan, or another kind of file, is refused" with scenarios {
     expect run_command("show plan") == refusal("the index plan is damaged")
     expect run_command("show src/accounts/empty")
       == refusal(`"src/accounts/empty" isn't an index that this version can read`)
+  })
+}
+
+fn write_command(number: Int) -> Text { "write plan {number} --from src --to d{number}" }
+
+// Runs a scene with the office planned, and three drives that have only a file of the user's.
+fn with_plan(scene: fn()) {
+  with_source(office, () => {
+    expect run_command("plan src {three_drives} --out plan").exit_code == 0
+    for number in 1..=3 { write_file("d{number}/mine", "keep") }
+    scene()
+  })
+}
+
+fn with_drives(scene: fn()) {
+  with_plan(() => {
+    for number in 1..=3 {
+      expect run_command(write_command(number))
+        == CommandResult { stdout: "drive {number} is written\n" }
+    }
+
+    scene()
+  })
+}
+
+// Returns the paths of the files below a folder, in order.
+fn files_in(folder: Str) -> List<Text> {
+  paths = main_host().edit_disk((edit disk) => disk.files.keys())
+  paths.filter_map(path => path.strip_prefix("{folder}/").map(below => Text(below))).sorted()
+}
+
+fn damage(path: Str) {
+  var bytes = read_file_bytes(path) else panic("there's no such file")
+  bytes[5] ^= 1
+  write_file(path, bytes)
+}
+
+const first_piece = "d2/spread/drive-2/video/film.mov~7.part1"
+const second_piece = "d3/spread/drive-3/video/film.mov~7.part2"
+
+test "each drive gets its share and the whole index" with scenarios {
+  with_drives(() => {
+    expect files_in("d1") == [
+      "mine",
+      "spread/drive-1/accounts/2026/q1.csv",
+      "spread/drive-1/accounts/2026/q2.csv",
+      "spread/drive-1/accounts/empty",
+      "spread/drive-1/letters/ann.txt",
+      "spread/index",
+    ]
+    expect (read_file_bytes(first_piece) else []) + (read_file_bytes(second_piece) else [])
+      == contents("video/film.mov", 60_000)
+    for number in 1..=3 {
+      expect read_file_bytes("d{number}/spread/index") == read_file_bytes("plan")
+    }
+  })
+}
+
+test "a written drive isn't overwritten" with scenarios {
+  with_drives(() => {
+    expect run_command(write_command(1)).exit_code == 0
+    expect run_command("write plan 2 --from src --to d1").stderr.contains("already holds drive 1")
+
+    _ = run_command("plan src -d 1GB --out plan")
+    expect run_command(write_command(1)).stderr.contains("already holds drive 1")
+    expect run_command("check d1").exit_code == 0
+  })
+}
+
+test "a file that changed after planning stops the write, which leaves nothing" with scenarios {
+  with_plan(() => {
+    letter = contents("letters/ann.txt", 12_000)
+    write_file("src/letters/ann.txt", each(letter + [0], letter[1..] + [0], letter[..5] + []))
+    expect run_command(write_command(1)).stderr.contains("has changed since the plan was made")
+    expect files_in("d1") == ["mine"]
+  })
+}
+
+test "write refuses a drive that's unplanned, too full or inside the source" with scenarios {
+  with_plan(() => {
+    expect run_command(write_command(4)) == refusal("the plan puts nothing on drive 4")
+    expect run_command("write plan 1 --from src --to src/video")
+      == refusal("the drive can't be inside the source")
+
+    main_host().edit_disk((edit disk) => disk.free_bytes = 30_000)
+    expect run_command(write_command(1)).stderr.contains("has 30000 bytes free")
+  })
+}
+
+test "check names what's damaged or missing" with scenarios {
+  with_drives(() => {
+    expect run_command("check d1").stdout.ends_with(" is intact\n")
+    expect run_command("check src") == refusal(`"src" isn't a drive of a set`)
+
+    damage("d1/spread/drive-1/letters/ann.txt")
+    remove_file("d1/spread/drive-1/accounts/empty")
+    expect run_command("check d1") == CommandResult {
+      exit_code: 1,
+      stderr: """
+        spread: drive 1: accounts/empty: "d1/spread/drive-1/accounts/empty": no such file or folder
+        spread: drive 1: letters/ann.txt: its checksum is wrong
+        spread: drive 1 is damaged: remove its spread folder, and write it again
+
+        """,
+    }
+  })
+}
+
+test "whatever fails, a drive is either written or not" with scenarios {
+  with_plan(() => check_all_or_nothing(write_command(1), reads: ["check d1"]))
+}
+
+test "of two writes to one drive, one wins" with scenarios {
+  with_plan(() => {
+    check_concurrent(write_command(1), "write plan 2 --from src --to d1", reads: ["check d1"])
   })
 }

@@ -3,8 +3,17 @@ import io
 import sha256
 import ./indexes { Checksum }
 
-pub fn checksum(file: io.File, offset: Size, size: Size) -> Checksum {
+// Passes the range's bytes to `add`, and returns their checksum.
+pub fn read(file: io.File, offset: Size, size: Size, add: fn([u8]) fails io.Error) -> Checksum {
   var hash = sha256.Sha256.new()
-  file.read_with(offset, size, chunk => hash.add(chunk))
+  file.read_with(offset, size, chunk => {
+    hash.add(chunk)
+    add(chunk)
+  })
+
   hash.digest()
+}
+
+pub fn checksum(file: io.File, offset: Size, size: Size) -> Checksum {
+  read(file, offset, size, _ => {})
 }

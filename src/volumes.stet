@@ -1,0 +1,88 @@
+// A drive that has been written. It has one folder:
+//
+//   spread/index       the index of the whole set
+//   spread/drive-N/    drive N's part of the tree
+import error
+import io
+import system
+import ./drives { DriveId }
+import ./indexes { Index, PieceId }
+import ./ranges
+import ./stored_names { StoredNames }
+import ./report
+
+pub const top_name = "spread"
+pub const index_name = "index"
+
+pub fn files_name(drive: DriveId) -> Text { "drive-{drive + 1}" }
+
+pub type Volume {
+  pub readonly index: Index,
+  pub readonly drive: DriveId,
+  files: io.Folder,
+  names: StoredNames,
+}
+
+// `mount` is the folder that the drive was written to.
+pub fn open(mount: io.Folder) -> Volume {
+  if not mount.exists(top_name) { fail error.other("{mount.name} isn't a drive of a set") }
+
+  top = mount.subfolder(top_name)
+  index = indexes.read(top.open(index_name))
+  [drive] = index.drives_in_use().filter(drive => top.exists(files_name(drive)))[..]
+    else fail error.other("{top.name} should have exactly one drive-N folder")
+
+  names = StoredNames(index.plan.assignment.tree)
+  Volume { index, drive, files: top.subfolder(files_name(drive)), names }
+}
+
+pub fn stored_path(index: Index, names: StoredNames, id: PieceId) -> Text {
+  assignment = index.plan.assignment
+  if assignment.is_cut(id.file) {
+    names.piece_path(assignment.tree, id.file, id.number)
+  } else {
+    names.path(assignment.tree, id.file)
+  }
+}
+
+// A piece on a drive can't be read, or isn't what was planned. The other pieces may be fine.
+pub data BadPiece { reason: Text }
+
+// Passes a piece's bytes to `add`, and only then fails if they were wrong. A failure of `add`
+// itself is passed on as it is.
+pub fn Volume.read_piece(self, id: PieceId, add: fn([u8]) fails io.Error) {
+  var is_adding = false
+  checksum = {
+    file = @files.open(stored_path(@index, @names, id))
+    ranges.read(file, 0, @index.piece(id).size, chunk => {
+      is_adding = true
+      add(chunk)
+      is_adding = false
+    })
+  } catch e {
+    if is_adding { fail e }
+    fail BadPiece { reason: "{e}" }
+  }
+
+  if checksum != @index.checksum(id) { fail BadPiece { reason: "its checksum is wrong" } }
+}
+
+pub fn Volume.log_bad_piece(self, id: PieceId, bad: BadPiece) {
+  label = report.piece_label(@index.plan.assignment, id.file, id.number)
+  Log.line("spread: drive {@drive + 1}: {system.unquoted_line("{label}: {bad.reason}")}")
+}
+
+// Reads every piece, and fails after naming those that are damaged.
+pub fn Volume.check(self) {
+  var damaged = 0
+  for id in @index.pieces_on(@drive) {
+    @read_piece(id, _ => {}) catch BadPiece(bad) {
+      @log_bad_piece(id, bad)
+      damaged += 1
+    }
+  }
+
+  if damaged > 0 {
+    fail error.other("drive {@drive + 1} is damaged: remove its spread folder, and write it again")
+  }
+}

@@ -1,0 +1,90 @@
+// The `write` command. A drive's folder is built under another name and renamed once it's durable,
+// so a drive that was pulled out early can't pass for a finished one.
+import error
+import io
+import system { Disk }
+import ./drives { DriveId }
+import ./indexes { Index, PieceId }
+import ./ranges
+import ./stored_names { StoredNames }
+import ./volumes
+
+pub fn write_drive(index: Index, drive: DriveId, source: Path, mount: Path) {
+  if not index.drives_in_use().has(drive) {
+    fail error.other("the plan puts nothing on drive {drive + 1}")
+  }
+
+  if io.is_within(mount, source) { fail error.other("the drive can't be inside the source") }
+
+  from = io.Folder.open_to_read(source)
+  to = io.Folder.open_to_edit(mount)
+  _lock = to.lock()
+  if to.exists(volumes.top_name) { return confirm_written(index, drive, to) }
+
+  draft = "spread-unfinished-{index.set_name()}"
+  to.remove_tree(draft)
+  check_free_space(to, index.plan.assignment.load(drive))
+  write_draft(index, drive, from, to, draft) catch failure {
+    to.remove_tree(draft) catch e { Log.line("spread: couldn't clean up: {e}") }
+    fail failure
+  }
+
+  to.rename_new(draft, volumes.top_name)
+}
+
+// Writing a drive again only checks it. A drive that holds something else is never overwritten.
+fn confirm_written(index: Index, drive: DriveId, mount: io.Folder) {
+  volume = volumes.open(mount)
+  if volume.index.encoded != index.encoded or volume.drive != drive {
+    fail error.other(
+      "{mount.name} already holds drive {volume.drive + 1} of set {volume.index.set_name()}"
+    )
+  }
+
+  volume.check()
+  mount.sync()
+}
+
+fn check_free_space(mount: io.Folder, load: Int) {
+  free = match Disk.free_space(mount.handle) {
+    :ok(bytes) => bytes
+    :failed(reason) => fail mount.error("", reason)
+  }
+
+  if free < load {
+    fail error.other("{mount.name} has {free} bytes free, and needs {load}")
+  }
+}
+
+fn write_draft(index: Index, drive: DriveId, source: io.Folder, mount: io.Folder, draft: Str) {
+  assignment = index.plan.assignment
+  files_path = "{draft}/{volumes.files_name(drive)}"
+  mount.make_folders(files_path, durable: false)
+  mount.save("{draft}/{volumes.index_name}", index.encoded, durable: false)
+
+  files = mount.subfolder(files_path)
+  names = StoredNames(assignment.tree)
+  for id in 1..assignment.pieces.size {
+    if assignment.tree.entries[id].kind is :folder and assignment.is_on(id, drive) {
+      files.make_folders(names.path(assignment.tree, id), durable: false)
+    }
+  }
+
+  for id in index.pieces_on(drive) {
+    copy_piece(index, id, source, files.create_new(volumes.stored_path(index, names, id), none))
+  }
+
+  mount.sync_tree(draft)
+}
+
+fn copy_piece(index: Index, id: PieceId, source: io.Folder, take to: io.File) {
+  tree = index.plan.assignment.tree
+  piece = index.piece(id)
+  from = source.open(tree.path(id.file))
+  checksum = ranges.read(from, piece.offset, piece.size, chunk => to.add(chunk))
+  if checksum != index.checksum(id) or from.size() != tree.entries[id.file].size() {
+    fail error.other("{from.name} has changed since the plan was made")
+  }
+
+  to.close()
+}
