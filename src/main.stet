@@ -3,7 +3,9 @@ import cli
 import error
 import io
 import ./drives { Drive }
+import ./destinations { InTheWay }
 import ./indexes
+import ./joining
 import ./planning
 import ./report
 import ./volumes
@@ -15,6 +17,7 @@ type Command =
   | show(plan: cli.File)  // list what goes on each drive
   | write(plan: cli.File, number: DriveNumber, WriteOptions)  // copy one drive's share onto it
   | check(drive: cli.File)  // test a written drive against its checksums
+  | join(drives: Mounts, JoinOptions)  // reassemble what these drives hold
 
 Command is cli.Cli
 
@@ -35,6 +38,17 @@ data WriteOptions {
 }
 
 WriteOptions is cli.Cli { from as "--from SOURCE", to as "--to DRIVE" }
+
+type Mounts = List<cli.File> where it.size > 0
+
+data JoinOptions {
+  into: cli.File,  // a new or empty folder, the same for every drive
+}
+
+JoinOptions is cli.Cli { into as "--into FOLDER" }
+
+// The exit code of a reassembly that's going well, but isn't finished.
+const incomplete: u8 = 3
 
 fn parse_drives(descriptions: [Text]) -> List<Drive> {
   descriptions.map(description => drives.parse(description) catch e {
@@ -66,6 +80,15 @@ fn run(command: Command) -> u8 {
       volume.check()
       io.write_stdout("drive {volume.drive + 1} of set {volume.index.set_name()} is intact\n")
     }
+    :join(mounts, options) => {
+      outcome = joining.join(mounts.map(mount => mount.path()), options.into.path())
+      if not outcome.needed.is_empty() {
+        io.write_stdout(report.needed(outcome.needed))
+        return if outcome.has_met_damage { 1 } else { incomplete }
+      }
+
+      io.write_stdout("complete\n")
+    }
   }
 
   0
@@ -76,6 +99,7 @@ fn main() -> u8 {
     match failure {
       cli.Error(e) => cli.report(e)
       io.Error(e) => io.report(1, "spread: {e}")
+      InTheWay(e) => io.report(1, "spread: {e.path} isn't what the set has there: move it away")
       error.Error(e) => io.report(1, "spread: {e}")
     }
   }

@@ -87,10 +87,10 @@ test "show lists each drive's whole branches and pieces" with scenarios {
   })
 }
 
-test "a plan isn't saved in its own source" with scenarios {
+test "a plan doesn't overwrite a file in its own source" with scenarios {
   with_source(office, () => {
     expect run_command("plan src -d 1GB --out src/letters/ann.txt")
-      == refusal("the plan can't be saved inside the folder that it describes")
+      == refusal("the plan would overwrite a file in the source")
   })
 }
 
@@ -216,5 +216,89 @@ test "whatever fails, a drive is either written or not" with scenarios {
 test "of two writes to one drive, one wins" with scenarios {
   with_plan(() => {
     check_concurrent(write_command(1), "write plan 2 --from src --to d1", reads: ["check d1"])
+  })
+}
+
+const complete = CommandResult { stdout: "complete\n" }
+
+fn needs(drives: Str) -> CommandResult {
+  CommandResult { exit_code: 3, stdout: "still needs {drives}\n" }
+}
+
+fn expect_tree(files: [(Text, Size)]) {
+  expect files_in("out") == files.map(((path, _)) => copy path).sorted()
+  for (path, size) in files { expect read_file_bytes("out/{path}") == contents(path, size) }
+}
+
+// This takes two drives, and nothing is cut. Drive 1 has a, and drive 2 has b.
+const uncut: List<(Text, Size)> = [("a/1", 15_000), ("a/2", 9000), ("b/3", 20_000)]
+
+fn with_uncut_drives(scene: fn()) {
+  with_source(uncut, () => {
+    expect run_command("plan src {three_drives} --out plan").exit_code == 0
+    for number in 1..=2 {
+      write_file("d{number}/mine", "keep")
+      expect run_command(write_command(number)).exit_code == 0
+    }
+
+    scene()
+  })
+}
+
+test "join says what it still needs, and takes a drive twice without harm" with scenarios {
+  with_uncut_drives(() => {
+    for _ in 0..2 { expect run_command("join d2 --into out") == needs("drive 1") }
+    for _ in 0..2 { expect run_command("join d1 --into out") == complete }
+    expect_tree(uncut)
+  })
+}
+
+test "a damaged file gets no name, and its drive is still needed" with scenarios {
+  with_uncut_drives(() => {
+    damage("d1/spread/drive-1/a/1")
+    expect run_command("join d1 d2 --into out") == CommandResult {
+      exit_code: 1,
+      stdout: "still needs drive 1\n",
+      stderr: "spread: drive 1: a/1: its checksum is wrong\n",
+    }
+
+    expect read_file_bytes("out/a/1") is none and read_file_bytes("out/a/2") is not none
+
+    write_file("d1/spread/drive-1/a/1", contents("a/1", 15_000))
+    expect run_command("join d1 --into out") == complete
+    expect_tree(uncut)
+  })
+}
+
+test "a file that's removed on the way is needed again" with scenarios {
+  with_uncut_drives(() => {
+    _ = run_command("join d1 --into out")
+    remove_file("out/a/1")
+    expect run_command("join d2 --into out") == needs("drive 1")
+  })
+}
+
+test "join doesn't overwrite a file of mine, or take it for the set's" with scenarios {
+  with_uncut_drives(() => {
+    mine = List.filled(20_000, u8('x'))
+    _ = run_command("join d1 --into out")
+    main_host().edit_disk((edit disk) => disk.time += 1_000_000_000)
+    write_file("out/b/3", mine)
+    expect run_command("join d2 --into out")
+      == refusal("out/b/3 isn't what the set has there: move it away")
+    expect read_file_bytes("out/b/3") == mine
+
+    expect run_command("join d1 --into d2") == refusal(`"d2" isn't empty: name a new folder`)
+  })
+}
+
+test "a drive of another set is refused" with scenarios {
+  with_uncut_drives(() => {
+    _ = run_command("join d1 --into out")
+    write_file("other/mine", "keep")
+    _ = run_command("plan src -d 1GB --out plan")
+    _ = run_command("write plan 1 --from src --to other")
+    expect run_command("join other --into out").stderr.contains("from another set")
+    expect run_command("join d2 --into out") == complete
   })
 }

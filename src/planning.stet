@@ -12,8 +12,8 @@ import ./tree { EntryId, Tree }
 // Plans a folder. With `out`, it also reads every file for its checksums, and saves the index
 // there.
 pub fn plan_folder(folder: Path, drives: [Drive], out: Path?) -> Plan {
-  if out is some(path) and io.is_within(path, folder) {
-    fail error.other("the plan can't be saved inside the folder that it describes")
+  if out is some(path) and source.contains(folder, path) {
+    fail error.other("the plan would overwrite a file in the source")
   }
 
   top = io.Folder.open_to_read(folder)

@@ -63,3 +63,8 @@ pub fn piece_label(assignment: Assignment, id: EntryId, number: Size) -> Text {
     path
   }
 }
+
+pub fn needed(drives: [DriveId]) -> Text {
+  noun = if drives.size == 1 { "drive" } else { "drives" }
+  "still needs {noun} {drives.map(drive => "{drive + 1}").join(", ")}\n"
+}

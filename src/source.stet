@@ -41,3 +41,10 @@ fn kind_of(top: io.Folder, path: Str, metadata: Metadata) -> Kind? {
 fn entry_of(parent: EntryId, name: Str, take kind: Kind, metadata: Metadata) -> Entry {
   Entry { parent, name, kind, mode: metadata.mode & 0o777, modified: metadata.modified }
 }
+
+// Returns whether something that exists is the source or is below it. `io.is_within` would need
+// the limits to let the program edit the source.
+pub fn contains(source: Path, path: Path) -> Bool {
+  io.stat(path) is not none
+    and "{io.real_path(path)}/".starts_with("{io.real_path(source).trim_suffix("/")}/")
+}

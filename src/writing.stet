@@ -6,17 +6,20 @@ import system { Disk }
 import ./drives { DriveId }
 import ./indexes { Index, PieceId }
 import ./ranges
+import ./source
 import ./stored_names { StoredNames }
 import ./volumes
 
-pub fn write_drive(index: Index, drive: DriveId, source: Path, mount: Path) {
+pub fn write_drive(index: Index, drive: DriveId, source_path: Path, mount: Path) {
   if not index.drives_in_use().has(drive) {
     fail error.other("the plan puts nothing on drive {drive + 1}")
   }
 
-  if io.is_within(mount, source) { fail error.other("the drive can't be inside the source") }
+  if source.contains(source_path, mount) {
+    fail error.other("the drive can't be inside the source")
+  }
 
-  from = io.Folder.open_to_read(source)
+  from = io.Folder.open_to_read(source_path)
   to = io.Folder.open_to_edit(mount)
   _lock = to.lock()
   if to.exists(volumes.top_name) { return confirm_written(index, drive, to) }

@@ -1,0 +1,179 @@
+// The `join` command. Every step can be cut short and run again.
+import error
+import file_details
+import io
+import system
+import unix { FileControl }
+import ./destinations { InTheWay, Progress }
+import ./drives { DriveId }
+import ./indexes { Index, PieceId }
+import ./tree { Entry, EntryId }
+import ./volumes { BadPiece, Volume }
+
+// Copies are synced in batches, since a sync for each small file would take most of the time.
+const batch_files = 4096
+const batch_bytes = 256 << 20
+
+pub data Outcome { needed: List<DriveId>, has_met_damage: Bool = false }
+
+// Takes what's still needed from each drive in turn, and stops once the tree is complete.
+pub fn join(mounts: [Path], into: Path) -> Outcome {
+  var outcome = Outcome { needed: [] }
+  for mount in mounts {
+    latest = join_drive(volumes.open(io.Folder.open_to_read(mount)), into)
+    if latest.needed.is_empty() { return latest }
+    outcome = Outcome { ..latest, has_met_damage: outcome.has_met_damage or latest.has_met_damage }
+  }
+
+  outcome
+}
+
+fn join_drive(volume: Volume, into: Path) -> Outcome {
+  index = volume.index
+  file_details.make_folder(into, 0o700) catch io.Error { reason: :exists, .. } {
+    io.sync_parent(into)
+  }
+
+  folder = io.Folder.open_to_edit(into)
+  _lock = folder.lock()
+  work = destinations.work_name(index)
+  names = folder.list_names()
+  if not names.is_empty() and not names.has(work) { return confirm_complete(folder, index, names) }
+
+  folder.make_folders(work, mode: 0o700)
+  folder.save("{work}/index", index.encoded)
+  before = destinations.survey(folder, index, :size_and_time)
+  make_folders_and_links(folder, index, before)
+  has_met_damage =
+    receive(folder, volume, index.pieces_on(volume.drive).filter(id => before.missing.has(id)))
+  folder.sync_tree()
+
+  after = destinations.survey(folder, index, :size_and_time)
+  if after.is_complete() { finish(folder, index) }
+
+  Outcome { needed: after.needed_drives(index), has_met_damage }
+}
+
+// A folder that has files, and no work folder, is accepted only if it's the finished tree.
+fn confirm_complete(folder: io.Folder, index: Index, names: [Text]) -> Outcome {
+  entries = index.plan.assignment.tree.entries
+  top_names = entries[1..].filter(entry => entry.parent == tree.root).map(entry => copy entry.name)
+  if names.sorted() != top_names
+      or not destinations.survey(folder, index, :checksums).is_complete() {
+    if names.any(name => destinations.is_work_name(name)) {
+      fail error.other(
+        "{folder.name} is being reassembled from another set than {index.set_name()}"
+      )
+    }
+
+    fail error.other("{folder.name} isn't empty: name a new folder")
+  }
+
+  // A run may have stopped just before this, its last step.
+  restore_root(folder, index)
+  Outcome { needed: [] }
+}
+
+// Folders stay private, and writable, until the tree is complete.
+fn make_folders_and_links(folder: io.Folder, index: Index, progress: Progress) {
+  tree = index.plan.assignment.tree
+  for id, entry in tree.entries {
+    if progress.is_present[id] { continue }
+    match entry.kind {
+      :folder => folder.make_folders(tree.path(id), mode: 0o700, durable: false)
+      :link(target) => make_link(folder, tree.path(id), target)
+      :file(_) => {}
+    }
+  }
+}
+
+// The link may lead anywhere, as it did in the source. No call on a Folder follows one.
+fn make_link(folder: io.Folder, path: Str, target: [u8]) {
+  folder.with_parent(path, (parent, name) => {
+    made = FileControl.any_link_in(target, parent.handle, system.raw_name_bytes(name))
+    if made is :failed(reason) { fail reason }
+  })
+}
+
+// Copies these pieces from a drive, and returns whether any was damaged.
+fn receive(folder: io.Folder, volume: Volume, wanted: [PieceId]) -> Bool {
+  index = volume.index
+  incoming = "{destinations.work_name(index)}/incoming"
+  folder.remove_tree(incoming)
+  folder.make_folders(incoming)
+
+  var batch = List<(Text, Text)>(), size = 0, has_met_damage = false
+  for id in wanted {
+    if index.plan.assignment.is_cut(id.file) { fail error.other("cut files can't be joined yet") }
+
+    draft = "{incoming}/{id.file}.{id.number}"
+    copy_piece(volume, id, folder.create_new(draft, none, mode: 0o600)) catch BadPiece(bad) {
+      volume.log_bad_piece(id, bad)
+      folder.remove(draft, durable: false)
+      has_met_damage = true
+      continue
+    }
+
+    batch.push((draft, index.plan.assignment.tree.path(id.file)))
+    size += index.piece(id).size
+    if batch.size == batch_files or size >= batch_bytes {
+      rename_when_durable(folder, batch)
+      (batch, size) = ([], 0)
+    }
+  }
+
+  rename_when_durable(folder, batch)
+  has_met_damage
+}
+
+fn copy_piece(volume: Volume, id: PieceId, take draft: io.File) {
+  volume.read_piece(id, chunk => draft.add(chunk))
+
+  // This lets a survey recognize the file without reading it.
+  modified = volume.index.plan.assignment.tree.entries[id.file].modified
+  _ = is_allowed(() => file_details.set_metadata(draft, modified: modified))
+  draft.close()
+}
+
+fn rename_when_durable(folder: io.Folder, moves: [(Text, Text)]) {
+  folder.sync_all(moves.map(((draft, _)) => copy draft))
+  for (draft, path) in moves { folder.rename_new(draft, path, durable: false) }
+}
+
+fn finish(folder: io.Folder, index: Index) {
+  // Going backward reaches a folder after its contents, which its mode may lock.
+  tree = index.plan.assignment.tree
+  var refused = 0
+  for id in reverse 1..tree.entries.size {
+    if not restore_metadata(folder, tree.path(id), tree.entries[id]) { refused += 1 }
+  }
+
+  if refused > 0 {
+    Log.line("spread: couldn't set the permissions or times of {refused} entries")
+  }
+
+  folder.sync_tree()
+  folder.remove_tree(destinations.work_name(index))
+  restore_root(folder, index)
+}
+
+fn restore_root(folder: io.Folder, index: Index) {
+  if not restore_metadata(folder, "", index.plan.assignment.tree.entries[tree.root]) {
+    Log.line("spread: couldn't set the permissions or time of {folder.name}")
+  }
+
+  folder.sync()
+}
+
+// Returns false if the disk refused.
+fn restore_metadata(folder: io.Folder, path: Str, entry: Entry) -> Bool {
+  mode: Int? = if entry.kind is :link(_) { none } else { entry.mode }
+  is_allowed(() => file_details.set_metadata(folder, path, mode, entry.modified))
+}
+
+// Some disks, such as FAT and many network shares, have no modes or won't set times. That's no
+// reason to withhold the files.
+fn is_allowed(change: fn() fails io.Error) -> Bool {
+  change() catch io.Error { reason: :denied | :unsupported, .. } { return false }
+  true
+}
