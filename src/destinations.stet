@@ -3,6 +3,8 @@
 //
 //   .spread-SET/index       the set's index
 //   .spread-SET/incoming/   files that are being copied, which count for nothing
+//   .spread-SET/F.N         piece N of the cut file F, which has passed its checksum
+//   .spread-SET/F.joined    the first pieces of F, while it's being put together
 import file_details
 import io
 import ./drives { DriveId }
@@ -16,6 +18,10 @@ const work_prefix = ".spread-"
 pub fn work_name(index: Index) -> Text { "{work_prefix}{index.set_name()}" }
 
 pub fn is_work_name(name: Str) -> Bool { name.starts_with(work_prefix) }
+
+pub fn piece_path(index: Index, id: PieceId) -> Text { "{work_name(index)}/{id.file}.{id.number}" }
+
+pub fn joined_path(index: Index, file: EntryId) -> Text { "{work_name(index)}/{file}.joined" }
 
 // `is_present` says which entries are there under their real names.
 pub data Progress { is_present: List<Bool>, missing: Set<PieceId> }
@@ -37,11 +43,21 @@ pub fn survey(folder: io.Folder, index: Index, evidence: Evidence) -> Progress {
     if is_present or entry.kind is not :file(_) { continue }
 
     for number in 0..assignment.pieces[id].size {
-      progress.missing.add(PieceId { file: id, number })
+      piece = PieceId { file: id, number }
+      if not (assignment.is_cut(id) and has_piece(folder, index, piece)) {
+        progress.missing.add(piece)
+      }
     }
   }
 
   progress
+}
+
+fn has_piece(folder: io.Folder, index: Index, id: PieceId) -> Bool {
+  piece = index.piece(id)
+  folder.exists(piece_path(index, id))
+    or (folder.stat(joined_path(index, id.file)) is some(joined)
+      and joined.size >= piece.offset + piece.size)
 }
 
 fn has_entry(folder: io.Folder, index: Index, id: EntryId, evidence: Evidence) -> Bool {
@@ -73,3 +89,30 @@ pub fn Progress.needed_drives(self, index: Index) -> List<DriveId> {
 }
 
 pub fn Progress.is_complete(self) -> Bool { @is_present.all(is_present => is_present) }
+
+// Returns the cut files that have all their pieces, but not yet their names.
+pub fn Progress.ready_files(self, index: Index) -> List<EntryId> {
+  assignment = index.plan.assignment
+  var ready = List<EntryId>()
+  for file, pieces in assignment.pieces {
+    if @is_present[file] or not assignment.is_cut(file) { continue }
+    if every number in 0..pieces.size { not @missing.has(PieceId { file, number }) } {
+      ready.push(file)
+    }
+  }
+
+  ready
+}
+
+// Gives a file its time, which lets a survey recognize it without reading it.
+pub fn stamp(file: io.File, index: Index, id: EntryId) {
+  modified = index.plan.assignment.tree.entries[id].modified
+  _ = is_allowed(() => file_details.set_metadata(file, modified: modified))
+}
+
+// Some disks, such as FAT and many network shares, have no modes or won't set times. That's no
+// reason to withhold the files.
+pub fn is_allowed(change: fn() fails io.Error) -> Bool {
+  change() catch io.Error { reason: :denied | :unsupported, .. } { return false }
+  true
+}

@@ -4,9 +4,11 @@ import file_details
 import io
 import system
 import unix { FileControl }
-import ./destinations { InTheWay, Progress }
+import ./cut_files
+import ./destinations { Progress }
 import ./drives { DriveId }
 import ./indexes { Index, PieceId }
+import ./report
 import ./tree { Entry, EntryId }
 import ./volumes { BadPiece, Volume }
 
@@ -44,14 +46,18 @@ fn join_drive(volume: Volume, into: Path) -> Outcome {
   folder.save("{work}/index", index.encoded)
   before = destinations.survey(folder, index, :size_and_time)
   make_folders_and_links(folder, index, before)
-  has_met_damage =
-    receive(folder, volume, index.pieces_on(volume.drive).filter(id => before.missing.has(id)))
+  wanted = index.pieces_on(volume.drive).filter(id => before.missing.has(id))
+  was_drive_damaged = receive(folder, volume, wanted)
   folder.sync_tree()
+  was_piece_damaged = assemble_ready_files(folder, index)
 
   after = destinations.survey(folder, index, :size_and_time)
   if after.is_complete() { finish(folder, index) }
 
-  Outcome { needed: after.needed_drives(index), has_met_damage }
+  Outcome {
+    needed: after.needed_drives(index),
+    has_met_damage: was_drive_damaged or was_piece_damaged,
+  }
 }
 
 // A folder that has files, and no work folder, is accepted only if it's the finished tree.
@@ -104,8 +110,6 @@ fn receive(folder: io.Folder, volume: Volume, wanted: [PieceId]) -> Bool {
 
   var batch = List<(Text, Text)>(), size = 0, has_met_damage = false
   for id in wanted {
-    if index.plan.assignment.is_cut(id.file) { fail error.other("cut files can't be joined yet") }
-
     draft = "{incoming}/{id.file}.{id.number}"
     copy_piece(volume, id, folder.create_new(draft, none, mode: 0o600)) catch BadPiece(bad) {
       volume.log_bad_piece(id, bad)
@@ -114,7 +118,7 @@ fn receive(folder: io.Folder, volume: Volume, wanted: [PieceId]) -> Bool {
       continue
     }
 
-    batch.push((draft, index.plan.assignment.tree.path(id.file)))
+    batch.push((draft, checked_path(index, id)))
     size += index.piece(id).size
     if batch.size == batch_files or size >= batch_bytes {
       rename_when_durable(folder, batch)
@@ -126,18 +130,38 @@ fn receive(folder: io.Folder, volume: Volume, wanted: [PieceId]) -> Bool {
   has_met_damage
 }
 
+// Returns where a piece goes once it has passed its checksum.
+fn checked_path(index: Index, id: PieceId) -> Text {
+  assignment = index.plan.assignment
+  if assignment.is_cut(id.file) {
+    destinations.piece_path(index, id)
+  } else {
+    assignment.tree.path(id.file)
+  }
+}
+
 fn copy_piece(volume: Volume, id: PieceId, take draft: io.File) {
   volume.read_piece(id, chunk => draft.add(chunk))
-
-  // This lets a survey recognize the file without reading it.
-  modified = volume.index.plan.assignment.tree.entries[id.file].modified
-  _ = is_allowed(() => file_details.set_metadata(draft, modified: modified))
+  destinations.stamp(draft, volume.index, id.file)
   draft.close()
 }
 
 fn rename_when_durable(folder: io.Folder, moves: [(Text, Text)]) {
   folder.sync_all(moves.map(((draft, _)) => copy draft))
   for (draft, path) in moves { folder.rename_new(draft, path, durable: false) }
+}
+
+// Returns whether any piece had been damaged while it waited.
+fn assemble_ready_files(folder: io.Folder, index: Index) -> Bool {
+  var has_met_damage = false
+  for file in destinations.survey(folder, index, :size_and_time).ready_files(index) {
+    number = cut_files.assemble(folder, index, file) else continue
+    label = report.piece_label(index.plan.assignment, file, number)
+    Log.line("spread: {system.unquoted_line(label)} was damaged after it arrived")
+    has_met_damage = true
+  }
+
+  has_met_damage
 }
 
 fn finish(folder: io.Folder, index: Index) {
@@ -168,12 +192,5 @@ fn restore_root(folder: io.Folder, index: Index) {
 // Returns false if the disk refused.
 fn restore_metadata(folder: io.Folder, path: Str, entry: Entry) -> Bool {
   mode: Int? = if entry.kind is :link(_) { none } else { entry.mode }
-  is_allowed(() => file_details.set_metadata(folder, path, mode, entry.modified))
-}
-
-// Some disks, such as FAT and many network shares, have no modes or won't set times. That's no
-// reason to withhold the files.
-fn is_allowed(change: fn() fails io.Error) -> Bool {
-  change() catch io.Error { reason: :denied | :unsupported, .. } { return false }
-  true
+  destinations.is_allowed(() => file_details.set_metadata(folder, path, mode, entry.modified))
 }

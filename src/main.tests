@@ -302,3 +302,56 @@ test "a drive of another set is refused" with scenarios {
     expect run_command("join d2 --into out") == complete
   })
 }
+
+test "the drives can come in any order, and the film has no name until its pieces are in"
+    with scenarios {
+  order = each([1, 2, 3], [1, 3, 2], [2, 1, 3], [2, 3, 1], [3, 1, 2], [3, 2, 1])
+  with_drives(() => {
+    rest = order[1..].sorted()
+    expect run_command("join d{order[0]} --into out") == needs("drives {rest[0]}, {rest[1]}")
+    expect read_file_bytes("out/video/film.mov") is none
+
+    expect run_command("join d{order[1]} --into out") == needs("drive {order[2]}")
+    expect (read_file_bytes("out/video/film.mov") is not none) == (order[2] == 1)
+
+    expect run_command("join d{order[2]} --into out") == complete
+    expect_tree(office)
+  })
+}
+
+test "a piece that's damaged on its drive keeps the film from its name" with scenarios {
+  with_drives(() => {
+    good = read_file_bytes(second_piece) else []
+    if each(true, false) { damage(second_piece) } else { write_file(second_piece, good[..100]) }
+    expect run_command("join d3 d2 d1 --into out") == CommandResult {
+      exit_code: 1,
+      stdout: "still needs drive 3\n",
+      stderr: "spread: drive 3: video/film.mov (piece 2 of 2): its checksum is wrong\n",
+    }
+
+    expect read_file_bytes("out/video/film.mov") is none
+
+    write_file(second_piece, good)
+    expect run_command("join d3 --into out") == complete
+    expect_tree(office)
+  })
+}
+
+test "a piece that's damaged while it waits is asked for again" with scenarios {
+  (first, second, number) = each((2, 3, 1), (3, 2, 2))
+  with_drives(() => {
+    _ = run_command("join d1 d{first} --into out")
+    waiting = files_in("out").first_where(path => path.ends_with("/7.{number - 1}")) else "missing"
+    damage("out/{waiting}")
+    expect run_command("join d{second} --into out") == CommandResult {
+      exit_code: 1,
+      stdout: "still needs drive {first}\n",
+      stderr: "spread: video/film.mov (piece {number} of 2) was damaged after it arrived\n",
+    }
+
+    expect read_file_bytes("out/video/film.mov") is none
+
+    expect run_command("join d{first} --into out") == complete
+    expect_tree(office)
+  })
+}
