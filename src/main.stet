@@ -8,6 +8,7 @@ import ./indexes
 import ./joining
 import ./planning
 import ./report
+import ./status
 import ./volumes
 import ./writing
 
@@ -18,6 +19,7 @@ type Command =
   | write(plan: cli.File, number: DriveNumber, WriteOptions)  // copy one drive's share onto it
   | check(drive: cli.File)  // test a written drive against its checksums
   | join(drives: Mounts, JoinOptions)  // reassemble what these drives hold
+  | status(folder: cli.File)  // say which drives a reassembly still needs
 
 Command is cli.Cli
 
@@ -88,6 +90,10 @@ fn run(command: Command) -> u8 {
       }
 
       io.write_stdout("complete\n")
+    }
+    :status(folder) => {
+      io.write_stdout(status.describe(folder.path()))
+      return incomplete
     }
   }
 

@@ -1,7 +1,8 @@
 // These tests run the real main on a simulated machine.
+import random
 import server/scenarios {
-  CommandResult, check_all_or_nothing, check_concurrent, main_host, read_file, read_file_bytes,
-  remove_file, run_command, write_file,
+  CommandResult, check_all_or_nothing, check_concurrent, main_host, read_file, power_loss,
+  read_file_bytes, remove_file, run_command, write_file,
 }
 
 // Returns bytes that differ from file to file, and from one part of a file to the next.
@@ -353,5 +354,109 @@ test "a piece that's damaged while it waits is asked for again" with scenarios {
 
     expect run_command("join d{first} --into out") == complete
     expect_tree(office)
+  })
+}
+
+test "status says what's needed, with no drive at hand" with scenarios {
+  with_drives(() => {
+    _ = run_command("join d3 d1 --into out")
+    heading = run_command("show d1/spread/index").stdout.lines()[0]
+    expect run_command("status out") == CommandResult {
+      exit_code: 3,
+      stdout: "{heading}\nhas 4 of 5 files\nstill needs drive 2\n",
+    }
+
+    _ = run_command("join d2 --into out")
+    expect run_command("status out") == refusal("no reassembly is under way in out")
+  })
+}
+
+// A file is either not there, or right.
+fn expect_no_wrong_file() {
+  for (path, size) in office {
+    if read_file_bytes("out/{path}") is some(found) { expect found == contents(path, size) }
+  }
+}
+
+// Each drive in turn is the one that's interrupted: the first starts the folder, the second
+// completes the film, and the third completes the tree.
+test "whatever fails in a join, no wrong file has its name, and joining again finishes"
+    with scenarios {
+  set_time_limit(300s)
+  interrupted = each(0..3)
+  with_drives(() => {
+    for turn, (drive, expected) in [
+      ("d3", needs("drives 1, 2")),
+      ("d2", needs("drive 1")),
+      ("d1", complete),
+    ] {
+      command = "join {drive} --into out"
+      if turn == interrupted {
+        simulate(() => { _ = run_command(command) })
+        expect_no_wrong_file()
+      }
+
+      result = run_command(command)
+      expect result.exit_code == expected.exit_code and result.stdout == expected.stdout
+
+      // Once a join has taken a drive, the drive may be put away.
+      power_loss()
+      expect_no_wrong_file()
+    }
+
+    expect_tree(office)
+  })
+}
+
+test "two joins at once act as if one ran after the other" with scenarios {
+  set_time_limit(300s)
+  with_drives(() => {
+    _ = run_command("join d1 --into out")
+    check_concurrent("join d2 --into out", each("join d3 --into out", "status out"))
+  })
+}
+
+test "two joins may start the same folder at once" with scenarios {
+  set_time_limit(300s)
+  with_drives(() => check_concurrent("join d1 --into out", "join d2 --into out"))
+}
+
+type Folder = top | a | a_b | c
+
+test "any tree comes back the same, from its drives in any order" (
+  sample: [(Folder, u16); 6],
+  seed: u16,
+) with scenarios {
+  files = List.filled_by(6, n => {
+    (folder, size) = sample[n]
+    path = if folder is :top { "{n}" } else { "{folder.name.replace("_", "/")}/{n}" }
+    (path, Size(size))
+  })
+
+  with_source(files, () => {
+    drives = " -d 40kB,block=512 -d 30kB,block=1024,max-file=9000".repeat(12)
+    loads = run_command("plan src --out plan{drives}")
+    expect loads.exit_code == 0
+
+    var waiting = List<Int>()
+    for number, line in loads.stdout.lines() {
+      if number == 0 or line.ends_with("unused") { continue }
+      write_file("d{number}/mine", "keep")
+      expect run_command(write_command(number)).exit_code == 0
+      waiting.push(number)
+    }
+
+    var rng = random.new(seed)
+    rng.shuffle(edit waiting)
+    while waiting.pop() is some(number) {
+      rest = waiting.sorted().map(other => "{other}").join(", ")
+      expect run_command("join d{number} --into out") == match waiting.size {
+        0 => complete
+        1 => needs("drive {rest}")
+        else => needs("drives {rest}")
+      }
+    }
+
+    expect_tree(files)
   })
 }

@@ -3,7 +3,7 @@ import printf
 import unicode
 import ./drives { DriveId }
 import ./plans { Assignment }
-import ./tree { EntryId }
+import ./tree { EntryId, Tree }
 
 pub fn size_text(bytes: Int) -> Text { printf.format_size(bytes, :decimal) }
 
@@ -67,4 +67,15 @@ pub fn piece_label(assignment: Assignment, id: EntryId, number: Size) -> Text {
 pub fn needed(drives: [DriveId]) -> Text {
   noun = if drives.size == 1 { "drive" } else { "drives" }
   "still needs {noun} {drives.map(drive => "{drive + 1}").join(", ")}\n"
+}
+
+pub fn arrived(tree: Tree, is_present: [Bool]) -> Text {
+  var files = 0, present = 0
+  for id, entry in tree.entries {
+    if entry.kind is not :file(_) { continue }
+    files += 1
+    if is_present[id] { present += 1 }
+  }
+
+  "has {present.with_commas()} of {files.with_commas()} files\n"
 }
