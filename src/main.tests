@@ -1,4 +1,5 @@
 // These tests run the real main on a simulated machine.
+import file_details
 import random
 import server/scenarios {
   CommandResult, check_all_or_nothing, check_concurrent, main_host, read_file, power_loss,
@@ -458,5 +459,40 @@ test "any tree comes back the same, from its drives in any order" (
     }
 
     expect_tree(files)
+  })
+}
+
+fn mode_of(path: Path) -> Int? {
+  main_host().run_function(() => file_details.metadata(path, false)?.mode)
+}
+
+test "a read-only folder is filled from several drives, and only then locked" with scenarios {
+  with_source(office, () => {
+    main_host().run_function(() => {
+      file_details.chmod("src/video/film.mov", 0o440)
+      file_details.chmod("src/video", 0o550)
+      file_details.chmod("src", 0o555)
+    })
+
+    _ = run_command("plan src {three_drives} --out plan")
+    for number in 1..=3 {
+      write_file("d{number}/mine", "keep")
+      _ = run_command(write_command(number))
+    }
+
+    _ = run_command("join d2 --into out")
+    expect mode_of("out") == 0o700
+
+    expect run_command("join d1 d3 --into out") == complete
+    expect [mode_of("out"), mode_of("out/video"), mode_of("out/video/film.mov")]
+      == [0o555, 0o550, 0o440]
+  })
+}
+
+test "a disk that won't set modes still gets the files" with scenarios {
+  with_drives(() => {
+    main_host().edit_disk((edit disk) => disk.fixed_mode = 0o755)
+    expect run_command("join d1 d2 d3 --into out").stdout == "complete\n"
+    expect_tree(office)
   })
 }
