@@ -7,6 +7,7 @@ import unix { FileControl }
 import ./cut_files
 import ./destinations { Progress }
 import ./drives { DriveId }
+import ./folders
 import ./indexes { Index, PieceId }
 import ./report
 import ./tree { Entry, EntryId }
@@ -86,7 +87,7 @@ fn make_folders_and_links(folder: io.Folder, index: Index, progress: Progress) {
   for id, entry in tree.entries {
     if progress.is_present[id] { continue }
     match entry.kind {
-      :folder => folder.make_folders(tree.path(id), mode: 0o700, durable: false)
+      :folder => folders.make_one(folder, tree.path(id), 0o700)
       :link(target) => make_link(folder, tree.path(id), target)
       :file(_) => {}
     }

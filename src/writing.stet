@@ -4,6 +4,7 @@ import error
 import io
 import system { Disk }
 import ./drives { DriveId }
+import ./folders
 import ./indexes { Index, PieceId }
 import ./ranges
 import ./source
@@ -69,7 +70,7 @@ fn write_draft(index: Index, drive: DriveId, source: io.Folder, mount: io.Folder
   names = StoredNames(assignment.tree)
   for id in 1..assignment.pieces.size {
     if assignment.tree.entries[id].kind is :folder and assignment.is_on(id, drive) {
-      files.make_folders(names.path(assignment.tree, id), durable: false)
+      folders.make_one(files, names.path(assignment.tree, id))
     }
   }
 

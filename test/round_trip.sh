@@ -1,4 +1,4 @@
-#!/bin/sh
+#!/bin/bash
 # Ships an awkward tree through real folders, and compares what comes back.
 set -eu
 
@@ -58,3 +58,15 @@ ln -s ../elsewhere planted/Case
 if "$PROGRAM" join d2 d3 d4 --into planted 2> error; then fail "the link was accepted"; fi
 grep -q 'move it away' error || fail "$(cat error)"
 rmdir elsewhere
+
+# A tree may be deeper than the longest path that the system accepts.
+mkdir deep deep-drive
+(
+  cd deep
+  for _ in $(seq 250); do mkdir twenty-letter-folder && cd -P twenty-letter-folder; done
+  echo bottom > file
+)
+"$PROGRAM" plan deep -d 1GB -o plan > /dev/null
+"$PROGRAM" write plan 1 --from deep --to deep-drive > /dev/null
+"$PROGRAM" join deep-drive --into deep-out > /dev/null
+[ "$(describe deep)" = "$(describe deep-out)" ] || fail "the deep tree differs"
