@@ -20,6 +20,10 @@ pub type Plan { pub readonly assignment: Assignment }
   }
   // No drive's planned load exceeds its stated capacity.
   claim every id, drive in @assignment.drives { planned_load(@assignment, id) <= drive.capacity }
+  // Wherever a piece is, its folder is too, and so is counted in that load.
+  claim every id, entry in @assignment.tree.entries {
+    every piece in @assignment.pieces[id] { appears_on(@assignment, entry.parent, piece.drive) }
+  }
   // A file is cut only if it's too large for every drive.
   claim every id, entry in @assignment.tree.entries {
     if entry.kind is :file(_) and @assignment.pieces[id].size > 1 {
@@ -37,6 +41,10 @@ spec fn covers_once(pieces: [Piece], size: Int) -> Bool {
 
 spec fn holders(pieces: [Piece], byte: Int) -> Int {
   pieces.count(piece => piece.offset <= byte < piece.offset + piece.size)
+}
+
+spec fn appears_on(assignment: Assignment, id: Int, drive: Int) -> Bool {
+  0 <= id < assignment.pieces.size and any piece in assignment.pieces[id] { piece.drive == drive }
 }
 
 spec fn planned_load(assignment: Assignment, drive: DriveId) -> Int {
@@ -82,6 +90,10 @@ fn is_tiling(pieces: [Piece], size: Size) -> Bool {
 // A piece needs its folder on the same drive, which is how a load comes to include every folder
 // above each file.
 fn Assignment.is_storable(self, id: EntryId) -> Bool {
+  claim if result {
+    every piece in @pieces[id] { appears_on(self, @tree.entries[id].parent, piece.drive) }
+  }
+
   entry = @tree.entries[id]
   pieces = @pieces[id]
   has_right_count = match entry.kind {
@@ -110,6 +122,12 @@ pub fn fits_alone(tree: Tree, file: EntryId, drive: Drive, index_room: Size) -> 
 
 // Returns the room that a piece of this size takes. The root stands for the drive being in use.
 pub fn cost(tree: Tree, id: EntryId, size: Size, drive: Drive, index_room: Size) -> Int {
+  // Whatever the overheads, a file is never charged for less than its bytes in whole blocks.
+  claim result > 0
+  claim if id != 0 and tree.entries[id].kind is :file(_) {
+    result >= (size + drive.block - 1) / drive.block * drive.block
+  }
+
   entry = tree.entries[id]
   if id == 0 { return drive.base_cost(index_room) }
 
