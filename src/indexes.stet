@@ -115,7 +115,8 @@ pub fn read(file: io.File) -> Index {
     fail error.other("{file.name} isn't an index that this version can read")
   }
 
-  decode(file.read_all()) else fail error.other("the index {file.name} is damaged")
+  decode(file.read_all())
+    else fail error.other("the index {file.name} is damaged: any written drive has a copy")
 }
 
 // Puts each folder on every drive that has something below it.

@@ -53,12 +53,14 @@ fn join_drive(volume: Volume, into: Path) -> Outcome {
   was_piece_damaged = assemble_ready_files(folder, index)
 
   after = destinations.survey(folder, index, :size_and_time)
-  if after.is_complete() { finish(folder, index) }
-
-  Outcome {
-    needed: after.needed_drives(index),
-    has_met_damage: was_drive_damaged or was_piece_damaged,
+  needed = after.needed_drives(index)
+  if needed.is_empty() {
+    // Someone may have removed a folder or a link during this run.
+    if not after.is_complete() { fail folder.error("", :changed) }
+    finish(folder, index)
   }
+
+  Outcome { needed, has_met_damage: was_drive_damaged or was_piece_damaged }
 }
 
 // A folder that has files, and no work folder, is accepted only if it's the finished tree.

@@ -100,7 +100,8 @@ test "a damaged plan, or another kind of file, is refused" with scenarios {
   with_source(office, () => {
     _ = run_command("plan src -d 1GB --out plan")
     write_file("plan", (read_file_bytes("plan") else [])[..100])
-    expect run_command("show plan") == refusal("the index plan is damaged")
+    expect run_command("show plan")
+      == refusal("the index plan is damaged: any written drive has a copy")
     expect run_command("show src/accounts/empty")
       == refusal(`"src/accounts/empty" isn't an index that this version can read`)
   })
@@ -494,5 +495,16 @@ test "a disk that won't set modes still gets the files" with scenarios {
     main_host().edit_disk((edit disk) => disk.fixed_mode = 0o755)
     expect run_command("join d1 d2 d3 --into out").stdout == "complete\n"
     expect_tree(office)
+  })
+}
+
+test "a drive's damaged index can be replaced with another drive's" with scenarios {
+  with_drives(() => {
+    index = read_file_bytes("d1/spread/index") else []
+    write_file("d2/spread/index", index[..200])
+    expect run_command("join d2 --into out").stderr.contains("any written drive has a copy")
+
+    write_file("d2/spread/index", index)
+    expect run_command("join d2 d1 d3 --into out") == complete
   })
 }
