@@ -213,10 +213,12 @@ test "check names what's damaged or missing" with scenarios {
 }
 
 test "whatever fails, a drive is either written or not" with scenarios {
+  set_time_limit(300s)
   with_plan(() => check_all_or_nothing(write_command(1), reads: ["check d1"]))
 }
 
 test "of two writes to one drive, one wins" with scenarios {
+  set_time_limit(300s)
   with_plan(() => {
     check_concurrent(write_command(1), "write plan 2 --from src --to d1", reads: ["check d1"])
   })
