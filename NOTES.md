@@ -4,6 +4,8 @@
 - A file that would fit on some empty drive is never cut, as the spec says, even when cutting it is
   the only way to make the set fit. Planning then fails and asks for more room. Should there be an
   option to allow that cut?
+- The spec doesn't say what "too large" means. Here a file is too large for a drive if it doesn't fit
+  there with just the index and its own folders, or is over the drive's limit for one file.
 
 ## Rules that must always hold
 1. Every byte of every file is assigned to exactly one drive.
@@ -14,3 +16,29 @@
 5. Whatever order the drives come in, I get back the tree that was planned, and until then I'm told
    just which drives are still needed.
 6. Nothing of mine is overwritten or removed: not in the source, on a drive or at the destination.
+
+## Other rules
+- Packing is a search with a limit, so a very tight set may be refused though some packing exists.
+- A drive that isn't needed is listed as unused, and gets no index.
+- The allowances are generous: 256 bytes for a name and 4 more for each of its bytes, and a block for
+  a folder on each drive that has some of it.
+- Permissions, modification times, empty folders and symbolic links come back. Owners, set-id and
+  sticky bits, ACLs and extended attributes don't. Hard links come back as separate files, and sparse
+  files are filled in.
+- Links are never followed inside the tree, and come back with the same target, even one outside it.
+- Pipes, sockets and devices are left out with a warning. Anything unreadable fails the plan.
+- A plan is a snapshot. A file that has changed since fails the write, and a new one isn't shipped.
+- Files on a drive get the default permissions and aren't encrypted. Links and empty folders are only
+  in the index.
+- On a drive, a name that FAT refuses, that has a ~, or that differs from another only in case gets a
+  stand-in such as `a_b~12`. A piece is named like `film.mov~7.part2`.
+- `write` refuses a drive with less free space than its planned load. If the drive has a `spread`
+  folder, it checks it when it's the same drive of the same set, and otherwise refuses.
+- A killed `write` leaves `spread-unfinished-SET`, which the next write of that set removes.
+- The destination has to be new, empty, part of the way through this set, or the finished tree.
+- Until the tree is complete, the destination has a `.spread-SET` folder, and what `join` creates is
+  private to the user. Permissions are set at the end, or a warning says that the disk refused.
+- A damaged file or piece is named and skipped, the rest of its drive is taken, and the drive stays on
+  the list of those needed.
+- During a reassembly, a file that has arrived is recognized by its size and time, or else by its
+  checksum. One that's removed is needed again, and one that differs stops the join until it's moved.
