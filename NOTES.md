@@ -34,6 +34,8 @@
   stand-in such as `a_b~12`. A piece is named like `film.mov~7.part2`.
 - `write` refuses a drive with less free space than its planned load. If the drive has a `spread`
   folder, it checks it when it's the same drive of the same set, and otherwise refuses.
+- `check` calls a file damaged if bytes have been added to its end. `join` still takes the bytes that
+  were planned, if they pass their checksum. Both ignore files on the drive that aren't the set's.
 - A killed `write` leaves `spread-unfinished-SET`, which the next write of that set removes.
 - The destination has to be new, empty, part of the way through this set, or the finished tree.
 - Until the tree is complete, the destination has a `.spread-SET` folder, and what `join` creates is

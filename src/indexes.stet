@@ -145,11 +145,34 @@ pub fn Index.drives_in_use(self) -> List<DriveId> {
   @plan.assignment.pieces[tree.root].map(piece => piece.drive).sorted()
 }
 
+pub spec fn Index.is_piece(self, id: PieceId) -> Bool {
+  assignment = @plan.assignment
+  id.file < assignment.pieces.size
+    and assignment.tree.entries[id.file].kind is :file(_)
+    and id.number < assignment.pieces[id.file].size
+}
+
+pub spec fn Index.is_piece_on(self, id: PieceId, drive: DriveId) -> Bool {
+  @is_piece(id) and @plan.assignment.pieces[id.file][id.number].drive == drive
+}
+
 pub fn Index.pieces_on(self, drive: DriveId) -> List<PieceId> {
+  claim every id: PieceId { result.has(id) == @is_piece_on(id, drive) }
+
   var found = List<PieceId>()
   for file, entry in @plan.assignment.tree.entries {
+    invariant every id: PieceId {
+      found.has(id) == (@is_piece_on(id, drive) and id.file < file)
+    }
+
     if entry.kind is not :file(_) { continue }
     for number, piece in @plan.assignment.pieces[file] {
+      invariant every id: PieceId {
+        found.has(id)
+          == (@is_piece_on(id, drive)
+            and (id.file < file or (id.file == file and id.number < number)))
+      }
+
       if piece.drive == drive { found.push(PieceId { file, number }) }
     }
   }

@@ -212,6 +212,31 @@ test "check names what's damaged or missing" with scenarios {
   })
 }
 
+test "a file that has grown isn't intact, though join can still take its planned bytes"
+    with scenarios {
+  (number, path, label) = each(
+    (1, "d1/spread/drive-1/letters/ann.txt", "letters/ann.txt"),
+    (1, "d1/spread/drive-1/accounts/empty", "accounts/empty"),
+    (2, first_piece, "video/film.mov (piece 1 of 2)"),
+  )
+  with_drives(() => {
+    write_file(path, (read_file_bytes(path) else panic("there's no such file")) + [0])
+    for command in ["check d{number}", write_command(number)] {
+      expect run_command(command) == CommandResult {
+        exit_code: 1,
+        stderr: """
+          spread: drive {number}: {label}: bytes have been added to its end
+          spread: drive {number} is damaged: remove its spread folder, and write it again
+
+          """,
+      }
+    }
+
+    expect run_command("join d1 d2 d3 --into out") == complete
+    expect_tree(office)
+  })
+}
+
 test "whatever fails, a drive is either written or not" with scenarios {
   set_time_limit(300s)
   with_plan(() => check_all_or_nothing(write_command(1), reads: ["check d1"]))

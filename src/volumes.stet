@@ -48,9 +48,24 @@ pub fn stored_path(index: Index, names: StoredNames, id: PieceId) -> Text {
 // A piece on a drive can't be read, or isn't what was planned. The other pieces may be fine.
 pub data BadPiece { reason: Text }
 
+// The piece's bytes were read from its file on the drive, and had the checksum that the index
+// gives.
+pub spec fn has_read_piece(volume: Volume, id: PieceId) -> Bool {
+  any ranges.read(file, offset, size) returned sum {
+    file.name == volume.name_of(id)
+      and offset == 0
+      and size == volume.index.plan.assignment.pieces[id.file][id.number].size
+      and sum == volume.index.checksums[id.file][id.number]
+  }
+}
+
+fn Volume.name_of(self, id: PieceId) -> Text { @files.name_of(stored_path(@index, @names, id)) }
+
 // Passes a piece's bytes to `add`, and only then fails if they were wrong. A failure of `add`
 // itself is passed on as it is.
 pub fn Volume.read_piece(self, id: PieceId, add: fn([u8]) fails io.Error) {
+  claim if succeeds { has_read_piece(self, id) }
+
   var is_adding = false
   checksum = {
     file = @files.open(stored_path(@index, @names, id))
@@ -72,11 +87,39 @@ pub fn Volume.log_bad_piece(self, id: PieceId, bad: BadPiece) {
   Log.line("spread: drive {@drive + 1}: {system.unquoted_line("{label}: {bad.reason}")}")
 }
 
+// A join can do with a file that has grown, since it takes only the bytes that were planned. But
+// such a file isn't intact.
+fn Volume.check_piece(self, id: PieceId) {
+  claim if succeeds { has_read_piece(self, id) }
+  claim if succeeds {
+    any io.File.size(file) returned size {
+      file.name == @name_of(id) and size == @index.plan.assignment.pieces[id.file][id.number].size
+    }
+  }
+
+  @read_piece(id, _ => {})
+  if @files.open(stored_path(@index, @names, id)).size() != @index.piece(id).size {
+    fail BadPiece { reason: "bytes have been added to its end" }
+  }
+}
+
 // Reads every piece, and fails after naming those that are damaged.
 pub fn Volume.check(self) {
+  claim if succeeds {
+    every id: PieceId {
+      if @index.is_piece_on(id, @drive) { Volume.check_piece(self, id) returned _ }
+    }
+  }
+
   var damaged = 0
-  for id in @index.pieces_on(@drive) {
-    @read_piece(id, _ => {}) catch BadPiece(bad) {
+  pieces = @index.pieces_on(@drive)
+  for at, id in pieces {
+    invariant damaged >= 0
+    invariant if damaged == 0 {
+      every checked in pieces[..at] { Volume.check_piece(self, checked) returned _ }
+    }
+
+    @check_piece(id) catch BadPiece(bad) {
       @log_bad_piece(id, bad)
       damaged += 1
     }
