@@ -6,6 +6,8 @@
   option to allow that cut?
 - The spec doesn't say what "too large" means. Here a file is too large for a drive if it doesn't fit
   there with just the index and its own folders, or is over the drive's limit for one file.
+- `plan --out` never replaces a file, not even an earlier plan, since that can't be told from a
+  drive's index or a plan that was shipped. Should there be an option to replace one?
 
 ## Rules that must always hold
 1. Every byte of every file is assigned to exactly one drive.

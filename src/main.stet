@@ -25,7 +25,7 @@ Command is cli.Cli
 
 data PlanOptions {
   drives: Descriptions,  // a capacity such as 16GB, then any of ,fat32 ,exfat ,block=N ,max-file=N
-  out: cli.File?,        // save the plan here, which reads every file for its checksum
+  out: cli.File?,        // save the plan as a new file, which reads every file for its checksum
 }
 
 type Descriptions = List<Text> where it.size > 0, "is needed, once for each drive"

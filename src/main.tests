@@ -1,6 +1,7 @@
 // These tests run the real main on a simulated machine.
 import file_details
 import random
+import sim
 import server/scenarios {
   CommandResult, check_all_or_nothing, check_concurrent, main_host, read_file, power_loss,
   read_file_bytes, remove_file, run_command, write_file,
@@ -84,15 +85,44 @@ test "show lists each drive's whole branches and pieces" with scenarios {
 
       """
 
-    _ = run_command("plan src -d 1GB --out plan")
-    expect run_command("show plan").stdout.ends_with("drive 1:\n  everything\n")
+    _ = run_command("plan src -d 1GB --out other.plan")
+    expect run_command("show other.plan").stdout.ends_with("drive 1:\n  everything\n")
   })
 }
 
-test "a plan doesn't overwrite a file in its own source" with scenarios {
-  with_source(office, () => {
-    expect run_command("plan src -d 1GB --out src/letters/ann.txt")
-      == refusal("the plan would overwrite a file in the source")
+test "a plan overwrites nothing, in the source, on a drive or anywhere else" with scenarios {
+  path = each("src/letters/ann.txt", "d1/mine", "d1/spread/index", "plan")
+  with_drives(() => {
+    before = read_file_bytes(path)
+    expect run_command("plan src -d 1GB --out {path}")
+      == refusal("--out names something that already exists: remove it, or use a new name")
+    expect read_file_bytes(path) == before
+  })
+}
+
+test "of two plans with one name, the first to be saved is kept" with scenarios {
+  set_time_limit(300s)
+  with_source([("a", 10)], () => {
+    operation = each(1..=30)
+    (first, second) = sim.pause_at_file_operation(
+      operation,
+      1m,
+      () => run_command("plan src -d 1GB --out plan"),
+      _ => run_command("plan src -d 2GB --out plan"),
+    )
+
+    if operation == 30 { expect second is none }  // So no operation was left out.
+
+    [saved] = [first, second else refusal("")].filter(run => run.exit_code == 0)[..]
+      else panic("just one of them should succeed")
+    expect run_command("show plan").stdout.contains(saved.stdout)
+  })
+}
+
+test "whatever fails, a plan is either saved or not" with scenarios {
+  set_time_limit(300s)
+  with_source([("a", 10)], () => {
+    check_all_or_nothing("plan src -d 1GB --out plan", reads: ["show plan"])
   })
 }
 
@@ -167,8 +197,9 @@ test "a written drive isn't overwritten" with scenarios {
     expect run_command(write_command(1)).exit_code == 0
     expect run_command("write plan 2 --from src --to d1").stderr.contains("already holds drive 1")
 
-    _ = run_command("plan src -d 1GB --out plan")
-    expect run_command(write_command(1)).stderr.contains("already holds drive 1")
+    _ = run_command("plan src -d 1GB --out other.plan")
+    expect run_command("write other.plan 1 --from src --to d1").stderr
+      .contains("already holds drive 1")
     expect run_command("check d1").exit_code == 0
   })
 }
@@ -326,8 +357,8 @@ test "a drive of another set is refused" with scenarios {
   with_uncut_drives(() => {
     _ = run_command("join d1 --into out")
     write_file("other/mine", "keep")
-    _ = run_command("plan src -d 1GB --out plan")
-    _ = run_command("write plan 1 --from src --to other")
+    _ = run_command("plan src -d 1GB --out other.plan")
+    _ = run_command("write other.plan 1 --from src --to other")
     expect run_command("join other --into out").stderr.contains("from another set")
     expect run_command("join d2 --into out") == complete
   })

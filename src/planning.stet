@@ -10,17 +10,20 @@ import ./source
 import ./tree { EntryId, Tree }
 
 // Plans a folder. With `out`, it also reads every file for its checksums, and saves the index
-// there.
+// there. Not even an earlier plan is replaced, since that looks just like a written drive's index.
 pub fn plan_folder(folder: Path, drives: [Drive], out: Path?) -> Plan {
-  if out is some(path) and source.contains(folder, path) {
-    fail error.other("the plan would overwrite a file in the source")
+  claim never uses files except [files.read, io.save_new]
+
+  // The save would refuse this too, but only after every file had been read.
+  if out is some(path) and io.exists(path) {
+    fail error.other("--out names something that already exists: remove it, or use a new name")
   }
 
   top = io.Folder.open_to_read(folder)
   plan = plan_tree(source.scan(top), drives)
   if out is some(path) {
     checksums = List.filled_by(plan.assignment.pieces.size, id => read_checksums(top, plan, id))
-    io.save(path, Index(plan, checksums).encoded)
+    io.save_new(path, Index(plan, checksums).encoded)
   }
 
   plan

@@ -66,7 +66,7 @@ mkdir deep deep-drive
   for _ in $(seq 250); do mkdir twenty-letter-folder && cd -P twenty-letter-folder; done
   echo bottom > file
 )
-"$PROGRAM" plan deep -d 1GB -o plan > /dev/null
-"$PROGRAM" write plan 1 --from deep --to deep-drive > /dev/null
+"$PROGRAM" plan deep -d 1GB -o deep.plan > /dev/null
+"$PROGRAM" write deep.plan 1 --from deep --to deep-drive > /dev/null
 "$PROGRAM" join deep-drive --into deep-out > /dev/null
 [ "$(describe deep)" = "$(describe deep-out)" ] || fail "the deep tree differs"
