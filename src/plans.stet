@@ -1,7 +1,10 @@
 // Which bytes go on which drive. A Plan can only be made by checking an assignment, so the planner
 // needs no proof of its own, and an index from a drive is held to the same rules.
+import ./allowances
 import ./drives { Drive, DriveId }
 import ./tree { Entry, EntryId, Tree }
+
+part proofs/plans
 
 // A range of a file's bytes, on one drive. A file that isn't cut has one piece. A folder has an
 // empty piece on each drive where it appears, and a link has none, since the index holds all of it.
@@ -14,8 +17,8 @@ pub data Assignment { tree: Tree, drives: List<Drive>, index_room: Size, pieces:
 pub type Plan { pub readonly assignment: Assignment }
   claim @assignment.pieces.size == @assignment.tree.entries.size
   // Every byte of every file is assigned to exactly one drive.
-  claim every id, entry in @assignment.tree.entries {
-    covers_once(@assignment.pieces[id], entry.size())
+  claim every id in 0..@assignment.pieces.size {
+    covers_once(@assignment.pieces[id], allowances.size_of(@assignment.tree, id))
       and every piece in @assignment.pieces[id] { piece.drive < @assignment.drives.size }
   }
   // No drive's planned load exceeds its stated capacity.
@@ -24,11 +27,15 @@ pub type Plan { pub readonly assignment: Assignment }
   claim every id, entry in @assignment.tree.entries {
     every piece in @assignment.pieces[id] { appears_on(@assignment, entry.parent, piece.drive) }
   }
+  // No piece is over its drive's limit for one file.
+  claim every pieces in @assignment.pieces {
+    every piece in pieces { is_within_limit(@assignment, piece) }
+  }
   // A file is cut only if it's too large for every drive.
   claim every id, entry in @assignment.tree.entries {
     if entry.kind is :file(_) and @assignment.pieces[id].size > 1 {
       every drive in @assignment.drives {
-        not fits_alone(@assignment.tree, id, drive, @assignment.index_room)
+        allowances.is_too_large(@assignment.tree, id, drive, @assignment.index_room)
       }
     }
   }
@@ -47,8 +54,61 @@ spec fn appears_on(assignment: Assignment, id: Int, drive: Int) -> Bool {
   0 <= id < assignment.pieces.size and any piece in assignment.pieces[id] { piece.drive == drive }
 }
 
-spec fn planned_load(assignment: Assignment, drive: DriveId) -> Int {
-  range_list(0, assignment.pieces.size).sum(id => entry_load(assignment, id, drive))
+spec fn is_within_limit(assignment: Assignment, piece: Piece) -> Bool {
+  assignment.drives.get(piece.drive) is some(drive) and piece.size <= drive.max_file
+}
+
+spec fn planned_load(assignment: Assignment, drive: Int) -> Int {
+  range_list(0, assignment.pieces.size).sum(id => planned_room(assignment, id, drive))
+}
+
+spec fn planned_room(assignment: Assignment, id: Int, drive_id: Int) -> Int {
+  pieces = assignment.pieces.get(id) else return 0
+  drive = assignment.drives.get(drive_id) else return 0
+  pieces.sum(piece => if piece.drive == drive_id {
+    allowances.room(assignment.tree, id, piece.size, drive, assignment.index_room)
+  } else {
+    0
+  })
+}
+
+// Whatever the allowances are, a drive that has anything on it can hold its bytes and the index.
+pub proof fn bytes_fit(plan: Plan, id: EntryId, drive: DriveId) {
+  require appears_on(plan.assignment, id, drive)
+  claim drive < plan.assignment.drives.size
+    and plan.assignment.index_room + file_bytes(plan.assignment, drive)
+      <= plan.assignment.drives[drive].capacity
+
+  assignment = plan.assignment
+  root_appears(plan, id, drive)
+  room_covers_bytes(assignment, 0, drive)
+  prove every other in 1..assignment.pieces.size {
+    bytes_on(assignment, other, drive) <= planned_room(assignment, other, drive)
+  } by {
+    room_covers_bytes(assignment, other, drive)
+  }
+
+  rest = range_list(1, assignment.pieces.size)
+  sum_le(
+    rest,
+    other => bytes_on(assignment, other, drive),
+    other => planned_room(assignment, other, drive),
+  )
+  prove planned_load(assignment, drive)
+    == planned_room(assignment, 0, drive)
+      + rest.sum(other => planned_room(assignment, other, drive))
+  prove drive < assignment.drives.size
+    and planned_load(assignment, drive) <= assignment.drives[drive].capacity
+}
+
+spec fn file_bytes(assignment: Assignment, drive: Int) -> Int {
+  range_list(1, assignment.pieces.size).sum(id => bytes_on(assignment, id, drive))
+}
+
+spec fn bytes_on(assignment: Assignment, id: Int, drive: Int) -> Int {
+  pieces = assignment.pieces.get(id) else return 0
+  if assignment.tree.entries.get(id)?.kind is not :file(_) { return 0 }
+  pieces.sum(piece => if piece.drive == drive { piece.size } else { 0 })
 }
 
 // Returns none if the assignment breaks a rule.
@@ -91,7 +151,9 @@ fn is_tiling(pieces: [Piece], size: Size) -> Bool {
 // above each file.
 fn Assignment.is_storable(self, id: EntryId) -> Bool {
   claim if result {
-    every piece in @pieces[id] { appears_on(self, @tree.entries[id].parent, piece.drive) }
+    every piece in @pieces[id] {
+      appears_on(self, @tree.entries[id].parent, piece.drive) and is_within_limit(self, piece)
+    }
   }
 
   entry = @tree.entries[id]
@@ -114,14 +176,28 @@ fn Assignment.is_cut_needlessly(self, id: EntryId) -> Bool {
 
 // Returns whether a file would fit on the drive with only the index and the folders above it.
 pub fn fits_alone(tree: Tree, file: EntryId, drive: Drive, index_room: Size) -> Bool {
+  claim result == not allowances.is_too_large(tree, file, drive, index_room)
+
   size = tree.entries[file].size()
-  size <= drive.max_file
-    and tree.lineage(file).sum(id => cost(tree, id, tree.entries[id].size(), drive, index_room))
-      <= drive.capacity
+  var needed = cost(tree, file, size, drive, index_room), at = file
+  while at != 0 {
+    invariant at < tree.entries.size
+    invariant allowances.room_alone(tree, file, drive, index_room)
+      == needed
+        + allowances.room_alone(tree, at, drive, index_room)
+        - allowances.room(tree, at, allowances.size_of(tree, at), drive, index_room)
+
+    at = tree.entries[at].parent
+    needed += cost(tree, at, tree.entries[at].size(), drive, index_room)
+  }
+
+  size <= drive.max_file and needed <= drive.capacity
 }
 
 // Returns the room that a piece of this size takes. The root stands for the drive being in use.
 pub fn cost(tree: Tree, id: EntryId, size: Size, drive: Drive, index_room: Size) -> Int {
+  claim result == allowances.room(tree, id, size, drive, index_room)
+
   // Whatever the overheads, a file is never charged for less than its bytes in whole blocks.
   claim result > 0
   claim if id != 0 and tree.entries[id].kind is :file(_) {
@@ -139,11 +215,15 @@ pub fn cost(tree: Tree, id: EntryId, size: Size, drive: Drive, index_room: Size)
 }
 
 fn entry_load(assignment: Assignment, id: EntryId, drive: DriveId) -> Int {
-  assignment.pieces[id].sum(piece => if piece.drive == drive {
-    cost(assignment.tree, id, piece.size, assignment.drives[drive], assignment.index_room)
-  } else {
-    0
-  })
+  claim result == planned_room(assignment, id, drive)
+
+  var load = 0
+  for piece in assignment.pieces[id] {
+    if piece.drive != drive { continue }
+    load += cost(assignment.tree, id, piece.size, assignment.drives[drive], assignment.index_room)
+  }
+
+  load
 }
 
 // Returns the room that all of a drive's share takes, with the index.
