@@ -9,18 +9,45 @@ import ./tree { EntryId }
 // Gives a cut file its real name. Call it when every piece has arrived. If one has been damaged
 // since then, this returns its number instead, and it counts as missing again.
 pub fn assemble(folder: io.Folder, index: Index, file: EntryId) -> Size? {
-  // The name is given only after every piece has been read back and has matched its checksum.
-  claim before io.Folder.rename_new(_, _, _, _, _) {
-    every number, piece in index.plan.assignment.pieces[file] {
-      any ranges.checksum(_, offset, size) returned sum {
-        offset == piece.offset and size == piece.size and sum == index.checksums[file][number]
-      }
-    }
+  // What's named is the very file in which every piece has been read back and has matched.
+  claim before io.Folder.rename_new(place, from, to, _, into) {
+    place.name == folder.name
+      and into is none
+      and to == index.plan.assignment.tree.path(file)
+      and has_every_piece(folder.name_of(from), index, file)
   }
+
+  // It has nothing after those pieces, and would survive a power cut.
+  claim before io.Folder.rename_new(_, from, _, _, _) {
+    is_synced_at_size(folder.name_of(from), index.plan.assignment.tree.entries[file].size())
+  }
+
+  // Bytes that have matched stay as they are, since a file is only added to, or cut off after them.
+  claim before io.Folder.rename_new(_, _, _, _, _) {
+    keeps_summed_bytes(index.plan.assignment.tree.entries[file].size())
+  }
+
+  claim never uses files except [
+    files.read,
+    io.File.add,
+    io.File.resize,
+    io.File.sync,
+    io.File.close,
+    destinations.stamp,
+    io.Folder.open_to_write,
+    io.Folder.remove,
+    io.Folder.rename_new,
+  ]
 
   joined_path = destinations.joined_path(index, file)
   joined = folder.open_to_write(joined_path, mode: 0o600)
-  for number, piece in index.plan.assignment.pieces[file] {
+  pieces = index.plan.assignment.pieces[file]
+  for number, piece in pieces {
+    invariant keeps_summed_bytes(index.plan.assignment.tree.entries[file].size())
+    invariant every ranges.checksum(_, offset, size) returned _ {
+      every later in number..pieces.size { offset + size <= pieces[later].offset }
+    }
+
     piece_path = destinations.piece_path(index, PieceId { file, number })
     if folder.exists(piece_path) {
       append(joined, piece.offset, folder.open(piece_path), piece.size)
@@ -33,10 +60,40 @@ pub fn assemble(folder: io.Folder, index: Index, file: EntryId) -> Size? {
     if not is_intact { return number }
   }
 
+  // If an earlier run stopped here, the file may have been added to since.
+  joined.resize(index.plan.assignment.tree.entries[file].size())
   destinations.stamp(joined, index, file)
+  joined.sync()
   joined.close()
   folder.rename_new(joined_path, index.plan.assignment.tree.path(file))
   none
+}
+
+spec fn has_every_piece(name: Str, index: Index, file: EntryId) -> Bool {
+  every number, piece in index.plan.assignment.pieces[file] {
+    any ranges.checksum(summed, offset, size) returned sum {
+      summed.name == name
+        and offset == piece.offset
+        and size == piece.size
+        and sum == index.checksums[file][number]
+    }
+  }
+}
+
+spec fn is_synced_at_size(name: Str, size: Int) -> Bool {
+  (last io.File.resize(resized, end) returned _ and resized.name == name and end == size)
+    and (after io.File.resize returned _ { is_synced(name) })
+    and (after io.File.add returned _ { io.File.resize returned _ })
+}
+
+spec fn is_synced(name: Str) -> Bool {
+  any io.File.sync(synced) returned _ { synced.name == name }
+}
+
+spec fn keeps_summed_bytes(file_size: Int) -> Bool {
+  after ranges.checksum(_, offset, size) returned _ {
+    every io.File.resize(_, end) returned _ { end >= offset + size or end == file_size }
+  }
 }
 
 // Whatever an earlier run left past `offset` is dropped first, since it may not be on the disk.

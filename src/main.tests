@@ -417,6 +417,16 @@ test "a piece that's damaged while it waits is asked for again" with scenarios {
   })
 }
 
+test "a joined file that grew while it waited is named without the extra bytes" with scenarios {
+  with_drives(() => {
+    _ = run_command("join d1 --into out")
+    (work, _) = files_in("out")[0].cut('/')
+    write_file("out/{work}/7.joined", contents("video/film.mov", 60_000) + [0])
+    expect run_command("join d1 --into out") == complete
+    expect_tree(office)
+  })
+}
+
 test "status says what's needed, with no drive at hand" with scenarios {
   with_drives(() => {
     _ = run_command("join d3 d1 --into out")

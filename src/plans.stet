@@ -21,6 +21,7 @@ pub type Plan { pub readonly assignment: Assignment }
     covers_once(@assignment.pieces[id], allowances.size_of(@assignment.tree, id))
       and every piece in @assignment.pieces[id] { piece.drive < @assignment.drives.size }
   }
+  claim every pieces in @assignment.pieces { is_in_order(pieces) }
   // No drive's planned load exceeds its stated capacity.
   claim every id, drive in @assignment.drives { planned_load(@assignment, id) <= drive.capacity }
   // Wherever a piece is, its folder is too, and so is counted in that load.
@@ -43,6 +44,14 @@ pub type Plan { pub readonly assignment: Assignment }
 spec fn covers_once(pieces: [Piece], size: Int) -> Bool {
   every byte: Int {
     holders(pieces, byte) == if 0 <= byte < size { 1 } else { 0 }
+  }
+}
+
+pub spec fn is_in_order(pieces: [Piece]) -> Bool {
+  every later, piece in pieces {
+    every earlier in 0..later {
+      pieces[earlier].offset + pieces[earlier].size <= piece.offset
+    }
   }
 }
 
@@ -134,11 +143,12 @@ fn Assignment.is_whole(self, id: EntryId) -> Bool {
 
 // Returns whether the pieces follow each other, from a file's first byte to its last.
 fn is_tiling(pieces: [Piece], size: Size) -> Bool {
-  claim if result { covers_once(pieces, size) }
+  claim if result { covers_once(pieces, size) and is_in_order(pieces) }
 
   var end: Size = 0
   for at, piece in pieces {
-    invariant covers_once(pieces[..at], end)
+    invariant covers_once(pieces[..at], end) and is_in_order(pieces[..at])
+    invariant every done in pieces[..at] { done.offset + done.size <= end }
 
     if piece.offset != end or piece.size > size - end { return false }
     end += piece.size
