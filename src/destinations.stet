@@ -21,6 +21,12 @@ pub fn is_work_name(name: Str) -> Bool { name.starts_with(work_prefix) }
 
 pub fn piece_path(index: Index, id: PieceId) -> Text { "{work_name(index)}/{id.file}.{id.number}" }
 
+pub fn incoming_path(index: Index) -> Text { "{work_name(index)}/incoming" }
+
+pub fn draft_path(index: Index, id: PieceId) -> Text {
+  "{incoming_path(index)}/{id.file}.{id.number}"
+}
+
 pub fn joined_path(index: Index, file: EntryId) -> Text { "{work_name(index)}/{file}.joined" }
 
 // `is_present` says which entries are there under their real names.

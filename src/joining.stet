@@ -8,14 +8,11 @@ import ./cut_files
 import ./destinations { Progress }
 import ./drives { DriveId }
 import ./folders
-import ./indexes { Index, PieceId }
+import ./indexes { Index }
+import ./receiving
 import ./report
 import ./tree { Entry, EntryId }
-import ./volumes { BadPiece, Volume }
-
-// Copies are synced in batches, since a sync for each small file would take most of the time.
-const batch_files = 4096
-const batch_bytes = 256 << 20
+import ./volumes { Volume }
 
 pub data Outcome { needed: List<DriveId>, has_met_damage: Bool = false }
 
@@ -48,7 +45,7 @@ fn join_drive(volume: Volume, into: Path) -> Outcome {
   before = destinations.survey(folder, index, :size_and_time)
   make_folders_and_links(folder, index, before)
   wanted = index.pieces_on(volume.drive).filter(id => before.missing.has(id))
-  was_drive_damaged = receive(folder, volume, wanted)
+  was_drive_damaged = receiving.receive(folder, volume, wanted)
   folder.sync_tree()
   was_piece_damaged = assemble_ready_files(folder, index)
 
@@ -102,56 +99,6 @@ fn make_link(folder: io.Folder, path: Str, target: [u8]) {
     made = FileControl.any_link_in(target, parent.handle, system.raw_name_bytes(name))
     if made is :failed(reason) { fail reason }
   })
-}
-
-// Copies these pieces from a drive, and returns whether any was damaged.
-fn receive(folder: io.Folder, volume: Volume, wanted: [PieceId]) -> Bool {
-  index = volume.index
-  incoming = "{destinations.work_name(index)}/incoming"
-  folder.remove_tree(incoming)
-  folder.make_folders(incoming)
-
-  var batch = List<(Text, Text)>(), size = 0, has_met_damage = false
-  for id in wanted {
-    draft = "{incoming}/{id.file}.{id.number}"
-    copy_piece(volume, id, folder.create_new(draft, none, mode: 0o600)) catch BadPiece(bad) {
-      volume.log_bad_piece(id, bad)
-      folder.remove(draft, durable: false)
-      has_met_damage = true
-      continue
-    }
-
-    batch.push((draft, checked_path(index, id)))
-    size += index.piece(id).size
-    if batch.size == batch_files or size >= batch_bytes {
-      rename_when_durable(folder, batch)
-      (batch, size) = ([], 0)
-    }
-  }
-
-  rename_when_durable(folder, batch)
-  has_met_damage
-}
-
-// Returns where a piece goes once it has passed its checksum.
-fn checked_path(index: Index, id: PieceId) -> Text {
-  assignment = index.plan.assignment
-  if assignment.is_cut(id.file) {
-    destinations.piece_path(index, id)
-  } else {
-    assignment.tree.path(id.file)
-  }
-}
-
-fn copy_piece(volume: Volume, id: PieceId, take draft: io.File) {
-  volume.read_piece(id, chunk => draft.add(chunk))
-  destinations.stamp(draft, volume.index, id.file)
-  draft.close()
-}
-
-fn rename_when_durable(folder: io.Folder, moves: [(Text, Text)]) {
-  folder.sync_all(moves.map(((draft, _)) => copy draft))
-  for (draft, path) in moves { folder.rename_new(draft, path, durable: false) }
 }
 
 // Returns whether any piece had been damaged while it waited.
