@@ -14,7 +14,7 @@ pub fn assemble(folder: io.Folder, index: Index, file: EntryId) -> Size? {
     place.name == folder.name
       and into is none
       and to == index.plan.assignment.tree.path(file)
-      and has_every_piece(folder.name_of(from), index, file)
+      and ranges.has_every_piece(folder.name_of(from), index, file)
   }
 
   // It has nothing after those pieces, and would survive a power cut.
@@ -67,17 +67,6 @@ pub fn assemble(folder: io.Folder, index: Index, file: EntryId) -> Size? {
   joined.close()
   folder.rename_new(joined_path, index.plan.assignment.tree.path(file))
   none
-}
-
-spec fn has_every_piece(name: Str, index: Index, file: EntryId) -> Bool {
-  every number, piece in index.plan.assignment.pieces[file] {
-    any ranges.checksum(summed, offset, size) returned sum {
-      summed.name == name
-        and offset == piece.offset
-        and size == piece.size
-        and sum == index.checksums[file][number]
-    }
-  }
 }
 
 spec fn is_synced_at_size(name: Str, size: Int) -> Bool {

@@ -40,15 +40,52 @@ pub type Evidence = size_and_time | checksums
 pub data InTheWay { path: Text }
 
 pub fn survey(folder: io.Folder, index: Index, evidence: Evidence) -> Progress {
+  claim if succeeds {
+    result.is_present.size == index.plan.assignment.pieces.size
+      and result.is_present[0]
+      and every id in 1..result.is_present.size {
+        is_entry_judged(result.is_present, folder, index, id, evidence)
+      }
+  }
+
+  claim if succeeds {
+    every id: PieceId { is_piece_judged(result, folder, index, id) }
+  }
+
+  claim if succeeds {
+    every id in result.missing { index.is_piece(id) and not result.is_present[id.file] }
+  }
+
   assignment = index.plan.assignment
   var progress = Progress { is_present: [true], missing: Set() }
   for id in 1..assignment.pieces.size {
+    invariant progress.is_present.size == id and progress.is_present[0]
+    invariant every done in 1..id {
+      is_entry_judged(progress.is_present, folder, index, done, evidence)
+    }
+
+    invariant every piece: PieceId {
+      if piece.file < id {
+        is_piece_judged(progress, folder, index, piece)
+      } else {
+        not progress.missing.has(piece)
+      }
+    }
+
     entry = assignment.tree.entries[id]
     is_present = progress.is_present[entry.parent] and has_entry(folder, index, id, evidence)
     progress.is_present.push(is_present)
     if is_present or entry.kind is not :file(_) { continue }
 
     for number in 0..assignment.pieces[id].size {
+      invariant every piece: PieceId {
+        if piece.file < id or (piece.file == id and piece.number < number) {
+          is_piece_judged(progress, folder, index, piece)
+        } else {
+          not progress.missing.has(piece)
+        }
+      }
+
       piece = PieceId { file: id, number }
       if not (assignment.is_cut(id) and has_piece(folder, index, piece)) {
         progress.missing.add(piece)
@@ -59,6 +96,40 @@ pub fn survey(folder: io.Folder, index: Index, evidence: Evidence) -> Progress {
   progress
 }
 
+// An entry counts as present only if it was found, and as absent only if it or its folder wasn't.
+spec fn is_entry_judged(
+  is_present: [Bool],
+  folder: io.Folder,
+  index: Index,
+  id: Int,
+  evidence: Evidence,
+) -> Bool {
+  (not is_present[id] and not is_present[index.plan.assignment.tree.entries[id].parent])
+    or any has_entry(place, set, entry, by) returned found {
+      place.name == folder.name
+        and identical(set, index)
+        and entry == id
+        and by == evidence
+        and found == is_present[id]
+    }
+}
+
+// What's missing is just the pieces of absent files, apart from those that wait in the work folder.
+spec fn is_piece_judged(progress: Progress, folder: io.Folder, index: Index, id: PieceId) -> Bool {
+  if not index.is_piece(id) or progress.is_present[id.file] {
+    not progress.missing.has(id)
+  } else if index.plan.assignment.pieces[id.file].size == 1 {
+    progress.missing.has(id)
+  } else {
+    any has_piece(place, set, piece) returned found {
+      place.name == folder.name
+        and identical(set, index)
+        and piece == id
+        and found != progress.missing.has(id)
+    }
+  }
+}
+
 fn has_piece(folder: io.Folder, index: Index, id: PieceId) -> Bool {
   piece = index.piece(id)
   folder.exists(piece_path(index, id))
@@ -67,6 +138,17 @@ fn has_piece(folder: io.Folder, index: Index, id: PieceId) -> Bool {
 }
 
 fn has_entry(folder: io.Folder, index: Index, id: EntryId, evidence: Evidence) -> Bool {
+  claim if succeeds {
+    last io.Folder.stat(place, path) returned stat
+      and place.name == folder.name
+      and path == index.plan.assignment.tree.path(id)
+      and if stat is some(found) {
+        result and is_match(found, folder.name_of(path), index, id, evidence)
+      } else {
+        not result
+      }
+  }
+
   entry = index.plan.assignment.tree.entries[id]
   path = index.plan.assignment.tree.path(id)
   found = folder.stat(path) else return false
@@ -84,14 +166,43 @@ fn has_entry(folder: io.Folder, index: Index, id: EntryId, evidence: Evidence) -
   true
 }
 
+spec fn is_match(found: io.Stat, name: Str, index: Index, id: EntryId, evidence: Evidence) -> Bool {
+  entry = index.plan.assignment.tree.entries[id]
+  match entry.kind {
+    :folder => found.kind is :folder
+    :link(target) => found.kind is :link and file_details.link_target_in returned target
+    :file(size) => found.kind is :file
+      and found.size == size
+      and ((evidence is :size_and_time and found.modified == entry.modified)
+        or ranges.has_every_piece(name, index, id))
+  }
+}
+
 fn has_checksums(file: io.File, index: Index, id: EntryId) -> Bool {
-  index.plan.assignment.pieces[id].map(piece => ranges.checksum(file, piece.offset, piece.size))
-    == index.checksums[id]
+  claim if succeeds and result { ranges.has_every_piece(file.name, index, id) }
+
+  for number, piece in index.plan.assignment.pieces[id] {
+    if ranges.checksum(file, piece.offset, piece.size) != index.checksums[id][number] {
+      return false
+    }
+  }
+
+  true
 }
 
 // Returns the drives that have something that's missing, in order.
 pub fn Progress.needed_drives(self, index: Index) -> List<DriveId> {
+  proved require every id in @missing { index.is_piece(id) }
+  claim @lacks_just(index, result)
+  claim result.is_empty() == @missing.is_empty()
+
   Set.of(@missing.keys().map(id => index.piece(id).drive)).keys().sorted()
+}
+
+pub spec fn Progress.lacks_just(self, index: Index, drives: [DriveId]) -> Bool {
+  every drive: DriveId {
+    drives.has(drive) == any id in @missing { index.is_piece_on(id, drive) }
+  }
 }
 
 pub fn Progress.is_complete(self) -> Bool { @is_present.all(is_present => is_present) }

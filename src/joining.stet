@@ -16,10 +16,23 @@ import ./volumes { Volume }
 
 pub data Outcome { needed: List<DriveId>, has_met_damage: Bool = false }
 
+// By the latest look at the destination, these are just the drives with something missing. There
+// are none only if every file, folder and link is there.
+pub spec fn is_still_needed(drives: [DriveId]) -> Bool {
+  last destinations.survey(_, index, _) returned progress
+    and drives.is_empty() == (every is_present in progress.is_present { is_present })
+    and progress.lacks_just(index, drives)
+}
+
 // Takes what's still needed from each drive in turn, and stops once the tree is complete.
 pub fn join(mounts: [Path], into: Path) -> Outcome {
+  proved require mounts.size > 0
+  claim if succeeds { is_still_needed(result.needed) }
+
   var outcome = Outcome { needed: [] }
-  for mount in mounts {
+  for at, mount in mounts {
+    invariant if at > 0 { is_still_needed(outcome.needed) }
+
     latest = join_drive(volumes.open(io.Folder.open_to_read(mount)), into)
     if latest.needed.is_empty() { return latest }
     outcome = Outcome { ..latest, has_met_damage: outcome.has_met_damage or latest.has_met_damage }
@@ -29,6 +42,13 @@ pub fn join(mounts: [Path], into: Path) -> Outcome {
 }
 
 fn join_drive(volume: Volume, into: Path) -> Outcome {
+  claim if succeeds { is_still_needed(result.needed) }
+  claim before destinations.survey(place, index, _) {
+    identical(index, volume.index) and any io.Folder.open_to_edit(path) returned opened {
+      path == into and opened.name == place.name
+    }
+  }
+
   index = volume.index
   file_details.make_folder(into, 0o700) catch io.Error { reason: :exists, .. } {
     io.sync_parent(into)
@@ -62,6 +82,11 @@ fn join_drive(volume: Volume, into: Path) -> Outcome {
 
 // A folder that has files, and no work folder, is accepted only if it's the finished tree.
 fn confirm_complete(folder: io.Folder, index: Index, names: [Text]) -> Outcome {
+  claim if succeeds { is_still_needed(result.needed) }
+
+  // This folder didn't begin empty, so a file's size and time aren't enough.
+  claim before destinations.survey(_, _, evidence) { evidence is :checksums }
+
   entries = index.plan.assignment.tree.entries
   top_names = entries[1..].filter(entry => entry.parent == tree.root).map(entry => copy entry.name)
   if names.sorted() != top_names

@@ -59,6 +59,34 @@ fn parse_drives(descriptions: [Text]) -> List<Drive> {
 }
 
 // Returns the exit code.
+fn join(mounts: Mounts, options: JoinOptions) -> u8 {
+  // It says "complete" only when nothing is missing, and otherwise names just the drives needed.
+  claim before io.write_stdout(text) {
+    if text == "complete\n".bytes {
+      joining.is_still_needed([])
+    } else {
+      last report.needed(named) returned line
+        and text == line.bytes
+        and not named.is_empty()
+        and joining.is_still_needed(named)
+    }
+  }
+
+  claim if succeeds {
+    io.write_stdout.calls.size == 1 and (result == 0) == joining.is_still_needed([])
+  }
+
+  outcome = joining.join(mounts.map(mount => mount.path()), options.into.path())
+  if not outcome.needed.is_empty() {
+    io.write_stdout(report.needed(outcome.needed))
+    return if outcome.has_met_damage { 1 } else { incomplete }
+  }
+
+  io.write_stdout("complete\n")
+  0
+}
+
+// Returns the exit code.
 fn run(command: Command) -> u8 {
   match command {
     :plan(source, options) => {
@@ -82,15 +110,7 @@ fn run(command: Command) -> u8 {
       volume.check()
       io.write_stdout("drive {volume.drive + 1} of set {volume.index.set_name()} is intact\n")
     }
-    :join(mounts, options) => {
-      outcome = joining.join(mounts.map(mount => mount.path()), options.into.path())
-      if not outcome.needed.is_empty() {
-        io.write_stdout(report.needed(outcome.needed))
-        return if outcome.has_met_damage { 1 } else { incomplete }
-      }
-
-      io.write_stdout("complete\n")
-    }
+    :join(mounts, options) => return join(mounts, options)
     :status(folder) => {
       io.write_stdout(status.describe(folder.path()))
       return incomplete

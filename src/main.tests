@@ -2,6 +2,7 @@
 import file_details
 import random
 import sim
+import system
 import server/scenarios {
   CommandResult, check_all_or_nothing, check_concurrent, main_host, read_file, power_loss,
   read_file_bytes, remove_file, run_command, write_file,
@@ -286,6 +287,15 @@ fn needs(drives: Str) -> CommandResult {
   CommandResult { exit_code: 3, stdout: "still needs {drives}\n" }
 }
 
+fn needs_all(drives: [Int]) -> CommandResult {
+  numbers = drives.sorted().map(number => "{number}").join(", ")
+  match drives.size {
+    0 => complete
+    1 => needs("drive {numbers}")
+    else => needs("drives {numbers}")
+  }
+}
+
 fn expect_tree(files: [(Text, Size)]) {
   expect files_in("out") == files.map(((path, _)) => copy path).sorted()
   for (path, size) in files { expect read_file_bytes("out/{path}") == contents(path, size) }
@@ -417,6 +427,85 @@ test "a piece that's damaged while it waits is asked for again" with scenarios {
   })
 }
 
+test "a finished tree that has lost or changed anything isn't complete" with scenarios {
+  is_removed = each(true, false)
+  path = each("out/letters/ann.txt", "out/video/film.mov")
+  with_drives(() => {
+    expect run_command("join d1 d2 d3 --into out") == complete
+
+    // The damaged file keeps its size and its time.
+    modified = main_host().run_function(() => io.stat(system.any_path(path))?.modified)
+    if is_removed {
+      remove_file(path)
+    } else {
+      damage(path)
+      main_host().run_function(() => {
+        file_details.set_metadata(io.open_to_write(system.any_path(path)), modified: modified)
+      })
+    }
+
+    expect run_command("join d1 --into out") == refusal(
+      if is_removed {
+        `"out" isn't empty: name a new folder`
+      } else {
+        "{path} isn't what the set has there: move it away"
+      }
+    )
+  })
+}
+
+// What the office's drives hold, by the drive and the file that each part belongs to.
+table Part  | drive: Int | path: Str              | stored: Str {
+  accounts  | 1          | "accounts/2026/q1.csv" | "d1/spread/drive-1/accounts/2026/q1.csv"
+  letter    | 1          | "letters/ann.txt"      | "d1/spread/drive-1/letters/ann.txt"
+  beginning | 2          | "video/film.mov"       | first_piece
+  ending    | 3          | "video/film.mov"       | second_piece
+}
+
+type Number = Int where 1 <= it <= 3
+type Step = join(Number) | join_damaged(Part) | remove(Part)
+type Steps = List<Step> where it.size <= 8
+
+test "join asks for just the drives that a plain model says are needed" (steps: Steps)
+    with scenarios {
+  set_time_limit(300s)
+  with_drives(() => {
+    var missing = Part.all.list()
+    for step in steps + [:join(1), :join(2), :join(3)] {
+      (number, damaged): (Int, Part?) = match step {
+        :join(number) => (number, none)
+        :join_damaged(part) => (part.drive, some(part))
+        :remove(removed) => {
+          if missing.any(part => part.path == removed.path) { continue }
+          remove_file("out/{removed.path}")
+          missing.extend(Part.all.filter(part => part.path == removed.path))
+          continue
+        }
+      }
+
+      // Damaging a byte twice mends it.
+      if damaged is some(part) { damage(part.stored) }
+      result = run_command("join d{number} --into out")
+      if damaged is some(part) { damage(part.stored) }
+
+      missing.retain(part => part.drive != number or part == damaged)
+      for part in Part.all {
+        expect (read_file_bytes("out/{part.path}") is none)
+          == missing.any(other => other.path == part.path)
+      }
+
+      if missing.is_empty() {
+        expect result == complete
+        return expect_tree(office)
+      }
+
+      expected = needs_all(Set.of(missing.map(part => part.drive)).keys()).stdout
+      expect result.stdout == expected and run_command("status out").stdout.ends_with(expected)
+      expect result.exit_code == if damaged is some(part) and missing.has(part) { 1 } else { 3 }
+    }
+  })
+}
+
 test "a joined file that grew while it waited is named without the extra bytes" with scenarios {
   with_drives(() => {
     _ = run_command("join d1 --into out")
@@ -519,12 +608,7 @@ test "any tree comes back the same, from its drives in any order" (
     var rng = random.new(seed)
     rng.shuffle(edit waiting)
     while waiting.pop() is some(number) {
-      rest = waiting.sorted().map(other => "{other}").join(", ")
-      expect run_command("join d{number} --into out") == match waiting.size {
-        0 => complete
-        1 => needs("drive {rest}")
-        else => needs("drives {rest}")
-      }
+      expect run_command("join d{number} --into out") == needs_all(waiting)
     }
 
     expect_tree(files)

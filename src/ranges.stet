@@ -1,7 +1,8 @@
 // Reads ranges of open files a chunk at a time. A file that ends too soon gives another checksum.
 import io
 import sha256
-import ./indexes { Checksum }
+import ./indexes { Checksum, Index }
+import ./tree { EntryId }
 
 // Passes the range's bytes to `add`, and returns their checksum.
 pub fn read(file: io.File, offset: Size, size: Size, add: fn([u8]) fails io.Error) -> Checksum {
@@ -16,4 +17,16 @@ pub fn read(file: io.File, offset: Size, size: Size, add: fn([u8]) fails io.Erro
 
 pub fn checksum(file: io.File, offset: Size, size: Size) -> Checksum {
   read(file, offset, size, _ => {})
+}
+
+// Each piece's range has been read from the file with this name, and has matched its checksum.
+pub spec fn has_every_piece(name: Str, index: Index, file: EntryId) -> Bool {
+  every number, piece in index.plan.assignment.pieces[file] {
+    any checksum(summed, offset, size) returned sum {
+      summed.name == name
+        and offset == piece.offset
+        and size == piece.size
+        and sum == index.checksums[file][number]
+    }
+  }
 }

@@ -7,6 +7,15 @@ import ./report
 
 // Describes a reassembly that's under way.
 pub fn describe(into: Path) -> Text {
+  claim before report.needed(drives) {
+    last destinations.survey(_, index, _) returned progress and progress.lacks_just(index, drives)
+  }
+
+  claim if succeeds {
+    last destinations.survey returned progress
+      and (progress.missing.is_empty() or report.needed called)
+  }
+
   folder = io.Folder.open_to_read(into)
   _lock = folder.lock(shared: true)
   for name in folder.list_names() {
