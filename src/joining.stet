@@ -49,6 +49,36 @@ fn join_drive(volume: Volume, into: Path) -> Outcome {
     }
   }
 
+  // Files are written and removed only in the work folder. Nothing else that it calls replaces one.
+  claim before io.Folder.save(_, path, _, _, _) { is_work(volume.index, path) }
+  claim before io.Folder.create_new(_, path, _, _, _) { is_work(volume.index, path) }
+  claim before io.Folder.open_to_write(_, path, _, _, _) { is_work(volume.index, path) }
+  claim before io.Folder.remove(_, path, _) { is_work(volume.index, path) }
+  claim before io.Folder.remove_tree(_, path, _) { is_work(volume.index, path) }
+  claim never uses files except [
+    files.read,
+    io.Folder.save,
+    io.Folder.create_new,
+    io.Folder.open_to_write,
+    io.Folder.remove,
+    io.Folder.remove_tree,
+    io.Folder.rename_new,
+    io.Folder.open_to_edit,
+    io.Folder.lock,
+    io.Folder.make_folders,
+    io.Folder.sync,
+    io.Folder.sync_all,
+    io.Folder.sync_tree,
+    io.File.add,
+    io.File.resize,
+    io.File.sync,
+    io.File.close,
+    io.sync_parent,
+    file_details.make_folder,
+    file_details.set_metadata,
+    FileControl.any_link_in,
+  ]
+
   index = volume.index
   file_details.make_folder(into, 0o700) catch io.Error { reason: :exists, .. } {
     io.sync_parent(into)
@@ -79,6 +109,8 @@ fn join_drive(volume: Volume, into: Path) -> Outcome {
 
   Outcome { needed, has_met_damage: was_drive_damaged or was_piece_damaged }
 }
+
+spec fn is_work(index: Index, path: Str) -> Bool { path.starts_with(destinations.work_name(index)) }
 
 // A folder that has files, and no work folder, is accepted only if it's the finished tree.
 fn confirm_complete(folder: io.Folder, index: Index, names: [Text]) -> Outcome {

@@ -2,15 +2,33 @@
 import cli
 import error
 import io
+import ./cut_files
 import ./drives { Drive }
 import ./destinations { InTheWay }
 import ./indexes
 import ./joining
 import ./planning
+import ./receiving
 import ./report
 import ./status
 import ./volumes
 import ./writing
+
+// Only these change the disk, and each has claims that say what it may replace or remove.
+claim never uses files except [
+  files.read,
+  io.Folder.lock,
+  planning.plan_folder,
+  writing.write_drive,
+  joining.join_drive,
+]
+
+// A name is given only by the steps whose claims say when it may be.
+claim never uses io.Folder.rename_new except [
+  receiving.receive,
+  cut_files.assemble,
+  writing.write_drive,
+]
 
 // Divides a tree among small drives, and reassembles it from them in any order.
 type Command =

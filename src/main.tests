@@ -363,6 +363,27 @@ test "join doesn't overwrite a file of mine, or take it for the set's" with scen
   })
 }
 
+test "a file of mine that appears during a join is kept, whenever it appears" with scenarios {
+  set_time_limit(300s)
+  with_drives(() => {
+    _ = run_command("join d1 d2 --into out")
+    operation = each(1..=300)
+    (_, was_free) = sim.pause_at_file_operation(
+      operation,
+      1m,
+      () => run_command("join d3 --into out"),
+      _ => {
+        is_free = read_file_bytes("out/video/film.mov") is none
+        if is_free { write_file("out/video/film.mov", "mine") }
+        is_free
+      },
+    )
+
+    if operation == 300 { expect was_free != true }  // So no operation was left out.
+    if was_free == true { expect read_file("out/video/film.mov") == "mine" }
+  })
+}
+
 test "a drive of another set is refused" with scenarios {
   with_uncut_drives(() => {
     _ = run_command("join d1 --into out")

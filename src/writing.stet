@@ -12,6 +12,24 @@ import ./stored_names { StoredNames }
 import ./volumes
 
 pub fn write_drive(index: Index, drive: DriveId, source_path: Path, mount: Path) {
+  // It replaces and removes nothing but its own unfinished folder.
+  claim before io.Folder.save(_, path, _, _, _) { path.starts_with(draft_name(index)) }
+  claim before io.Folder.remove_tree(_, path, _) { path == draft_name(index) }
+  claim never uses files except [
+    files.read,
+    io.Folder.save,
+    io.Folder.create_new,
+    io.Folder.remove_tree,
+    io.Folder.rename_new,
+    io.Folder.open_to_edit,
+    io.Folder.lock,
+    io.Folder.make_folders,
+    io.Folder.sync,
+    io.Folder.sync_tree,
+    io.File.add,
+    io.File.close,
+  ]
+
   if not index.drives_in_use().has(drive) {
     fail error.other("the plan puts nothing on drive {drive + 1}")
   }
@@ -25,7 +43,7 @@ pub fn write_drive(index: Index, drive: DriveId, source_path: Path, mount: Path)
   _lock = to.lock()
   if to.exists(volumes.top_name) { return confirm_written(index, drive, to) }
 
-  draft = "spread-unfinished-{index.set_name()}"
+  draft = draft_name(index)
   to.remove_tree(draft)
   check_free_space(to, index.plan.assignment.load(drive))
   write_draft(index, drive, from, to, draft) catch failure {
@@ -35,6 +53,8 @@ pub fn write_drive(index: Index, drive: DriveId, source_path: Path, mount: Path)
 
   to.rename_new(draft, volumes.top_name)
 }
+
+fn draft_name(index: Index) -> Text { "spread-unfinished-{index.set_name()}" }
 
 // Writing a drive again only checks it. A drive that holds something else is never overwritten.
 fn confirm_written(index: Index, drive: DriveId, mount: io.Folder) {
