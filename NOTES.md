@@ -21,6 +21,8 @@
 
 ## Other rules
 - Packing is a search with a limit, so a very tight set may be refused though some packing exists.
+- A folder that would fit on an empty drive is split only if a search finds no packing that keeps
+  every such folder whole. That search has a limit too, which a large, tight set can reach.
 - A drive that isn't needed is listed as unused, and gets no index.
 - The allowances are generous: 256 bytes for a name and 4 more for each of its bytes, and a block for
   a folder on each drive that has some of it.

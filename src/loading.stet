@@ -52,7 +52,7 @@ pub fn Loading.put_whole(edit self, file: EntryId, drive: DriveId) -> List<Entry
   added
 }
 
-// Undoes the latest `put_whole`.
+// Undoes the latest calls of `put_whole`.
 pub fn Loading.take_back(edit self, added: [EntryId]) {
   for id in added {
     piece = @assignment.pieces[id].pop() else panic("the entry wasn't placed")

@@ -1,8 +1,9 @@
-// Chooses a drive for everything. Branches are placed largest first, whole if they fit and split
-// into their children if they don't. Files that have to be cut come last, and fill what's left.
+// Chooses a drive for everything. It first searches for a packing that splits only the folders that
+// are too large for every drive. Files that have to be cut come last, and fill what's left.
 //
-// That can leave a large file with nowhere to go, since it may not be cut. The planner then starts
-// again, and seats the large files before the branches, more of them each time.
+// Failing that, branches are placed largest first, whole if they fit and split into their children
+// if they don't. That can leave a large file with nowhere to go, since it may not be cut. The
+// planner then starts again, and seats the large files before the branches, more of them each time.
 import ./drives { Drive, DriveId }
 import ./loading { Loading }
 import ./plans { Piece, Plan }
@@ -32,10 +33,47 @@ pub fn plan(tree: Tree, drives: [Drive], index_room: Size) -> Plan {
 
 // Both lists of files are in order of size, largest first.
 fn arrange(empty: Loading, whole: [EntryId], oversized: [EntryId]) -> Loading {
+  branches = Branches(empty.assignment.tree, empty.assignment.drives, whole)
+  keep_whole(empty, branches, oversized) catch NoRoom(_) {
+    split_as_needed(empty, branches, whole, oversized)
+  }
+}
+
+fn keep_whole(empty: Loading, branches: Branches, oversized: [EntryId]) -> Loading {
+  var loading = copy empty
+  seat(edit loading, branches, largest_that_fit(empty, branches))
+  place_last(edit loading, oversized)
+  loading
+}
+
+// Returns the branches that fit on an empty drive and aren't inside one that does, largest first.
+fn largest_that_fit(empty: Loading, branches: Branches) -> List<EntryId> {
+  if branches.children[tree.root].is_empty() { return [] }
+
+  var found = List<EntryId>(), waiting: List<EntryId> = [tree.root]
+  while waiting.pop() is some(branch) {
+    if branches.children[branch].is_empty()
+        or not drives_for_branch(empty, branches, branch).is_empty() {
+      found.push(branch)
+    } else {
+      waiting.extend(branches.children[branch])
+    }
+  }
+
+  costs = branches.costs[empty.assignment.drives[0].block]
+  found.sorted_by(branch => (-costs[branch], branch))
+}
+
+fn split_as_needed(
+  empty: Loading,
+  branches: Branches,
+  whole: [EntryId],
+  oversized: [EntryId],
+) -> Loading {
   var seated = 0
   loop {
     var loading = copy empty
-    seat_files(edit loading, whole[..seated])
+    seat(edit loading, branches, whole[..seated])
     place_rest(edit loading, whole[seated..], oversized) catch failure {
       if seated == whole.size { fail failure }
 
@@ -52,33 +90,40 @@ fn arrange(empty: Loading, whole: [EntryId], oversized: [EntryId]) -> Loading {
 fn place_rest(edit loading: Loading, whole: [EntryId], oversized: [EntryId]) {
   branches = Branches(loading.assignment.tree, loading.assignment.drives, whole)
   place_branches(edit loading, branches)
+  place_last(edit loading, oversized)
+}
+
+fn place_last(edit loading: Loading, oversized: [EntryId]) {
   for file in oversized { place_in_pieces(edit loading, file) }
   if loading.assignment.pieces[tree.root].is_empty() { place_index(edit loading) }
 }
 
-// Packing is NP-hard, so a search gives up after this many changes of mind.
+// Packing is NP-hard, so a search gives up once it has taken back this many files.
 const max_backtracks = 500_000
 
-// One file's place in a search: the rank of the drive that it's on, and how to take it off again.
-type Seat { rank: Size, added: List<EntryId> }
+// One branch's place in a search: the rank of the drive that it's on, and how to take it off again.
+type Seat { rank: Size, files: Size, added: List<EntryId> }
 
-// Puts each file on its best drive, and goes back on earlier choices when one has no room.
-fn seat_files(edit loading: Loading, files: [EntryId]) {
+// Puts each of these branches, which may be single files, whole on its best drive. It goes back on
+// earlier choices when one has no room.
+fn seat(edit loading: Loading, branches: Branches, wanted: [EntryId]) {
   var seats = List<Seat>(), rank: Size = 0, furthest = 0, backtracks = 0
-  while files.get(seats.size) is some(file) {
+  while wanted.get(seats.size) is some(branch) {
     furthest = max(furthest, seats.size)
-    size = loading.assignment.tree.entries[file].size()
-    if loading.drives_for_piece(file, size).get(rank) is some(drive) {
-      seats.push(Seat { rank, added: loading.put_whole(file, drive) })
+    if drives_for_branch(loading, branches, branch).get(rank) is some(drive) {
+      files = branches.files(branch)
+      var added = List<EntryId>()
+      for file in files { added.append(loading.put_whole(file, drive)) }
+      seats.push(Seat { rank, files: files.size, added })
       rank = 0
       continue
     }
 
-    if backtracks == max_backtracks { fail NoRoom { entry: files[furthest] } }
-    last = seats.pop() else fail NoRoom { entry: files[furthest] }
+    last = seats.pop() else fail NoRoom { entry: wanted[furthest] }
+    backtracks += last.files
+    if backtracks > max_backtracks { fail NoRoom { entry: wanted[furthest] } }
     loading.take_back(last.added)
     rank = last.rank + 1
-    backtracks += 1
   }
 }
 
@@ -152,7 +197,7 @@ fn place_branches(edit loading: Loading, branches: Branches) {
   var waiting = Heap<(Int, EntryId)>()
   waiting.push((0, tree.root), (a, b) => a < b)
   while waiting.pop((a, b) => a < b) is some((_, branch)) {
-    if drive_for_branch(loading, branches, branch) is some(drive) {
+    if drives_for_branch(loading, branches, branch).first() is some(drive) {
       for file in branches.files(branch) { _ = loading.put_whole(file, drive) }
       continue
     }
@@ -167,13 +212,11 @@ fn place_branches(edit loading: Loading, branches: Branches) {
   }
 }
 
-fn drive_for_branch(loading: Loading, branches: Branches, branch: EntryId) -> DriveId? {
-  loading
-    .drives_for(branch, drive => {
-      need = try branches.need(branch, drive)
-      if branch == tree.root { need + drive.base_cost(loading.assignment.index_room) } else { need }
-    })
-    .first()
+fn drives_for_branch(loading: Loading, branches: Branches, branch: EntryId) -> List<DriveId> {
+  loading.drives_for(branch, drive => {
+    need = try branches.need(branch, drive)
+    if branch == tree.root { need + drive.base_cost(loading.assignment.index_room) } else { need }
+  })
 }
 
 // Cuts a file into as few pieces as it can, by filling the largest space first.

@@ -1,3 +1,4 @@
+import random
 import ./samples { id_of, tree_of }
 
 const mb = 1_000_000
@@ -47,6 +48,19 @@ test "a packing is found even where the tightest fits lead nowhere" {
   sizes = [5, 4, 3, 3, 3, 2]
   planned = plan_in_mb(List.filled_by(6, n => ("{n}", sizes[n])), [10, 10])
   expect drives_of(planned, "0") != drives_of(planned, "1")
+}
+
+test "branches stay whole even where the tightest fits would split one" {
+  files: List<(Text, Int)> = [
+    ("a/1", 5),
+    ("b/1", 4),
+    ("c/1", 3),
+    ("d/1", 3),
+    ("e/1", 3),
+    ("f/1", 1),
+    ("f/2", 1),
+  ]
+  expect drives_of(plan_in_mb(files, [10, 10]), "f").size == 1
 }
 
 test "a hopeless search ends" {
@@ -128,5 +142,56 @@ test "a small set is planned whenever any packing exists" (
     _ = plan_in_mb(paths, capacities)
   } else {
     expect plan_in_mb(paths, capacities) fails NoRoom { .. }
+  }
+}
+
+// Each comes before those inside it.
+const folders: List<Text> = ["", "a/", "a/x/", "a/y/", "b/", "c/", "d/"]
+
+// Draws a set that nearly fills three drives, since that's where folders get split.
+fn tight_set(edit rng: random.Rng) -> (List<(Text, Int)>, List<Int>) {
+  files = List.filled_by(8, n => ("{folders[rng.below(folders.size)]}{n}", 1 + rng.below(5)))
+  total = files.sum(file => file.1) + rng.below(4)
+  first = max(5, total / 3 + rng.below(4))
+  second = total / 3 - rng.below(3)
+  (files, [first, second, total - first - second].filter(size => size > 0))
+}
+
+fn size_below(files: [(Text, Int)], folder: Str) -> Int {
+  files.sum(((path, size)) => if path.starts_with(folder) { size } else { 0 })
+}
+
+fn is_split(plan: Plan, files: [(Text, Int)], folder: Str) -> Bool {
+  Set.of(
+    files.filter(file => file.0.starts_with(folder)).flat_map(file => drives_of(plan, file.0))
+  ).size > 1
+}
+
+// Returns the sizes of the largest branches that would fit on a drive.
+fn branch_sizes(files: [(Text, Int)], largest: Int) -> List<Int> {
+  var sizes = Map<Text, Int>()
+  for (path, size) in files {
+    top = folders.first_where(
+      folder => path.starts_with(folder) and size_below(files, folder) <= largest
+    )
+    sizes.get_or_insert(top else path, 0) += size
+  }
+
+  sizes.values()
+}
+
+test "a folder that would fit on a drive is split only if no packing keeps all such whole" (
+  seed: u16,
+) {
+  var rng = random.new(seed)
+  for _ in 0..10 {
+    (files, capacities) = tight_set(edit rng)
+    largest = capacities.max() else panic("there's a drive")
+    if not can_be_packed(branch_sizes(files, largest), capacities) { continue }
+
+    planned = plan_in_mb(files, capacities)
+    for folder in folders {
+      expect is_split(planned, files, folder) == (size_below(files, folder) > largest)
+    }
   }
 }
