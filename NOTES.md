@@ -22,7 +22,8 @@
 ## Other rules
 - Packing is a search with a limit, so a very tight set may be refused though some packing exists.
 - A folder that would fit on an empty drive is split only if a search finds no packing that keeps
-  every such folder whole. That search has a limit too, which a large, tight set can reach.
+  every such folder whole. That search has a limit too, which a large, tight set can reach. Even
+  then, no folder is left split if one drive has room for the rest of it.
 - A drive that isn't needed is listed as unused, and gets no index.
 - The allowances are generous: 256 bytes for a name and 4 more for each of its bytes, and a block for
   a folder on each drive that has some of it.

@@ -60,6 +60,33 @@ pub fn Loading.take_back(edit self, added: [EntryId]) {
   }
 }
 
+// Returns the room that these entries take on each drive.
+pub fn Loading.room_held(self, entries: [EntryId]) -> List<Int> {
+  var held = List.filled(@free.size, 0)
+  for id in entries {
+    for piece in @assignment.pieces[id] { held[piece.drive] += @cost(id, piece.size, piece.drive) }
+  }
+
+  held
+}
+
+// Takes a branch off every drive, along with any folder above it that's left empty there. The
+// branch's entries begin with its top.
+pub fn Loading.remove(edit self, branch: [EntryId], children: [List<EntryId>]) {
+  for drive, held in @room_held(branch) { @free[drive] += held }
+  vacated = @assignment.pieces[branch[0]].map(piece => piece.drive)
+  for id in branch { @assignment.pieces[id].clear() }
+
+  above = @assignment.tree.lineage(branch[0])[1..]
+  for drive in vacated {
+    for folder in above {
+      if children[folder].any(child => @assignment.is_on(child, drive)) { break }
+      @assignment.pieces[folder].retain(piece => piece.drive != drive)
+      @free[drive] += @cost(folder, 0, drive)
+    }
+  }
+}
+
 // Returns the drives with room for an entry, best first. `need` gives the room that it would take
 // on a drive, or none if the drive can't store it. The drive that has the most of the entry's path
 // is best, and then the tightest fit, which leaves the large spaces for others.

@@ -532,6 +532,8 @@ test "a joined file that grew while it waited is named without the extra bytes" 
     _ = run_command("join d1 --into out")
     (work, _) = files_in("out")[0].cut('/')
     write_file("out/{work}/7.joined", contents("video/film.mov", 60_000) + [0])
+    expect run_command("status out").stdout
+      .ends_with("has every piece: join any drive again to finish\n")
     expect run_command("join d1 --into out") == complete
     expect_tree(office)
   })

@@ -4,6 +4,7 @@
 // Failing that, branches are placed largest first, whole if they fit and split into their children
 // if they don't. That can leave a large file with nowhere to go, since it may not be cut. The
 // planner then starts again, and seats the large files before the branches, more of them each time.
+// That scatters their folders, so last of all it gathers those that some drive has room for.
 import ./drives { Drive, DriveId }
 import ./loading { Loading }
 import ./plans { Piece, Plan }
@@ -83,6 +84,7 @@ fn split_as_needed(
       continue
     }
 
+    if seated > 0 { gather(edit loading, whole, oversized) }
     return loading
   }
 }
@@ -96,6 +98,36 @@ fn place_rest(edit loading: Loading, whole: [EntryId], oversized: [EntryId]) {
 fn place_last(edit loading: Loading, oversized: [EntryId]) {
   for file in oversized { place_in_pieces(edit loading, file) }
   if loading.assignment.pieces[tree.root].is_empty() { place_index(edit loading) }
+}
+
+// Moves split folders whole onto one drive, until no drive has room for any.
+fn gather(edit loading: Loading, whole: [EntryId], oversized: [EntryId]) {
+  // With its cut files, a folder needs more room than any drive has, and so stays where it is.
+  branches = Branches(loading.assignment.tree, loading.assignment.drives, whole + oversized)
+  loop {
+    var has_moved = false
+    for branch in 0..branches.children.size {
+      if loading.assignment.pieces[branch].size < 2 { continue }
+      drive = drive_to_gather_on(loading, branches, branch) else continue
+      loading.remove(branches.entries(branch), branches.children)
+      for file in branches.files(branch) { _ = loading.put_whole(file, drive) }
+      has_moved = true
+    }
+
+    if not has_moved { return }
+  }
+}
+
+fn drive_to_gather_on(loading: Loading, branches: Branches, branch: EntryId) -> DriveId? {
+  var held = List<Int>()
+  for id, drive in loading.assignment.drives {
+    need = branches.need(branch, drive, loading.assignment.index_room) else continue
+    if need > drive.capacity { continue }
+    if held.is_empty() { held = loading.room_held(branches.entries(branch)) }
+    if need <= loading.room_for(branch, id) + held[id] { return id }
+  }
+
+  none
 }
 
 // Packing is NP-hard, so a search gives up once it has taken back this many files.
@@ -176,18 +208,26 @@ fn Branches.new(tree: Tree, drives: [Drive], files: [EntryId]) -> Branches {
 }
 
 // Returns the room that a branch takes on a drive, or none if one of its files is over the drive's
-// limit. The root's leaves out the index.
-fn Branches.need(self, branch: EntryId, drive: Drive) -> Int? {
-  if @largest_file[branch] > drive.max_file { none } else { @costs[drive.block][branch] }
+// limit. The root's includes the index.
+fn Branches.need(self, branch: EntryId, drive: Drive, index_room: Size) -> Int? {
+  if @largest_file[branch] > drive.max_file { return none }
+
+  @costs[drive.block][branch] + if branch == tree.root { drive.base_cost(index_room) } else { 0 }
+}
+
+// Returns a branch's top, and then everything below it.
+fn Branches.entries(self, branch: EntryId) -> List<EntryId> {
+  var entries = List<EntryId>(), waiting: List<EntryId> = [branch]
+  while waiting.pop() is some(id) {
+    entries.push(id)
+    waiting.extend(@children[id])
+  }
+
+  entries
 }
 
 fn Branches.files(self, branch: EntryId) -> List<EntryId> {
-  var files = List<EntryId>(), waiting: List<EntryId> = [branch]
-  while waiting.pop() is some(id) {
-    if @children[id].is_empty() { files.push(id) } else { waiting.extend(@children[id]) }
-  }
-
-  files
+  @entries(branch).filter(id => @children[id].is_empty())
 }
 
 fn place_branches(edit loading: Loading, branches: Branches) {
@@ -213,10 +253,7 @@ fn place_branches(edit loading: Loading, branches: Branches) {
 }
 
 fn drives_for_branch(loading: Loading, branches: Branches, branch: EntryId) -> List<DriveId> {
-  loading.drives_for(branch, drive => {
-    need = try branches.need(branch, drive)
-    if branch == tree.root { need + drive.base_cost(loading.assignment.index_room) } else { need }
-  })
+  loading.drives_for(branch, drive => branches.need(branch, drive, loading.assignment.index_room))
 }
 
 // Cuts a file into as few pieces as it can, by filling the largest space first.

@@ -195,3 +195,47 @@ test "a folder that would fit on a drive is split only if no packing keeps all s
     }
   }
 }
+
+test "no drive has room for the rest of a folder that was split" (seed: u16) {
+  var rng = random.new(seed)
+  for _ in 0..10 {
+    (files, capacities) = tight_set(edit rng)
+    if not can_be_packed(files.map(file => file.1), capacities) { continue }
+
+    planned = plan_in_mb(files, capacities)
+    for folder in folders {
+      if not is_split(planned, files, folder) { continue }
+      for drive, capacity in capacities {
+        with_folder = files.filter(
+          ((path, _)) => path.starts_with(folder) or drives_of(planned, path) == [drive]
+        )
+        expect with_folder.sum(file => file.1) > capacity
+      }
+    }
+  }
+}
+
+// An index saves only the files' pieces, so a folder that's left on a drive with nothing in it
+// would make the load that's printed differ from the one that's read back.
+test "with cut files and mixed formats, a folder is on just the drives that have its files" (
+  seed: u16,
+) {
+  var rng = random.new(seed)
+  (files, capacities) = tight_set(edit rng)
+  tree = tree_of((files + [("a/big", 20)]).map(((path, size)) => (copy path, Size(size * mb))))
+  owned = (capacities + [7, 7, 7]).map(size => Drive {
+    capacity: size * mb + 200_000,
+    block: 512 << rng.below(6),
+    max_file: (3 + rng.below(8)) * mb,
+  })
+
+  assignment = (plan(tree, owned, 1000) catch NoRoom(_) { return }).assignment
+  for id, pieces in assignment.pieces {
+    if tree.entries[id].kind is not :folder { continue }
+    for piece in pieces {
+      expect any child in 1..tree.entries.size {
+        tree.entries[child].parent == id and assignment.is_on(child, piece.drive)
+      }
+    }
+  }
+}
