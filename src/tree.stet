@@ -21,8 +21,16 @@ pub fn Entry.size(self) -> Size {
 
 // The entries are sorted by parent and then by name, so no two have the same path.
 pub type Tree { pub readonly entries: List<Entry>, pub readonly total_size: Size }
-  claim @entries.size > 0
-  claim every id in 1..@entries.size { @entries[id].parent < id }
+  claim @entries.size > 0 and @entries[0].kind is :folder and @entries[0].parent == 0
+  // Everything is in an earlier folder, and never below a file or a link.
+  claim every id in 1..@entries.size {
+    @entries[id].parent < id and @entries[@entries[id].parent].kind is :folder
+  }
+  // No name leads out of its folder.
+  claim every id in 1..@entries.size {
+    name = @entries[id].name
+    name != "" and name != "." and name != ".." and not name.has('/')
+  }
 
 // Returns none unless the entries form a tree. They may come from a stranger's drive, so this is
 // what keeps a name from leading out of the destination.
