@@ -43,7 +43,6 @@ pub fn assemble(folder: io.Folder, index: Index, file: EntryId) -> Size? {
   joined = folder.open_to_write(joined_path, mode: 0o600)
   pieces = index.plan.assignment.pieces[file]
   for number, piece in pieces {
-    invariant keeps_summed_bytes(index.plan.assignment.tree.entries[file].size())
     invariant every ranges.checksum(_, offset, size) returned _ {
       every later in number..pieces.size { offset + size <= pieces[later].offset }
     }

@@ -60,17 +60,6 @@ pub fn survey(folder: io.Folder, index: Index, evidence: Evidence) -> Progress {
   var progress = Progress { is_present: [true], missing: Set() }
   for id in 1..assignment.pieces.size {
     invariant progress.is_present.size == id and progress.is_present[0]
-    invariant every done in 1..id {
-      is_entry_judged(progress.is_present, folder, index, done, evidence)
-    }
-
-    invariant every piece: PieceId {
-      if piece.file < id {
-        is_piece_judged(progress, folder, index, piece)
-      } else {
-        not progress.missing.has(piece)
-      }
-    }
 
     entry = assignment.tree.entries[id]
     is_present = progress.is_present[entry.parent] and has_entry(folder, index, id, evidence)

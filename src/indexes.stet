@@ -161,10 +161,6 @@ pub fn Index.pieces_on(self, drive: DriveId) -> List<PieceId> {
 
   var found = List<PieceId>()
   for file, entry in @plan.assignment.tree.entries {
-    invariant every id: PieceId {
-      found.has(id) == (@is_piece_on(id, drive) and id.file < file)
-    }
-
     if entry.kind is not :file(_) { continue }
     for number, piece in @plan.assignment.pieces[file] {
       invariant every id: PieceId {

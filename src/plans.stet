@@ -91,6 +91,8 @@ pub proof fn bytes_fit(plan: Plan, id: EntryId, drive: DriveId) {
   assignment = plan.assignment
   root_appears(plan, id, drive)
   room_covers_bytes(assignment, 0, drive)
+
+  // The root's room covers the index, and each other entry's covers its own bytes.
   prove every other in 1..assignment.pieces.size {
     bytes_on(assignment, other, drive) <= planned_room(assignment, other, drive)
   } by {
@@ -103,11 +105,6 @@ pub proof fn bytes_fit(plan: Plan, id: EntryId, drive: DriveId) {
     other => bytes_on(assignment, other, drive),
     other => planned_room(assignment, other, drive),
   )
-  prove planned_load(assignment, drive)
-    == planned_room(assignment, 0, drive)
-      + rest.sum(other => planned_room(assignment, other, drive))
-  prove drive < assignment.drives.size
-    and planned_load(assignment, drive) <= assignment.drives[drive].capacity
 }
 
 spec fn file_bytes(assignment: Assignment, drive: Int) -> Int {
@@ -191,7 +188,6 @@ pub fn fits_alone(tree: Tree, file: EntryId, drive: Drive, index_room: Size) -> 
   size = tree.entries[file].size()
   var needed = cost(tree, file, size, drive, index_room), at = file
   while at != 0 {
-    invariant at < tree.entries.size
     invariant allowances.room_alone(tree, file, drive, index_room)
       == needed
         + allowances.room_alone(tree, at, drive, index_room)

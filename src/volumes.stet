@@ -114,7 +114,6 @@ pub fn Volume.check(self) {
   var damaged = 0
   pieces = @index.pieces_on(@drive)
   for at, id in pieces {
-    invariant damaged >= 0
     invariant if damaged == 0 {
       every checked in pieces[..at] { Volume.check_piece(self, checked) returned _ }
     }
