@@ -106,6 +106,11 @@ fn join(mounts: Mounts, options: JoinOptions) -> u8 {
 
 // Returns the exit code.
 fn run(command: Command) -> u8 {
+  claim if succeeds and command is :check(_) { volumes.Volume.check returned _ }
+  claim if succeeds and command is :join(_, _) {
+    join returned result and io.write_stdout.calls.size == 1
+  }
+
   match command {
     :plan(source, options) => {
       plan = planning.plan_folder(source.path(), parse_drives(options.drives), options.out?.path())
