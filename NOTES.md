@@ -26,7 +26,8 @@
   then, no folder is left split if one drive has room for the rest of it.
 - A drive that isn't needed is listed as unused, and gets no index.
 - The allowances are generous: 256 bytes for a name and 4 more for each of its bytes, and a block for
-  a folder on each drive that has some of it.
+  a folder on each drive that has some of it. Each drive in use is also charged for the index as a
+  file, and for the two folders that hold it and the tree.
 - Permissions, modification times, empty folders and symbolic links come back. Owners, set-id and
   sticky bits, ACLs and extended attributes don't. Hard links come back as separate files, and sparse
   files are filled in.
