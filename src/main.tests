@@ -683,3 +683,43 @@ test "a drive's damaged index can be replaced with another drive's" with scenari
     expect run_command("join d2 d1 d3 --into out") == complete
   })
 }
+
+// Runs a scene with these modes in a tree that an administrator has shipped on one drive. The
+// scene's user is an ordinary one, whom a mode can lock out.
+fn with_modes(folder_mode: Int, file_mode: Int, scene: fn()) {
+  with_source([("a", 10), ("b/c", 10)], () => {
+    main_host().edit_disk((edit disk) => disk.ignores_modes = true)
+    main_host().run_function(() => {
+      file_details.chmod("src/b/c", file_mode)
+      file_details.chmod("src/b", folder_mode)
+    })
+
+    write_file("d1/mine", "keep")
+    expect run_command("plan src -d 1MB --out plan").exit_code == 0
+    expect run_command(write_command(1)).exit_code == 0
+    main_host().edit_disk((edit disk) => disk.ignores_modes = false)
+    scene()
+  })
+}
+
+// Returns whether the join was killed, and left a reassembly under way.
+fn kill_join_at(operation: Int) -> Bool {
+  _ = sim.pause_at_file_operation(
+    operation,
+    1m,
+    () => run_command("join d1 --into out"),
+    process => sim.kill(process),
+  )
+
+  files_in("out").any(path => path.starts_with(".spread-"))
+}
+
+test "a join that's killed after locking a folder carries on" with scenarios {
+  set_time_limit(300s)
+  with_modes(0o000, 0o644, () => {
+    operation = each(1..=300)
+    is_under_way = kill_join_at(operation)
+    if operation == 300 { expect not is_under_way }  // So no operation was left out.
+    if is_under_way { expect run_command("join d1 --into out") == complete }
+  })
+}
