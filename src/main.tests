@@ -723,3 +723,27 @@ test "a join that's killed after locking a folder carries on" with scenarios {
     if is_under_way { expect run_command("join d1 --into out") == complete }
   })
 }
+
+type Mode = Int where 0 <= it <= 0o777
+
+test "no permissions that a join has set can keep it from finishing" (
+  folder_mode: Mode,
+  file_mode: Mode,
+  is_file_lost: Bool,
+) with scenarios {
+  with_modes(folder_mode, file_mode, () => {
+    expect run_command("join d1 --into out") == complete
+
+    // With its work folder back, it's as if the join had stopped just after setting every mode.
+    main_host().edit_disk((edit disk) => disk.ignores_modes = true)
+    set = run_command("show plan").stdout.lines()[0].trim_prefix("set ")
+    write_file("out/.spread-{set}/index", read_file_bytes("plan") else [])
+    if is_file_lost { remove_file("out/b/c") }
+    main_host().edit_disk((edit disk) => disk.ignores_modes = false)
+    expect run_command("join d1 --into out") == complete
+
+    main_host().edit_disk((edit disk) => disk.ignores_modes = true)
+    expect_tree([("a", 10), ("b/c", 10)])
+    expect mode_of("out/b") == folder_mode and mode_of("out/b/c") == file_mode
+  })
+}
