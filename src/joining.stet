@@ -92,6 +92,7 @@ fn join_drive(volume: Volume, into: Path) -> Outcome {
 
   folder.make_folders(work, mode: 0o700)
   folder.save("{work}/index", index.encoded)
+  unlock_entries(folder, index)
   before = destinations.survey(folder, index, :size_and_time)
   make_folders_and_links(folder, index, before)
   wanted = index.pieces_on(volume.drive).filter(id => before.missing.has(id))
@@ -135,6 +136,28 @@ fn confirm_complete(folder: io.Folder, index: Index, names: [Text]) -> Outcome {
   // A run may have stopped just before this, its last step.
   restore_root(folder, index)
   Outcome { needed: [] }
+}
+
+// A run that stopped in `finish` may have left modes that keep even their owner out.
+fn unlock_entries(folder: io.Folder, index: Index) {
+  tree = index.plan.assignment.tree
+  for id in 1..tree.entries.size {
+    entry = tree.entries[id]
+    needed = match entry.kind {
+      :folder => 0o700
+      :file(_) => 0o400
+      :link(_) => continue
+    }
+
+    if (entry.mode & needed) == needed { continue }
+
+    // If a link is in a folder's place, the survey will name it.
+    path = tree.path(id)
+    found = file_details.metadata_in(folder, path) catch io.Error { reason: :link, .. } { none }
+    if found is some(metadata) and (metadata.mode & 0o777) == entry.mode {
+      _ = destinations.is_allowed(() => file_details.set_metadata(folder, path, needed))
+    }
+  }
 }
 
 // Folders stay private, and writable, until the tree is complete.
