@@ -172,6 +172,19 @@ fn damage(path: Str) {
   write_file(path, bytes)
 }
 
+fn set_time(path: Str, modified: system.FileTime?) {
+  main_host().run_function(() => {
+    file_details.set_metadata(io.open_to_write(system.any_path(path)), modified: modified)
+  })
+}
+
+// The file keeps its size and its time.
+fn damage_in_place(path: Str) {
+  modified = main_host().run_function(() => io.stat(system.any_path(path))?.modified)
+  damage(path)
+  set_time(path, modified)
+}
+
 const first_piece = "d2/spread/drive-2/video/film.mov~7.part1"
 const second_piece = "d3/spread/drive-3/video/film.mov~7.part2"
 
@@ -454,17 +467,7 @@ test "a finished tree that has lost or changed anything isn't complete" with sce
   with_drives(() => {
     expect run_command("join d1 d2 d3 --into out") == complete
 
-    // The damaged file keeps its size and its time.
-    modified = main_host().run_function(() => io.stat(system.any_path(path))?.modified)
-    if is_removed {
-      remove_file(path)
-    } else {
-      damage(path)
-      main_host().run_function(() => {
-        file_details.set_metadata(io.open_to_write(system.any_path(path)), modified: modified)
-      })
-    }
-
+    if is_removed { remove_file(path) } else { damage_in_place(path) }
     expect run_command("join d1 --into out") == refusal(
       if is_removed {
         `"out" isn't empty: name a new folder`
@@ -745,5 +748,35 @@ test "no permissions that a join has set can keep it from finishing" (
     main_host().edit_disk((edit disk) => disk.ignores_modes = true)
     expect_tree([("a", 10), ("b/c", 10)])
     expect mode_of("out/b") == folder_mode and mode_of("out/b/c") == file_mode
+  })
+}
+
+test "on a disk that ignores case, a file doesn't pass for its twin" with scenarios {
+  with_source([("Report", 20_000), ("report", 20_000)], () => {
+    for path in ["src/Report", "src/report"] { set_time(path, system.FileTime.from_seconds(1)) }
+    expect run_command("plan src {three_drives} --out plan").exit_code == 0
+    for number in 1..=2 {
+      write_file("d{number}/mine", "keep")
+      expect run_command(write_command(number)).exit_code == 0
+    }
+
+    main_host().edit_disk((edit disk) => disk.ignores_case = true)
+    expect run_command("join d1 d2 --into out")
+      == refusal("out/report isn't what the set has there: move it away")
+  })
+}
+
+test "a file that's damaged after it arrived keeps the tree from being complete" with scenarios {
+  path = "out/letters/ann.txt"
+  with_drives(() => {
+    _ = run_command("join d1 d2 --into out")
+    damage_in_place(path)
+    expect run_command("join d3 --into out")
+      == refusal("{path} isn't what the set has there: move it away")
+
+    remove_file(path)
+    expect run_command("join d3 --into out") == needs("drive 1")
+    expect run_command("join d1 --into out") == complete
+    expect_tree(office)
   })
 }
