@@ -32,8 +32,8 @@ pub fn joined_path(index: Index, file: EntryId) -> Text { "{work_name(index)}/{f
 // `is_present` says which entries are there under their real names.
 pub data Progress { is_present: List<Bool>, missing: Set<PieceId> }
 
-// How to tell that a file is the set's. Its size and time will do only in a folder that began
-// empty.
+// How to tell that a file is the set's. Its size and time will do only to say which drives are
+// still needed, in a folder that began empty.
 pub type Evidence = size_and_time | checksums
 
 // Something else has the name that an entry needs.

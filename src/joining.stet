@@ -101,7 +101,9 @@ fn join_drive(volume: Volume, into: Path) -> Outcome {
   folder.sync_tree()
   was_piece_damaged = assemble_ready_files(folder, index)
 
-  after = destinations.survey(folder, index, :size_and_time)
+  // Once the tree is called complete, the drives may be wiped. So every file is read back first.
+  var after = destinations.survey(folder, index, :size_and_time)
+  if after.missing.is_empty() { after = destinations.survey(folder, index, :checksums) }
   needed = after.needed_drives(index)
   if needed.is_empty() {
     // Someone may have removed a folder or a link during this run.
