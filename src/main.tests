@@ -780,3 +780,24 @@ test "a file that's damaged after it arrived keeps the tree from being complete"
     expect_tree(office)
   })
 }
+
+// Ships the office with whatever else is in src, and asks for the status after each drive.
+fn expect_status_to_agree_with_join() {
+  expect run_command("plan src {three_drives} --out outer.plan").exit_code == 0
+  heading = run_command("show outer.plan").stdout.lines()[0]
+  for number in 1..=3 {
+    expect run_command("write outer.plan {number} --from src --to d{number}").exit_code == 0
+    joined = run_command("join d{number} --into out{number}")
+    described = run_command("status out{number}")
+    expect joined.exit_code == 3 and described.exit_code == 3
+    expect described.stdout.lines()[0] == heading and described.stdout.ends_with(joined.stdout)
+  }
+}
+
+test "status isn't misled by another set's work folder that was shipped in the tree"
+    with scenarios {
+  with_plan(() => {
+    write_file("src/.spread-0000000000000000/index", read_file_bytes("plan") else [])
+    expect_status_to_agree_with_join()
+  })
+}
