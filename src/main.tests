@@ -801,3 +801,29 @@ test "status isn't misled by another set's work folder that was shipped in the t
     expect_status_to_agree_with_join()
   })
 }
+
+type Lookalike = absent | file | link | other_set | other_file | other_folder
+
+test "nothing in the tree passes for the work folder" with scenarios {
+  set_time_limit(300s)
+
+  // One name sorts before the work folder's, and one after it.
+  lookalikes = [("0", each(Lookalike.all)), ("f", each(Lookalike.all))]
+  with_plan(() => {
+    for (digit, lookalike) in lookalikes {
+      path = "src/.spread-{digit.repeat(16)}"
+      match lookalike {
+        :absent => {}
+        :file => write_file(path, "mine")
+        :link => main_host().run_function(() => {
+          file_details.make_symlink("/here/src/letters", system.any_path(path))
+        })
+        :other_set => write_file("{path}/index", read_file_bytes("plan") else [])
+        :other_file => write_file("{path}/index", "mine")
+        :other_folder => write_file("{path}/index/mine", "mine")
+      }
+    }
+
+    expect_status_to_agree_with_join()
+  })
+}
