@@ -123,9 +123,7 @@ fn confirm_complete(folder: io.Folder, index: Index, names: [Text]) -> Outcome {
   // This folder didn't begin empty, so a file's size and time aren't enough.
   claim before destinations.survey(_, _, evidence) { evidence is :checksums }
 
-  entries = index.plan.assignment.tree.entries
-  top_names = entries[1..].filter(entry => entry.parent == tree.root).map(entry => copy entry.name)
-  if names.sorted() != top_names
+  if names.sorted() != index.plan.assignment.tree.top_names()
       or not destinations.survey(folder, index, :checksums).is_complete() {
     if names.any(name => destinations.is_work_name(name)) {
       fail error.other(

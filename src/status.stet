@@ -2,7 +2,7 @@
 import error
 import io
 import ./destinations
-import ./indexes
+import ./indexes { Index }
 import ./report
 
 // Describes a reassembly that's under way.
@@ -18,20 +18,44 @@ pub fn describe(into: Path) -> Text {
 
   folder = io.Folder.open_to_read(into)
   _lock = folder.lock(shared: true)
-  for name in folder.list_names() {
-    if not destinations.is_work_name(name) or not folder.exists("{name}/index") { continue }
-
-    index = indexes.read(folder.open("{name}/index"))
-    progress = destinations.survey(folder, index, :size_and_time)
-    needed = progress.needed_drives(index)
-    next = if needed.is_empty() {
-      "has every piece: join any drive again to finish\n"
-    } else {
-      report.needed(needed)
-    }
-
-    return "set {index.set_name()}\n{report.arrived(index.plan.assignment.tree, progress.is_present)}{next}"
+  work = find_work(folder) else fail error.other("no reassembly is under way in {folder.name}")
+  index = read_index(folder, work)
+  progress = destinations.survey(folder, index, :size_and_time)
+  needed = progress.needed_drives(index)
+  next = if needed.is_empty() {
+    "has every piece: join any drive again to finish\n"
+  } else {
+    report.needed(needed)
   }
 
-  fail error.other("no reassembly is under way in {folder.name}")
+  "set {index.set_name()}\n{report.arrived(index.plan.assignment.tree, progress.is_present)}{next}"
 }
+
+// Returns the work folder's name. The tree may have folders that look like it, and even other sets'
+// work folders, but those are listed in its index.
+fn find_work(folder: io.Folder) -> Text? {
+  var names = folder.list_names().filter(name => {
+    destinations.is_work_name(name)
+      and folder.stat(name)?.kind is :folder
+      and folder.exists("{name}/index")
+  })
+
+  if names.size > 1 {
+    var shipped = Set<Text>()
+    for name in names {
+      // A lookalike's index may be anything. If it's the real one that fails, several names remain.
+      index = read_index(folder, name) catch _ { continue }
+      shipped.extend(index.plan.assignment.tree.top_names())
+    }
+
+    names.retain(name => not shipped.has(name))
+  }
+
+  if names.size > 1 {
+    fail error.other("can't tell which set {folder.name} is being joined from")
+  }
+
+  names.pop()
+}
+
+fn read_index(folder: io.Folder, work: Str) -> Index { indexes.read(folder.open("{work}/index")) }

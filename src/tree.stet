@@ -63,6 +63,11 @@ fn is_single_name(name: Str) -> Bool {
     and system.encode_file_name(name) is not none
 }
 
+// Returns the names that are directly in the root, in order.
+pub fn Tree.top_names(self) -> List<Text> {
+  @entries[1..].filter(entry => entry.parent == root).map(entry => copy entry.name)
+}
+
 // Returns the entry and the folders above it, ending with the root.
 pub fn Tree.lineage(self, id: EntryId) -> List<EntryId> {
   var lineage: List<EntryId> = [id], at = id
