@@ -14,3 +14,14 @@ test "a range's checksum is the SHA-256 of just the bytes that are passed on"
     expect checksum(io.open("file"), offset, size) == sha256.sha256(expected)
   }
 }
+
+test "a range passes for what was read only if the file has all of it" (
+  contents: List<u8>,
+  offset: u8,
+  size: u8,
+) with Fs, Disk, FileInfo, FileControl = FakeDisk.new() {
+  Fs.files["file"] = contents
+  var passed = List<u8>()
+  sum = read(io.open("file"), offset, size, chunk => passed.extend(chunk))
+  expect (sum == sha256.sha256(passed)) == (passed.size == size)
+}
