@@ -34,8 +34,10 @@ fn read_checksums(top: io.Folder, plan: Plan, id: EntryId) -> List<Checksum> {
   :file(size) = entry.kind else return []
 
   file = top.open(plan.assignment.tree.path(id))
-  checksums =
-    plan.assignment.pieces[id].map(piece => ranges.checksum(file, piece.offset, piece.size))
+  checksums = plan.assignment.pieces[id].map(piece => {
+    ranges.checksum(file, piece.offset, piece.size) else fail file.error(:changed)
+  })
+
   now = file.stat()
   if now.size != size or now.modified != entry.modified { fail file.error(:changed) }
 

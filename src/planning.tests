@@ -3,7 +3,7 @@ import system { FakeDisk }
 test "a file that ends before its size says fails the plan"
     with Fs, Disk, FileInfo, FileControl = FakeDisk.new() {
   Fs.files["src/short"] = List.filled(4096, u8(1))
-  Disk.read_at.answer_next(:ok(0))
+  Disk.read_at_yielding.answer_next(:ok(0))
   expect plan_folder("src", [Drive { capacity: 1_000_000 }], "plan") fails io.Error {
     reason: :changed,
     ..,

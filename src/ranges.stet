@@ -1,21 +1,22 @@
-// Reads ranges of open files a chunk at a time. A file that ends too soon gives another checksum.
+// Reads ranges of open files a chunk at a time.
 import io
 import sha256
 import ./indexes { Checksum, Index }
 import ./tree { EntryId }
 
-// Passes the range's bytes to `add`, and returns their checksum.
-pub fn read(file: io.File, offset: Size, size: Size, add: fn([u8]) fails io.Error) -> Checksum {
-  var hash = sha256.Sha256.new()
+// Passes the range's bytes to `add`, and returns their checksum, or none if the file ends too soon.
+pub fn read(file: io.File, offset: Size, size: Size, add: fn([u8]) fails io.Error) -> Checksum? {
+  var hash = sha256.Sha256.new(), passed = 0
   file.read_with(offset, size, chunk => {
     hash.add(chunk)
     add(chunk)
+    passed += chunk.size
   })
 
-  hash.digest()
+  if passed == size { hash.digest() } else { none }
 }
 
-pub fn checksum(file: io.File, offset: Size, size: Size) -> Checksum {
+pub fn checksum(file: io.File, offset: Size, size: Size) -> Checksum? {
   read(file, offset, size, _ => {})
 }
 

@@ -7,11 +7,11 @@ test "a range's checksum is the SHA-256 of just the bytes that are passed on"
   Fs.files["file"] = contents
   for (offset, size) in [(0, 0), (7, 1), (1001, 1_100_000), (1_199_990, 10), (1_199_990, 11)] {
     expected = contents[offset..].first_items(size)
+    sum: Checksum? = if expected.size == size { sha256.sha256(expected) } else { none }
     var passed = List<u8>()
-    expect read(io.open("file"), offset, size, chunk => passed.extend(chunk))
-      == sha256.sha256(expected)
+    expect read(io.open("file"), offset, size, chunk => passed.extend(chunk)) == sum
     expect passed == expected
-    expect checksum(io.open("file"), offset, size) == sha256.sha256(expected)
+    expect checksum(io.open("file"), offset, size) == sum
   }
 }
 
