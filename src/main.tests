@@ -827,3 +827,10 @@ test "nothing in the tree passes for the work folder" with scenarios {
     expect_status_to_agree_with_join()
   })
 }
+
+test "plan refuses a drive whose limit for one file is too small for the index" with scenarios {
+  with_source(office, () => {
+    planned = run_command("plan src -d 1kB -d 1MB,block=512,max-file=512")
+    expect planned.exit_code == 1 and planned.stderr.contains("over drive 2's limit for one file")
+  })
+}
