@@ -14,6 +14,11 @@ import ./tree { EntryId, Tree }
 pub fn plan_folder(folder: Path, drives: [Drive], out: Path?) -> Plan {
   claim never uses files except [files.read, io.save_new]
 
+  // The index is a file too, so it's within each drive's limit for one.
+  claim if succeeds {
+    every drive in result.assignment.drives { result.assignment.index_room <= drive.max_file }
+  }
+
   // The save would refuse this too, but only after every file had been read.
   if out is some(path) and io.exists(path) {
     fail error.other("--out names something that already exists: remove it, or use a new name")
