@@ -55,7 +55,14 @@ fn plan_tree(tree: Tree, drives: [Drive]) -> Plan {
     fail error.other("the files alone need {Int(shortfall)} more bytes than the drives have")
   }
 
-  planner.plan(tree, drives, indexes.room_needed(tree, drives)) catch e {
+  index_room = indexes.room_needed(tree, drives)
+  if drives.find_where(drive => drive.max_file < index_room) is some(drive) {
+    fail error.other(
+      "the index may need {index_room} bytes, which is over drive {drive + 1}'s limit for one file"
+    )
+  }
+
+  planner.plan(tree, drives, index_room) catch e {
     if e.entry == 0 { fail error.other("no drive has room for the index") }
     fail error.other("found no room for {tree.path(e.entry)}: add a drive, or use a larger one")
   }
