@@ -27,3 +27,7 @@ test "a name's allowance covers what FAT, exFAT and ext4 use for it" {
   expect allowance >= 32 * (2 + stored.ceil_div(15))
   expect allowance >= 2 * (8 + stored.round_up(4))  // Its blocks may be half full.
 }
+
+test "a format doesn't undo a block size that came before it" {
+  expect parse("9,block=64KiB,fat32").block == 65_536
+}
