@@ -31,3 +31,10 @@ test "a name's allowance covers what FAT, exFAT and ext4 use for it" {
 test "a format doesn't undo a block size that came before it" {
   expect parse("9,block=64KiB,fat32").block == 65_536
 }
+
+test "each setting holds, wherever it comes" {
+  var words: List<Text> = [each("fat32", "exfat")]
+  words.insert(each(0..=1), "block=512")
+  words.insert(each(0..=2), "max-file=2kB")
+  expect parse("9,{words.join(",")}") == Drive { capacity: 9, block: 512, max_file: 2000 }
+}
