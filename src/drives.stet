@@ -45,7 +45,9 @@ pub table DriveError | message: LogLine {
 pub fn parse(description: Str) -> Drive {
   words = description.split(',').list()
   var drive = Drive { capacity: parse_size(words[0]) }
-  for word in words[1..] {
+
+  // A format only gives defaults, so it's applied first.
+  for word in words[1..].sorted_by(word => word.has('=')) {
     match word.cut('=') {
       ("fat32", none) => (drive.block, drive.max_file) = (32 << 10, (1 << 32) - 1)
       ("exfat", none) => drive.block = 128 << 10
