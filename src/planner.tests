@@ -75,6 +75,17 @@ test "a file over a format's limit goes to a drive that can hold it, or else is 
   expect drives_of(plan(tree, [stick], 1000), "film") == [0, 0, 0]
 }
 
+test "a folder that fits on a FAT32 drive stays whole, though its film is cut" {
+  tree = tree_of([("video/film", 10 << 30), ("video/notes", 3)])
+  planned = plan(tree, [drives.parse("64GB,fat32"), drives.parse("32GB,fat32")], 1000)
+  expect drives_of(planned, "") == [1] and drives_of(planned, "video/film") == [1, 1, 1]
+}
+
+test "a folder isn't split for the sake of one that has to be split anyway" {
+  files: List<(Text, Int)> = [("a/big", 9), ("a/1", 4), ("a/2", 4), ("b/1", 3), ("b/2", 3)]
+  expect drives_of(plan_in_mb(files, [8, 4, 4, 4, 4]), "b") == [0]
+}
+
 test "block rounding decides what fits" {
   tree = tree_of(List.filled_by(100, n => ("{n}", Size(1))))
   expect drives_of(plan(tree, [drives.parse("1MB,fat32"), drives.parse("2MB")], 1000), "") == [1]
