@@ -3,11 +3,11 @@ import ./samples { id_of, tree_of }
 
 const mb = 1_000_000
 
-fn plan_in_mb(files: [(Text, Int)], capacities: [Int]) -> Plan {
+fn plan_in_mb(files: [(Text, Int)], capacities: [Int], max_file: Size = Size.largest()) -> Plan {
   tree = tree_of(files.map(((path, size)) => (copy path, Size(size * mb))))
 
   // Each drive has a little more, for the overheads.
-  plan(tree, capacities.map(size => Drive { capacity: size * mb + 200_000 }), 1000)
+  plan(tree, capacities.map(size => Drive { capacity: size * mb + 200_000, max_file }), 1000)
 }
 
 fn drives_of(plan: Plan, path: Str) -> List<Int> {
@@ -191,8 +191,15 @@ fn branch_sizes(files: [(Text, Int)], largest: Int) -> List<Int> {
   sizes.values()
 }
 
+// With a limit, about half of the files have to be cut, as on FAT32.
+table Limit | max_file: Size {
+  unlimited | Size.largest()
+  limited   | 2 << 20
+}
+
 test "a folder that would fit on a drive is split only if no packing keeps all such whole" (
   seed: u16,
+  limit: Limit,
 ) {
   var rng = random.new(seed)
   for _ in 0..10 {
@@ -200,27 +207,49 @@ test "a folder that would fit on a drive is split only if no packing keeps all s
     largest = capacities.max() else panic("there's a drive")
     if not can_be_packed(branch_sizes(files, largest), capacities) { continue }
 
-    planned = plan_in_mb(files, capacities)
+    planned = plan_in_mb(files, capacities, limit.max_file)
     for folder in folders {
       expect is_split(planned, files, folder) == (size_below(files, folder) > largest)
     }
   }
 }
 
-test "no drive has room for the rest of a folder that was split" (seed: u16) {
+test "a file that spans drives splits no folder but those above it" (seed: u16) {
+  var rng = random.new(seed)
+  for _ in 0..10 {
+    (others, capacities) = tight_set(edit rng)
+    files = others + [("{folders[rng.below(folders.size)]}big", 30)]
+    largest = capacities.max() else panic("there's a drive")
+    sizes = branch_sizes(files, largest).filter(size => size <= largest)
+    if not can_be_packed(sizes, capacities) { continue }
+
+    planned = plan_in_mb(files, capacities + List.filled(30, 1))
+    for folder in folders {
+      expect is_split(planned, files, folder) == (size_below(files, folder) > largest)
+    }
+  }
+}
+
+fn bytes_on(plan: Plan, path: Str, drive: Int) -> Int {
+  pieces = plan.assignment.pieces[id_of(plan.assignment.tree, path)]
+  pieces.sum(piece => if piece.drive == drive { piece.size } else { 0 })
+}
+
+test "no drive has room for the rest of a folder that was split" (seed: u16, limit: Limit) {
   var rng = random.new(seed)
   for _ in 0..10 {
     (files, capacities) = tight_set(edit rng)
     if not can_be_packed(files.map(file => file.1), capacities) { continue }
 
-    planned = plan_in_mb(files, capacities)
+    planned = plan_in_mb(files, capacities, limit.max_file)
     for folder in folders {
       if not is_split(planned, files, folder) { continue }
       for drive, capacity in capacities {
-        with_folder = files.filter(
-          ((path, _)) => path.starts_with(folder) or drives_of(planned, path) == [drive]
-        )
-        expect with_folder.sum(file => file.1) > capacity
+        with_folder = files.sum(((path, size)) => {
+          if path.starts_with(folder) { size * mb } else { bytes_on(planned, path, drive) }
+        })
+
+        expect with_folder > capacity * mb
       }
     }
   }
