@@ -17,6 +17,17 @@ pub fn Drive.rounded(self, size: Size) -> Int {
   size.round_up(@block)
 }
 
+// Returns the most whole blocks that one file can hold, in bytes.
+pub fn Drive.full_piece(self) -> Size { @max_file - @max_file % @block }
+
+// Returns how all of a file would be stored here: a number of full pieces, and the last one's size.
+pub fn Drive.divide(self, size: Size) -> (Size, Size) {
+  if size <= @max_file { return (0, size) }
+
+  full_pieces = (size - @max_file).ceil_div(@full_piece())
+  (full_pieces, size - full_pieces * @full_piece())
+}
+
 // Returns the room for a name in its folder's listing. It's more than FAT, exFAT or ext4 need, even
 // for the longer name that a piece is stored under.
 pub fn listing_cost(name: Str) -> Int { 256 + 4 * name.size }

@@ -51,10 +51,7 @@ pub fn room_needed(tree: Tree, drives: [Drive]) -> Size {
   // Each file has a last piece. Any other piece either fills its drive, or is as large as the drive
   // allows. Each drive also has a piece of the root.
   files = tree.entries.count(entry => entry.kind is :file(_))
-  at_limit = drives.sum(
-    drive => min(drive.capacity, tree.total_size)
-      / max(drive.max_file - drive.max_file % drive.block, 1)
-  )
+  at_limit = drives.sum(drive => min(drive.capacity, tree.total_size) / max(drive.full_piece(), 1))
   widest = Piece { drive: drives.size, offset: tree.total_size, size: tree.total_size }
   header_size
     + bytes.encode(no_pieces).size

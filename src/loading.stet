@@ -45,10 +45,14 @@ fn Loading.charge(edit self, id: EntryId, piece: Piece) {
   @assignment.pieces[id].push(piece)
 }
 
-// Puts a file on a drive in one piece, and returns what `take_back` needs to undo that.
+// Puts all of a file on one drive, in as few pieces as its format allows. Returns what `take_back`
+// needs to undo that.
 pub fn Loading.put_whole(edit self, file: EntryId, drive: DriveId) -> List<EntryId> {
-  added = @missing_folders(file, drive) + [file]
-  @put(file, Piece { drive, size: @assignment.tree.entries[file].size() })
+  size = @assignment.drives[drive].full_piece()
+  (full_pieces, rest) = @assignment.drives[drive].divide(@assignment.tree.entries[file].size())
+  added = @missing_folders(file, drive) + List.filled(full_pieces + 1, file)
+  for number in 0..full_pieces { @put(file, Piece { drive, offset: number * size, size }) }
+  @put(file, Piece { drive, offset: full_pieces * size, size: rest })
   added
 }
 

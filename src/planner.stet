@@ -1,5 +1,6 @@
 // Chooses a drive for everything. It first searches for a packing that splits only the folders that
-// are too large for every drive. Files that have to be cut come last, and fill what's left.
+// are too large for every drive. A file that has to be cut stays with its folder if that fits on a
+// drive. The other cut files come last, and fill what's left.
 //
 // Failing that, branches are placed largest first, whole if they fit and split into their children
 // if they don't. That can leave a large file with nowhere to go, since it may not be cut. The
@@ -34,20 +35,56 @@ pub fn plan(tree: Tree, drives: [Drive], index_room: Size) -> Plan {
 
 // Both lists of files are in order of size, largest first.
 fn arrange(empty: Loading, whole: [EntryId], oversized: [EntryId]) -> Loading {
-  branches = Branches(empty.assignment.tree, empty.assignment.drives, whole)
-  keep_whole(empty, branches, oversized) catch NoRoom(_) {
-    split_as_needed(empty, branches, whole, oversized)
+  everything = Branches(empty.assignment, whole, oversized)
+  keep_folders_whole(empty, everything, whole, oversized) catch NoRoom(_) {
+    var loading = split_folders(empty, whole, oversized)
+    gather(edit loading, everything)
+    loading
   }
 }
 
-fn keep_whole(empty: Loading, branches: Branches, oversized: [EntryId]) -> Loading {
+// Splits only the folders that are too large for every drive.
+fn keep_folders_whole(
+  empty: Loading,
+  everything: Branches,
+  whole: [EntryId],
+  oversized: [EntryId],
+) -> Loading {
+  tops = Set.of(largest_that_fit(empty, everything))
+  loose = oversized.filter(file => tops.has(file))
+  if not loose.is_empty() {
+    // It's best if the rest of a loose file's folder stays together too.
+    rest = Branches(empty.assignment, whole, oversized.filter(file => not tops.has(file)))
+    {
+      return pack(empty, rest, largest_that_fit(empty, rest), loose)
+    } catch NoRoom(_) {}
+  }
+
+  pack(empty, everything, tops.difference(Set.of(loose)).keys(), loose)
+}
+
+// Lets every cut file leave its folder, and then the other files too.
+fn split_folders(empty: Loading, whole: [EntryId], oversized: [EntryId]) -> Loading {
+  uncut = Branches(empty.assignment, whole, [])
+  if not oversized.is_empty() {
+    {
+      return pack(empty, uncut, largest_that_fit(empty, uncut), oversized)
+    } catch NoRoom(_) {}
+  }
+
+  split_as_needed(empty, uncut, whole, oversized)
+}
+
+// Puts each wanted branch on one drive, and the loose files in what's left.
+fn pack(empty: Loading, branches: Branches, wanted: [EntryId], loose: [EntryId]) -> Loading {
   var loading = copy empty
-  seat(edit loading, branches, largest_that_fit(empty, branches))
-  place_last(edit loading, oversized)
+  seat(edit loading, branches, wanted)
+  place_last(edit loading, loose)
   loading
 }
 
 // Returns the branches that fit on an empty drive and aren't inside one that does, largest first.
+// A file counts even if it doesn't fit.
 fn largest_that_fit(empty: Loading, branches: Branches) -> List<EntryId> {
   if branches.children[tree.root].is_empty() { return [] }
 
@@ -61,8 +98,7 @@ fn largest_that_fit(empty: Loading, branches: Branches) -> List<EntryId> {
     }
   }
 
-  costs = branches.costs[empty.assignment.drives[0].block]
-  found.sorted_by(branch => (-costs[branch], branch))
+  found.sorted_by(branch => (-branches.cost(branch, empty.assignment.drives[0]), branch))
 }
 
 fn split_as_needed(
@@ -84,13 +120,12 @@ fn split_as_needed(
       continue
     }
 
-    if seated > 0 { gather(edit loading, whole, oversized) }
     return loading
   }
 }
 
 fn place_rest(edit loading: Loading, whole: [EntryId], oversized: [EntryId]) {
-  branches = Branches(loading.assignment.tree, loading.assignment.drives, whole)
+  branches = Branches(loading.assignment, whole, [])
   place_branches(edit loading, branches)
   place_last(edit loading, oversized)
 }
@@ -101,13 +136,14 @@ fn place_last(edit loading: Loading, oversized: [EntryId]) {
 }
 
 // Moves split folders whole onto one drive, until no drive has room for any.
-fn gather(edit loading: Loading, whole: [EntryId], oversized: [EntryId]) {
-  // With its cut files, a folder needs more room than any drive has, and so stays where it is.
-  branches = Branches(loading.assignment.tree, loading.assignment.drives, whole + oversized)
+fn gather(edit loading: Loading, branches: Branches) {
   loop {
     var has_moved = false
     for branch in 0..branches.children.size {
-      if loading.assignment.pieces[branch].size < 2 { continue }
+      if branches.children[branch].is_empty() or loading.assignment.pieces[branch].size < 2 {
+        continue
+      }
+
       drive = drive_to_gather_on(loading, branches, branch) else continue
       loading.remove(branches.entries(branch), branches.children)
       for file in branches.files(branch) { _ = loading.put_whole(file, drive) }
@@ -173,21 +209,29 @@ fn files_by_size(tree: Tree) -> List<EntryId> {
 // Some of a tree's files, with the folders above them.
 type Branches {
   children: List<List<EntryId>>,
-  largest_file: List<Size>,
-  // The room that each branch takes, for each block size that's in use.
-  costs: Map<Int, List<Int>>,
+  largest_uncut: List<Size>,
+  // The room that each branch takes, for each format that's in use.
+  costs: Map<Drive, List<Int>>,
 }
 
-fn Branches.new(tree: Tree, drives: [Drive], files: [EntryId]) -> Branches {
+fn format_of(drive: Drive) -> Drive { Drive { ..drive, capacity: 0 } }
+
+// Only the oversized files may be cut.
+fn Branches.new(assignment: plans.Assignment, whole: [EntryId], oversized: [EntryId]) -> Branches {
+  tree = assignment.tree
   count = tree.entries.size
   var branches = Branches {
     children: List.filled(count, List<EntryId>()),
-    largest_file: tree.entries.map(_ => Size(0)),
-    costs: Map.of(drives, drive => (Int(drive.block), List.filled(count, 0))),
+    largest_uncut: tree.entries.map(_ => Size(0)),
+    costs: Map.of(
+      Set.of(assignment.drives.map(format_of)).keys(),
+      format => (format, List.filled(count, 0)),
+    ),
   }
 
   var is_chosen = List.filled(count, false)
-  for file in files { is_chosen[file] = true }
+  for file in whole + oversized { is_chosen[file] = true }
+  for file in whole { branches.largest_uncut[file] = tree.entries[file].size() }
 
   // Going backward finishes each branch before it's added to its parent.
   for id in reverse 1..count {
@@ -195,11 +239,10 @@ fn Branches.new(tree: Tree, drives: [Drive], files: [EntryId]) -> Branches {
 
     entry = tree.entries[id]
     branches.children[entry.parent].push(id)
-    largest = max(branches.largest_file[id], entry.size())
-    branches.largest_file[id] = largest
-    branches.largest_file[entry.parent] = max(branches.largest_file[entry.parent], largest)
-    for block, edit costs in branches.costs {
-      costs[id] += plans.cost(tree, id, entry.size(), Drive { capacity: 0, block }, 0)
+    branches.largest_uncut[entry.parent] =
+      max(branches.largest_uncut[entry.parent], branches.largest_uncut[id])
+    for format, edit costs in branches.costs {
+      costs[id] += cost_on_one_drive(tree, id, format)
       costs[entry.parent] += costs[id]
     }
   }
@@ -207,12 +250,20 @@ fn Branches.new(tree: Tree, drives: [Drive], files: [EntryId]) -> Branches {
   branches
 }
 
-// Returns the room that a branch takes on a drive, or none if one of its files is over the drive's
-// limit. The root's includes the index.
-fn Branches.need(self, branch: EntryId, drive: Drive, index_room: Size) -> Int? {
-  if @largest_file[branch] > drive.max_file { return none }
+fn cost_on_one_drive(tree: Tree, id: EntryId, drive: Drive) -> Int {
+  (full_pieces, rest) = drive.divide(tree.entries[id].size())
+  full_pieces * plans.cost(tree, id, drive.full_piece(), drive, 0)
+    + plans.cost(tree, id, rest, drive, 0)
+}
 
-  @costs[drive.block][branch] + if branch == tree.root { drive.base_cost(index_room) } else { 0 }
+fn Branches.cost(self, branch: EntryId, drive: Drive) -> Int { @costs[format_of(drive)][branch] }
+
+// Returns the room that a branch takes on a drive, or none if a file that may not be cut is over
+// the drive's limit. The root's includes the index.
+fn Branches.need(self, branch: EntryId, drive: Drive, index_room: Size) -> Int? {
+  if @largest_uncut[branch] > drive.max_file { return none }
+
+  @cost(branch, drive) + if branch == tree.root { drive.base_cost(index_room) } else { 0 }
 }
 
 // Returns a branch's top, and then everything below it.
@@ -244,10 +295,7 @@ fn place_branches(edit loading: Loading, branches: Branches) {
 
     if branches.children[branch].is_empty() { fail NoRoom { entry: branch } }
     for child in branches.children[branch] {
-      waiting.push(
-        (-branches.costs[loading.assignment.drives[0].block][child], child),
-        (a, b) => a < b,
-      )
+      waiting.push((-branches.cost(child, loading.assignment.drives[0]), child), (a, b) => a < b)
     }
   }
 }
