@@ -92,6 +92,12 @@ test "block rounding decides what fits" {
   expect plan(tree, [drives.parse("1MB,fat32")], 1000) fails NoRoom { .. }
 }
 
+test "small files don't waste a drive with large blocks when its room is needed" {
+  tree = tree_of(List.filled_by(1000, n => ("docs/{n}", Size(1))) + [("film", Size(200 * mb))])
+  planned = plan(tree, [drives.parse("140MB,exfat"), drives.parse("140MB")], 1000)
+  expect drives_of(planned, "docs") == [1]
+}
+
 test "a tree with no files takes one drive, if there's room for the index" {
   expect drives_of(plan_in_mb([], [1, 5]), "") == [0]
   expect plan(tree_of([]), [Drive { capacity: 20_000 }], 10_000) fails NoRoom { entry: 0 }
