@@ -285,3 +285,30 @@ test "with cut files and mixed formats, a folder is on just the drives that have
     }
   }
 }
+
+// Each drive is made a tenth larger than a share that's drawn for it, so a packing is known.
+test "a set that fits with room to spare is planned, whatever the block sizes" (seed: u16) {
+  set_time_limit(120s)
+  var rng = random.new(seed)
+  var files = List<(Text, Size)>(), owned = List<Drive>(), film: Size = 0
+  has_film = rng.below(2) == 0
+  for _ in 0..2 + rng.below(3) {
+    block = [4 << 10, 32 << 10, 128 << 10][rng.below(3)]
+    small = if block == 4 << 10 { rng.below(60) } else { rng.below(3) }
+    large = rng.below(3)
+    for _ in 0..small {
+      files.push(("{owned.size}-{rng.below(2)}/{files.size}", rng.below(4096)))
+    }
+
+    for _ in 0..large { files.push(("large{files.size}", 3 * mb)) }
+
+    piece = if has_film { (5 + rng.below(3)) * mb } else { 0 }
+    film += piece
+    share = (small + 8) * (block + 400) + large * (3 * mb + block) + piece
+    owned.push(Drive { capacity: share + share / 10, block })
+  }
+
+  // A film that some drive could hold may not be cut, and so wouldn't go where its shares are.
+  if owned.all(drive => drive.capacity < film) { files.push(("film", film)) }
+  _ = plan(tree_of(files), owned, 1000)
+}
