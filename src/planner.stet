@@ -6,6 +6,8 @@
 // if they don't. That can leave a large file with nowhere to go, since it may not be cut. The
 // planner then starts again, and seats the large files before the branches, more of them each time.
 // That scatters their folders, so last of all it gathers those that some drive has room for.
+//
+// Each of those two stages ends with a packing that goes by block sizes, if all else has failed.
 import ./drives { Drive, DriveId }
 import ./loading { Loading }
 import ./plans { Piece, Plan }
@@ -60,7 +62,10 @@ fn keep_folders_whole(
     } catch NoRoom(_) {}
   }
 
-  pack(empty, everything, tops.difference(Set.of(loose)).keys(), loose)
+  wanted = tops.difference(Set.of(loose)).keys()
+  pack(empty, everything, wanted, loose) catch failure {
+    pack_thriftily(empty, everything, wanted, loose) else fail failure
+  }
 }
 
 // Lets every cut file leave its folder, and then the other files too.
@@ -72,7 +77,9 @@ fn split_folders(empty: Loading, whole: [EntryId], oversized: [EntryId]) -> Load
     } catch NoRoom(_) {}
   }
 
-  split_as_needed(empty, uncut, whole, oversized)
+  split_as_needed(empty, uncut, whole, oversized) catch failure {
+    pack_thriftily(empty, uncut, whole, oversized) else fail failure
+  }
 }
 
 // Puts each wanted branch on one drive, and the loose files in what's left.
@@ -81,6 +88,47 @@ fn pack(empty: Loading, branches: Branches, wanted: [EntryId], loose: [EntryId])
   seat(edit loading, branches, wanted)
   place_last(edit loading, loose)
   loading
+}
+
+// Like `pack`, but chooses drives by their block size, since the tightest fit is often the drive
+// where a branch wastes most. Returns none if there's no room.
+fn pack_thriftily(
+  empty: Loading,
+  branches: Branches,
+  wanted: [EntryId],
+  loose: [EntryId],
+) -> Loading? {
+  drives = empty.assignment.drives
+  finest = try drives.min_by(drive => drive.block)
+  coarsest = try drives.max_by(drive => drive.block)
+
+  // Branches that large blocks hardly swell go first, and take those. The others follow, and take
+  // the small blocks, beginning with the one that swells most.
+  var dense = List<EntryId>(), wasteful = List<(F64, EntryId)>()
+  for branch in wanted {
+    swelling = F64(branches.cost(branch, coarsest)) / F64(branches.cost(branch, finest))
+    if swelling < slight_swelling { dense.push(branch) } else { wasteful.push((-swelling, branch)) }
+  }
+
+  var loading = copy empty
+  for branch in dense {
+    drive = try drives_for_branch(loading, branches, branch).min_by(id => -drives[id].block)
+    put_branch(edit loading, branches, branch, drive)
+  }
+
+  for (_, branch) in wasteful.sorted_by(pair => pair.0) {
+    drive = try drives_for_branch(loading, branches, branch).min_by(id => drives[id].block)
+    put_branch(edit loading, branches, branch, drive)
+  }
+
+  place_last(edit loading, loose) catch NoRoom(_) { return none }
+  loading
+}
+
+const slight_swelling = 1.1
+
+fn put_branch(edit loading: Loading, branches: Branches, branch: EntryId, drive: DriveId) {
+  for file in branches.files(branch) { _ = loading.put_whole(file, drive) }
 }
 
 // Returns the branches that fit on an empty drive and aren't inside one that does, largest first.
@@ -146,7 +194,7 @@ fn gather(edit loading: Loading, branches: Branches) {
 
       drive = drive_to_gather_on(loading, branches, branch) else continue
       loading.remove(branches.entries(branch), branches.children)
-      for file in branches.files(branch) { _ = loading.put_whole(file, drive) }
+      put_branch(edit loading, branches, branch, drive)
       has_moved = true
     }
 
@@ -289,7 +337,7 @@ fn place_branches(edit loading: Loading, branches: Branches) {
   waiting.push((0, tree.root), (a, b) => a < b)
   while waiting.pop((a, b) => a < b) is some((_, branch)) {
     if drives_for_branch(loading, branches, branch).first() is some(drive) {
-      for file in branches.files(branch) { _ = loading.put_whole(file, drive) }
+      put_branch(edit loading, branches, branch, drive)
       continue
     }
 
