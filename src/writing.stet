@@ -12,6 +12,15 @@ import ./stored_names { StoredNames }
 import ./volumes
 
 pub fn write_drive(index: Index, drive: DriveId, source_path: Path, mount: Path) {
+  // The drive's folder gets its name only if no copy failed, and it has been synced since the last.
+  claim before io.Folder.rename_new(place, from, _, _, _) {
+    copy_piece never failed
+      and last io.Folder.sync_tree(synced, path) returned _
+      and synced.name == place.name
+      and path == from
+      and after copy_piece returned _ { io.Folder.sync_tree returned _ }
+  }
+
   // It replaces and removes nothing but its own unfinished folder.
   claim before io.Folder.save(_, path, _, _, _) { path.starts_with(draft_name(index)) }
   claim before io.Folder.remove_tree(_, path, _) { path == draft_name(index) }
