@@ -834,3 +834,19 @@ test "plan refuses a drive whose limit for one file is too small for the index" 
     expect planned.exit_code == 1 and planned.stderr.contains("over drive 2's limit for one file")
   })
 }
+
+test "drives can be written and joined on a disk that can do as little as FAT" with scenarios {
+  with_plan(() => {
+    main_host().edit_disk((edit disk) => {
+      disk.supports_links = false
+      disk.supports_new_renames = false
+      disk.can_sync_folders = false
+      disk.ignores_case = true
+      disk.fixed_mode = 0o755
+    })
+
+    for number in 1..=3 { expect run_command(write_command(number)).exit_code == 0 }
+    expect run_command("join d1 d2 d3 --into out").stdout == "complete\n"
+    expect_tree(office)
+  })
+}
