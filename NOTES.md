@@ -8,6 +8,14 @@
   there with just the index and its own folders, or is over the drive's limit for one file.
 - `plan --out` never replaces a file, not even an earlier plan, since that can't be told from a
   drive's index or a plan that was shipped. Should there be an option to replace one?
+- On a destination that ignores case, folders such as `Docs` and `docs` are merged without a word,
+  and two different files with such names stop the join for good. On one that has no symbolic links,
+  a link in the tree stops the join before any file arrives. Should `join` refuse such a destination
+  at once, or deliver what it can under stand-in names, with a warning?
+- A destination that already exists gets the permissions and time of the source's top folder, so a
+  private folder can become open to all. Should it keep its own?
+- FAT32 allows 65,536 entries in a folder, which may be as few as 3,000 long names. A plan doesn't
+  count them, so a larger folder would fail at `write`. Should `,fat32` split such a folder?
 
 ## Rules that must always hold
 1. Every byte of every file is assigned to exactly one drive.
@@ -21,6 +29,10 @@
 
 ## Other rules
 - Packing is a search with a limit, so a very tight set may be refused though some packing exists.
+- A folder fits on a drive even if a file in it has to be cut there, as on FAT32.
+- `plan` refuses a drive whose limit for one file is below the room that's set aside for the index,
+  even if that drive wouldn't have been used.
+- `block=` and `max-file=` override `fat32` and `exfat`, in any order.
 - A folder that would fit on an empty drive is split only if a search finds no packing that keeps
   every such folder whole. That search has a limit too, which a large, tight set can reach. Even
   then, no folder is left split if one drive has room for the rest of it.
@@ -32,7 +44,8 @@
   sticky bits, ACLs and extended attributes don't. Hard links come back as separate files, and sparse
   files are filled in.
 - Links are never followed inside the tree, and come back with the same target, even one outside it.
-- Pipes, sockets and devices are left out with a warning. Anything unreadable fails the plan.
+- Pipes, sockets and devices are left out with a warning. Anything unreadable fails the plan, and so
+  does a file that ends before its stated size.
 - A plan is a snapshot. A file that has changed since fails the write, and a new one isn't shipped.
 - Files on a drive get the default permissions and aren't encrypted. Links and empty folders are only
   in the index.
@@ -50,3 +63,6 @@
   the list of those needed.
 - During a reassembly, a file that has arrived is recognized by its size and time, or else by its
   checksum. One that's removed is needed again, and one that differs stops the join until it's moved.
+  Damage that keeps the size and time is found at the end, when every file is read back.
+- If an interrupted join has set permissions that keep their owner out, the next join lifts them
+  until it ends. `status`, and a join into the finished tree, don't, and fail with "access is denied".
