@@ -850,3 +850,48 @@ test "drives can be written and joined on a disk that can do as little as FAT" w
     expect_tree(office)
   })
 }
+
+fn set_mode(path: Path, mode: Int) {
+  main_host().run_function(() => file_details.chmod(path, mode))
+}
+
+fn make_my_folder(path: Path, mode: Int) {
+  main_host().run_function(() => file_details.make_folder(path, 0o700))
+  set_mode(path, mode)
+}
+
+// Plans src for these drives, and writes the first `count` of them.
+fn ship(drives: Str, count: Int) {
+  expect run_command("plan src {drives} --out plan").exit_code == 0
+  for number in 1..=count {
+    write_file("d{number}/mine", "keep")
+    expect run_command(write_command(number)).exit_code == 0
+  }
+}
+
+// Runs a scene with a tree on two drives, whose top has this mode.
+fn with_top_mode(mode: Int, scene: fn()) {
+  with_source(uncut, () => {
+    set_mode("src", mode)
+    ship(three_drives, 2)
+    scene()
+  })
+}
+
+test "a private folder or a team's folder isn't thrown open" with scenarios {
+  mode = each(0o700, 0o2770)
+  with_top_mode(0o777, () => {
+    make_my_folder("out", mode)
+    expect run_command("join d1 d2 --into out") == complete
+    expect mode_of("out") == mode
+  })
+}
+
+test "a finished tree that I've made private stays private" with scenarios {
+  with_top_mode(0o777, () => {
+    expect run_command("join d1 d2 --into out") == complete
+    for path in ["out", "out/a"] { set_mode(system.any_path(path), 0o700) }
+    expect run_command("join d1 --into out") == complete
+    expect mode_of("out") == 0o700 and mode_of("out/a") == 0o700
+  })
+}
