@@ -739,8 +739,7 @@ test "no permissions that a join has set can keep it from finishing" (
 
     // With its work folder back, it's as if the join had stopped just after setting every mode.
     main_host().edit_disk((edit disk) => disk.ignores_modes = true)
-    set = run_command("show plan").stdout.lines()[0].trim_prefix("set ")
-    write_file("out/.spread-{set}/index", read_file_bytes("plan") else [])
+    write_file("{work_folder()}/index", read_file_bytes("plan") else [])
     if is_file_lost { remove_file("out/b/c") }
     main_host().edit_disk((edit disk) => disk.ignores_modes = false)
     expect run_command("join d1 --into out") == complete
@@ -893,5 +892,125 @@ test "a finished tree that I've made private stays private" with scenarios {
     for path in ["out", "out/a"] { set_mode(system.any_path(path), 0o700) }
     expect run_command("join d1 --into out") == complete
     expect mode_of("out") == 0o700 and mode_of("out/a") == 0o700
+  })
+}
+
+// With the set-id and sticky bits.
+type FullMode = Int where 0 <= it <= 0o7777
+
+test "the destination has the top's permissions if join made it, and otherwise mine" (
+  top: Mode,
+  mine: FullMode?,
+  earlier_runs: [Bool; 2],
+  later: FullMode,
+) with scenarios {
+  set_time_limit(300s)
+  with_source(uncut, () => {
+    // A folder can be planned only if it can be read, and joined into only if it can be written.
+    set_mode("src", top | 0o500)
+    ship(three_drives, 2)
+    own = mine.map(mode => mode | 0o700)
+    if own is some(mode) { make_my_folder("out", mode) }
+
+    for does_run in earlier_runs {
+      if not does_run { continue }
+      expect run_command("join d2 --into out") == needs("drive 1")
+      expect mode_of("out") == (own else 0o700)
+    }
+
+    expect run_command("join d1 d2 --into out") == complete
+    expect mode_of("out") == (own else (top | 0o500))
+    expect time_of("out") == time_of("src")
+
+    set_mode("out", later | 0o500)
+    main_host().run_function(() => file_details.set_times("out", long_ago, long_ago))
+    expect run_command("join d1 --into out") == complete
+    expect mode_of("out") == (later | 0o500) and time_of("out") == time_of("src")
+  })
+}
+
+const long_ago = system.FileTime.from_seconds(1)
+
+fn time_of(path: Path) -> system.FileTime {
+  main_host().run_function(() => io.stat(path)?.modified) else panic("there's no such file")
+}
+
+fn work_folder() -> Text {
+  "out/.spread-{run_command("show plan").stdout.lines()[0].trim_prefix("set ")}"
+}
+
+test "whatever fails in a join, my folder keeps its permissions" with scenarios {
+  set_time_limit(300s)
+  with_top_mode(0o777, () => {
+    make_my_folder("out", 0o3750)
+    main_host().run_function(() => io.sync("out"))
+    simulate(() => { _ = run_command("join d1 d2 --into out") })
+    expect mode_of("out") == 0o3750
+    expect run_command("join d1 d2 --into out").stdout == "complete\n"
+    expect mode_of("out") == 0o3750
+  })
+}
+
+test "a folder that join made gets the top's permissions, wherever a later run is killed"
+    with scenarios {
+  set_time_limit(300s)
+  with_top_mode(0o751, () => {
+    expect run_command("join d2 --into out") == needs("drive 1")
+    operation = each(1..=300)
+    is_under_way = kill_join_at(operation)
+    if operation == 300 { expect not is_under_way }  // So no operation was left out.
+    expect run_command("join d1 --into out") == complete
+    expect mode_of("out") == 0o751
+  })
+}
+
+test "a folder that one join made gets the top's permissions, even if another fills it"
+    with scenarios {
+  set_time_limit(300s)
+  with_top_mode(0o751, () => {
+    operation = each(1..=60)
+    (_, was_started) = sim.pause_at_file_operation(
+      operation,
+      1m,
+      () => run_command("join d1 --into out"),
+      _ => {
+        is_started = not files_in("out").is_empty()
+        if not is_started {
+          expect run_command("join d1 d2 --into out").stdout == "complete\n"
+        }
+
+        is_started
+      },
+    )
+
+    if operation == 60 { expect was_started == true }  // So no operation was left out.
+    expect run_command("join d2 --into out") == complete
+    expect mode_of("out") == 0o751
+  })
+}
+
+test "a reassembly that an older version began is finished, and its folder keeps what it has"
+    with scenarios {
+  mode = each(0o700, 0o2770)
+  with_top_mode(0o777, () => {
+    make_my_folder("out", mode)
+    write_file("{work_folder()}/index", read_file_bytes("plan") else [])
+    write_file("out/b/3", contents("b/3", 20_000))
+    expect run_command("join d1 --into out") == complete
+    expect_tree(uncut)
+    expect mode_of("out") == mode
+  })
+}
+
+test "a folder of mine keeps its permissions if I move a reassembly into it" with scenarios {
+  with_top_mode(0o777, () => {
+    expect run_command("join d1 --into first") == needs("drive 2")
+    make_my_folder("out", 0o700)
+    main_host().run_function(() => {
+      for name in io.list_names("first") { io.rename("first/{name}", "out/{name}") }
+    })
+
+    expect run_command("join d2 --into out") == complete
+    expect mode_of("out") == 0o700
   })
 }
