@@ -12,8 +12,6 @@
   and two different files with such names stop the join for good. On one that has no symbolic links,
   a link in the tree stops the join before any file arrives. Should `join` refuse such a destination
   at once, or deliver what it can under stand-in names, with a warning?
-- A destination that already exists gets the permissions and time of the source's top folder, so a
-  private folder can become open to all. Should it keep its own?
 - FAT32 allows 65,536 entries in a folder, which may be as few as 3,000 long names. A plan doesn't
   count them, so a larger folder would fail at `write`. Should `,fat32` split such a folder?
 
@@ -26,6 +24,7 @@
 5. Whatever order the drives come in, I get back the tree that was planned, and until then I'm told
    just which drives are still needed.
 6. Nothing of mine is overwritten or removed: not in the source, on a drive or at the destination.
+7. A join never changes the permissions of a destination that I made myself.
 
 ## Other rules
 - Packing is a search with a limit, so a very tight set may be refused though some packing exists.
@@ -59,6 +58,8 @@
 - The destination has to be new, empty, part of the way through this set, or the finished tree.
 - Until the tree is complete, the destination has a `.spread-SET` folder, and what `join` creates is
   private to the user. Permissions are set at the end, or a warning says that the disk refused.
+- The destination gets the time of the source's top, whoever made it, even in a join into the
+  finished tree.
 - A damaged file or piece is named and skipped, the rest of its drive is taken, and the drive stays on
   the list of those needed.
 - During a reassembly, a file that has arrived is recognized by its size and time, or else by its

@@ -2,6 +2,7 @@
 // arrived is whatever is there. Until the tree is complete, it has a work folder:
 //
 //   .spread-SET/index       the set's index
+//   .spread-SET/made        the destination's inode number, if it was `join` that made it
 //   .spread-SET/incoming/   files that are being copied, which count for nothing
 //   .spread-SET/F.N         piece N of the cut file F, which has passed its checksum
 //   .spread-SET/F.joined    the first pieces of F, while it's being put together
@@ -28,6 +29,20 @@ pub fn draft_path(index: Index, id: PieceId) -> Text {
 }
 
 pub fn joined_path(index: Index, file: EntryId) -> Text { "{work_name(index)}/{file}.joined" }
+
+fn made_path(index: Index) -> Text { "{work_name(index)}/made" }
+
+// The record says which folder was made, since the user may move or copy it into one of their own.
+// It leaves out the device, whose number can change when a disk is plugged in again.
+fn made_record(folder: io.Folder) -> Text { "{file_details.metadata_of(folder).inode}\n" }
+
+pub fn record_as_made(folder: io.Folder, index: Index) {
+  folder.save(made_path(index), made_record(folder))
+}
+
+pub fn is_recorded_as_made(folder: io.Folder, index: Index) -> Bool {
+  folder.exists(made_path(index)) and folder.read(made_path(index)) == made_record(folder).bytes
+}
 
 // `is_present` says which entries are there under their real names.
 pub data Progress { is_present: List<Bool>, missing: Set<PieceId> }

@@ -50,6 +50,16 @@ fn join_drive(volume: Volume, into: Path) -> Outcome {
     }
   }
 
+  // Permissions are set only on the tree's entries, and on a destination that a join made.
+  claim before file_details.set_metadata(_, path, mode, _, _, _, _) {
+    mode is none
+      or path != ""
+      or file_details.make_folder(into) returned _
+      or destinations.is_recorded_as_made returned true
+  }
+
+  claim before destinations.record_as_made(_, _) { file_details.make_folder(into) returned _ }
+
   // Files are written and removed only in the work folder. Nothing else that it calls replaces one.
   claim before io.Folder.save(_, path, _, _, _) { is_work(volume.index, path) }
   claim before io.Folder.create_new(_, path, _, _, _) { is_work(volume.index, path) }
@@ -81,17 +91,22 @@ fn join_drive(volume: Volume, into: Path) -> Outcome {
   ]
 
   index = volume.index
-  file_details.make_folder(into, 0o700) catch io.Error { reason: :exists, .. } {
-    io.sync_parent(into)
-  }
-
+  is_new = make_destination(into)
   folder = io.Folder.open_to_edit(into)
   _lock = folder.lock()
   work = destinations.work_name(index)
   names = folder.list_names()
-  if not names.is_empty() and not names.has(work) { return confirm_complete(folder, index, names) }
+  if not names.is_empty() and not names.has(work) {
+    outcome = confirm_complete(folder, index, names)
+
+    // A run may have stopped just before this, its last step. The folder is new only if another
+    // join filled it before this one got the lock.
+    restore_root(folder, index, is_new)
+    return outcome
+  }
 
   folder.make_folders(work, mode: 0o700)
+  if is_new { destinations.record_as_made(folder, index) }
   folder.save("{work}/index", index.encoded)
   unlock_entries(folder, index)
   before = destinations.survey(folder, index, :size_and_time)
@@ -116,6 +131,16 @@ fn join_drive(volume: Volume, into: Path) -> Outcome {
 
 spec fn is_work(index: Index, path: Str) -> Bool { path.starts_with(destinations.work_name(index)) }
 
+// Returns false if it was there already.
+fn make_destination(into: Path) -> Bool {
+  file_details.make_folder(into, 0o700) catch io.Error { reason: :exists, .. } {
+    io.sync_parent(into)
+    return false
+  }
+
+  true
+}
+
 // A folder that has files, and no work folder, is accepted only if it's the finished tree.
 fn confirm_complete(folder: io.Folder, index: Index, names: [Text]) -> Outcome {
   claim if succeeds { is_still_needed(result.needed) }
@@ -134,8 +159,6 @@ fn confirm_complete(folder: io.Folder, index: Index, names: [Text]) -> Outcome {
     fail error.other("{folder.name} isn't empty: name a new folder")
   }
 
-  // A run may have stopped just before this, its last step.
-  restore_root(folder, index)
   Outcome { needed: [] }
 }
 
@@ -207,13 +230,22 @@ fn finish(folder: io.Folder, index: Index) {
     Log.line("spread: couldn't set the permissions or times of {refused} entries")
   }
 
+  // The record goes with the work folder, so the top's mode is set first, unless it would keep that
+  // folder from being removed.
+  was_made = destinations.is_recorded_as_made(folder, index)
+  top = tree.entries[0]
+  if was_made and (top.mode & 0o700) == 0o700 { _ = restore_metadata(folder, "", top) }
+
   folder.sync_tree()
   folder.remove_tree(destinations.work_name(index))
-  restore_root(folder, index)
+  restore_root(folder, index, was_made)
 }
 
-fn restore_root(folder: io.Folder, index: Index) {
-  if not restore_metadata(folder, "", index.plan.assignment.tree.entries[tree.root]) {
+// The destination gets the top's time, and its mode only if a join made the folder.
+fn restore_root(folder: io.Folder, index: Index, was_made: Bool) {
+  top = index.plan.assignment.tree.entries[tree.root]
+  mode: Int? = if was_made { top.mode } else { none }
+  if not destinations.is_allowed(() => file_details.set_metadata(folder, "", mode, top.modified)) {
     Log.line("spread: couldn't set the permissions or time of {folder.name}")
   }
 

@@ -956,9 +956,9 @@ test "a folder that join made gets the top's permissions, wherever a later run i
   set_time_limit(300s)
   with_top_mode(0o751, () => {
     expect run_command("join d2 --into out") == needs("drive 1")
-    operation = each(1..=300)
+    operation = each(1..=400)
     is_under_way = kill_join_at(operation)
-    if operation == 300 { expect not is_under_way }  // So no operation was left out.
+    if operation == 400 { expect not is_under_way }  // So no operation was left out.
     expect run_command("join d1 --into out") == complete
     expect mode_of("out") == 0o751
   })
@@ -969,9 +969,9 @@ test "a folder that one join made gets the top's permissions, even if another fi
   set_time_limit(300s)
   with_top_mode(0o751, () => {
     operation = each(1..=60)
-    (_, was_started) = sim.pause_at_file_operation(
+    (first, was_started) = sim.pause_at_file_operation(
       operation,
-      1m,
+      1s,  // A much longer pause would make the first join give up on the lock.
       () => run_command("join d1 --into out"),
       _ => {
         is_started = not files_in("out").is_empty()
@@ -984,6 +984,7 @@ test "a folder that one join made gets the top's permissions, even if another fi
     )
 
     if operation == 60 { expect was_started == true }  // So no operation was left out.
+    expect first.exit_code != 1
     expect run_command("join d2 --into out") == complete
     expect mode_of("out") == 0o751
   })
