@@ -1015,3 +1015,38 @@ test "a folder of mine keeps its permissions if I move a reassembly into it" wit
     expect mode_of("out") == 0o700
   })
 }
+
+fn case_refusal(first: Str, second: Str) -> CommandResult {
+  refusal("out ignores case, so it can't hold both {first} and {second}: join onto another disk")
+}
+
+fn link_refusal(path: Str) -> CommandResult {
+  refusal("out can't hold links, and {path} is one: join onto another disk")
+}
+
+fn ignore_case() {
+  main_host().edit_disk((edit disk) => disk.ignores_case = true)
+}
+
+fn make_link(path: Str) {
+  main_host().run_function(() => file_details.make_symlink("/here/d1", system.any_path(path)))
+}
+
+test "a disk that would merge two folders is refused" with scenarios {
+  with_source([("Docs/a", 10), ("docs/b", 10)], () => {
+    ship("-d 1MB", 1)
+    ignore_case()
+    expect run_command("join d1 --into out") == case_refusal("Docs", "docs")
+    expect files_in("out").is_empty()
+  })
+}
+
+test "a disk that can't hold a link is refused" with scenarios {
+  with_source([("a/b", 10)], () => {
+    make_link("src/a/latest")
+    ship("-d 1MB", 1)
+    main_host().edit_disk((edit disk) => disk.supports_links = false)
+    expect run_command("join d1 --into out") == link_refusal("a/latest")
+    expect files_in("out").is_empty()
+  })
+}
