@@ -11,7 +11,7 @@ import io
 import ./drives { DriveId }
 import ./indexes { Index, PieceId }
 import ./ranges
-import ./tree { EntryId }
+import ./tree { EntryId, Tree }
 
 const work_prefix = ".spread-"
 
@@ -192,6 +192,18 @@ fn has_checksums(file: io.File, index: Index, id: EntryId) -> Bool {
   }
 
   true
+}
+
+// Each entry's folder has listed its very name. On a disk that ignores case, two paths can lead to
+// one thing, but it's listed only once.
+pub spec fn has_own_names(folder: io.Folder, tree: Tree) -> Bool {
+  every id in 1..tree.entries.size {
+    any io.Folder.list_names(place, path) returned names {
+      place.name == folder.name
+        and path == tree.path(tree.entries[id].parent)
+        and names.has(tree.entries[id].name)
+    }
+  }
 }
 
 // Returns the drives that have something that's missing, in order.

@@ -17,10 +17,12 @@ import ./volumes { Volume }
 pub data Outcome { needed: List<DriveId>, has_met_damage: Bool = false }
 
 // By the latest look at the destination, these are just the drives with something missing. There
-// are none only if every file, folder and link is there, and each file has passed its checksums.
+// are none only if every file, folder and link is there under its own name, and each file has
+// passed its checksums.
 pub spec fn is_still_needed(drives: [DriveId]) -> Bool {
-  last destinations.survey(_, index, evidence) returned progress
+  last destinations.survey(folder, index, evidence) returned progress
     and (evidence is :checksums or not drives.is_empty())
+    and (destinations.has_own_names(folder, index.plan.assignment.tree) or not drives.is_empty())
     and drives.is_empty() == (every is_present in progress.is_present { is_present })
     and progress.lacks_just(index, drives)
 }

@@ -1050,3 +1050,126 @@ test "a disk that can't hold a link is refused" with scenarios {
     expect files_in("out").is_empty()
   })
 }
+
+type Kind = file | empty_folder | full_folder | link
+
+// Two entries of one kind have the same contents, so that nothing but its name tells them apart.
+fn add_entry(path: Str, kind: Kind) {
+  match kind {
+    :file => write_file(path, "same")
+    :empty_folder => main_host().run_function(() => io.make_folders(system.any_path(path)))
+    :full_folder => write_file("{path}/inner", "same")
+    :link => make_link(path)
+  }
+}
+
+// Each pair is in the order of a listing.
+table Names | first: Str | second: Str | are_twins: Bool {
+  ascii     | "DOCS"     | "Docs"      | true
+  accented  | "É"        | "é"         | true
+  composed  | "e\u{301}" | "é"         | true
+  unrelated | "Doc"      | "docs"      | false
+  lookalike | "2"        | "²"         | false
+}
+
+test "join refuses just the disks that can't hold the tree, and leaves them as they were" (
+  names: Names,
+  kinds: [Kind; 2],
+  depth: Number,
+  ignores_case: Bool,
+  supports_links: Bool,
+  is_mine: Bool,
+) with scenarios {
+  set_time_limit(300s)
+  above = "deep/".repeat(depth - 1)
+  (first, second) = ("{above}{names.first}", "{above}{names.second}")
+
+  // One name sorts between the twins, and one in another folder is no twin of theirs.
+  with_source([("{above}DOc_/other/docs", 10), ("{above}z", 10)], () => {
+    add_entry("src/{first}", kinds[0])
+    add_entry("src/{second}", kinds[1])
+    ship("-d 1MB", 1)
+    if is_mine { make_my_folder("out", 0o2770) }
+    main_host().edit_disk((edit disk) => {
+      disk.ignores_case = ignores_case
+      disk.supports_links = supports_links
+    })
+
+    expected = if ignores_case and names.are_twins {
+      case_refusal(first, second)
+    } else if not supports_links and kinds.has(:link) {
+      link_refusal(if kinds[0] is :link { first } else { second })
+    } else {
+      complete
+    }
+
+    expect run_command("join d1 --into out") == expected
+    if expected == complete {
+      expect listing("out") == listing("src")
+    } else if is_mine {
+      expect listing("out").is_empty() and mode_of("out") == 0o2770
+    } else {
+      expect mode_of("out") is none
+    }
+  })
+}
+
+// Returns the path and the kind of everything below a folder.
+fn listing(folder: Path) -> List<(Text, system.FileKind)> {
+  main_host().run_function(() => {
+    io.walk(folder, _ => true).map(entry => (copy entry.name, entry.stat.kind))
+  })
+}
+
+test "folders that an older version has merged aren't called complete" with scenarios {
+  (above, is_finished) = (each("", "a/b/"), each(true, false))
+  with_source([("{above}Docs/x", 10), ("{above}docs/y", 10)], () => {
+    ship("-d 1MB", 1)
+    write_file("out/{above}Docs/x", contents("{above}Docs/x", 10))
+    write_file("out/{above}Docs/y", contents("{above}docs/y", 10))
+    if not is_finished {
+      write_file("{work_folder()}/index", read_file_bytes("plan") else [])
+    }
+
+    ignore_case()
+
+    before = listing("out")
+    expect run_command("join d1 --into out") == case_refusal("{above}Docs", "{above}docs")
+    expect listing("out") == before
+  })
+}
+
+test "an entry whose name has changed its case isn't there under its own name" with scenarios {
+  (path, renamed) = each(("a/1.txt", "a/1.TXT"), ("a", "A"))
+  with_source([("a/1.txt", 20_000), ("b", 20_000)], () => {
+    ship(three_drives, 2)
+    expect run_command("join d1 --into out") == needs("drive 2")
+    rename("out/{path}", "out/{renamed}")
+    ignore_case()
+    expect run_command("join d2 --into out")
+      == refusal("out/{path} is spelled another way there: rename it, or join onto another disk")
+
+    rename("out/{renamed}", "aside")
+    rename("aside", "out/{path}")
+    expect run_command("join d2 --into out") == complete
+  })
+}
+
+fn rename(from: Str, to: Str) {
+  main_host().run_function(() => io.rename(system.any_path(from), system.any_path(to)))
+}
+
+test "whatever fails, twins and links still join on an ordinary disk" with scenarios {
+  set_time_limit(300s)
+  with_source([("A", 10), ("a", 10)], () => {
+    make_link("src/link")
+    ship("-d 1MB", 1)
+    planned = listing("src")
+    simulate(() => {
+      expect not run_command("join d1 --into out").stderr.contains("ignores case")
+    })
+
+    expect run_command("join d1 --into out").stdout == "complete\n"
+    expect listing("out") == planned
+  })
+}
