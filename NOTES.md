@@ -8,10 +8,6 @@
   there with just the index and its own folders, or is over the drive's limit for one file.
 - `plan --out` never replaces a file, not even an earlier plan, since that can't be told from a
   drive's index or a plan that was shipped. Should there be an option to replace one?
-- On a destination that ignores case, folders such as `Docs` and `docs` are merged without a word,
-  and two different files with such names stop the join for good. On one that has no symbolic links,
-  a link in the tree stops the join before any file arrives. Should `join` refuse such a destination
-  at once, or deliver what it can under stand-in names, with a warning?
 - FAT32 allows 65,536 entries in a folder, which may be as few as 3,000 long names. A plan doesn't
   count them, so a larger folder would fail at `write`. Should `,fat32` split such a folder?
 
@@ -25,6 +21,7 @@
    just which drives are still needed.
 6. Nothing of mine is overwritten or removed: not in the source, on a drive or at the destination.
 7. A join never changes the permissions of a destination that I made myself.
+8. "Complete" means that every planned file, folder and link is there separately, under its own name.
 
 ## Other rules
 - Packing is a search with a limit, so a very tight set may be refused though some packing exists.
@@ -56,6 +53,10 @@
   were planned, if they pass their checksum. Both ignore files on the drive that aren't the set's.
 - A killed `write` leaves `spread-unfinished-SET`, which the next write of that set removes.
 - The destination has to be new, empty, part of the way through this set, or the finished tree.
+- A disk is also said to ignore case if it takes two encodings of an accent for the same name. The
+  refusal names the first clash, or else the first link. It leaves a reassembly that was under way as
+  it is, and otherwise removes the work folder, and the destination too if that run made it.
+- An entry that the destination lists under another spelling keeps the tree from being complete.
 - Until the tree is complete, the destination has a `.spread-SET` folder, and what `join` creates is
   private to the user. Permissions are set at the end, or a warning says that the disk refused.
 - The destination gets the time of the source's top, whoever made it, even in a join into the

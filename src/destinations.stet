@@ -3,11 +3,14 @@
 //
 //   .spread-SET/index       the set's index
 //   .spread-SET/made        the destination's inode number, if it was `join` that made it
+//   .spread-SET/trial/      names and a link, while they're tried out on the disk
 //   .spread-SET/incoming/   files that are being copied, which count for nothing
 //   .spread-SET/F.N         piece N of the cut file F, which has passed its checksum
 //   .spread-SET/F.joined    the first pieces of F, while it's being put together
 import file_details
 import io
+import system
+import unix { FileControl }
 import ./drives { DriveId }
 import ./indexes { Index, PieceId }
 import ./ranges
@@ -21,6 +24,8 @@ pub fn work_name(index: Index) -> Text { "{work_prefix}{index.set_name()}" }
 pub fn is_work_name(name: Str) -> Bool { name.starts_with(work_prefix) }
 
 pub fn piece_path(index: Index, id: PieceId) -> Text { "{work_name(index)}/{id.file}.{id.number}" }
+
+pub fn trial_path(index: Index) -> Text { "{work_name(index)}/trial" }
 
 pub fn incoming_path(index: Index) -> Text { "{work_name(index)}/incoming" }
 
@@ -198,11 +203,13 @@ fn has_checksums(file: io.File, index: Index, id: EntryId) -> Bool {
 // one thing, but it's listed only once.
 pub spec fn has_own_names(folder: io.Folder, tree: Tree) -> Bool {
   every id in 1..tree.entries.size {
-    any io.Folder.list_names(place, path) returned names {
-      place.name == folder.name
-        and path == tree.path(tree.entries[id].parent)
-        and names.has(tree.entries[id].name)
-    }
+    is_listed(folder, tree, tree.entries[id].parent, tree.entries[id].name)
+  }
+}
+
+pub spec fn is_listed(folder: io.Folder, tree: Tree, parent: EntryId, name: Str) -> Bool {
+  any io.Folder.list_names(place, path) returned names {
+    place.name == folder.name and path == tree.path(parent) and names.has(name)
   }
 }
 
@@ -235,6 +242,14 @@ pub fn Progress.ready_files(self, index: Index) -> List<EntryId> {
   }
 
   ready
+}
+
+// The link may lead anywhere, as it did in the source. No call on a Folder follows one.
+pub fn make_link(folder: io.Folder, path: Str, target: [u8]) {
+  folder.with_parent(path, (parent, name) => {
+    made = FileControl.any_link_in(target, parent.handle, system.raw_name_bytes(name))
+    if made is :failed(reason) { fail reason }
+  })
 }
 
 // Gives a file its time, which lets a survey recognize it without reading it.

@@ -6,6 +6,7 @@ import system
 import unix { FileControl }
 import ./cut_files
 import ./destinations { Progress }
+import ./disks
 import ./drives { DriveId }
 import ./folders
 import ./indexes { Index }
@@ -62,6 +63,14 @@ fn join_drive(volume: Volume, into: Path) -> Outcome {
 
   claim before destinations.record_as_made(_, _) { file_details.make_folder(into) returned _ }
 
+  // Nothing is copied until the disk has been tried out.
+  claim before receiving.receive(_, _, _) { disks.try_out returned _ }
+
+  // The destination itself is removed only if it's empty, and this run made it.
+  claim before io.remove_folder_if_empty(path, _) {
+    path == into and file_details.make_folder(into) returned _
+  }
+
   // Files are written and removed only in the work folder. Nothing else that it calls replaces one.
   claim before io.Folder.save(_, path, _, _, _) { is_work(volume.index, path) }
   claim before io.Folder.create_new(_, path, _, _, _) { is_work(volume.index, path) }
@@ -87,6 +96,7 @@ fn join_drive(volume: Volume, into: Path) -> Outcome {
     io.File.sync,
     io.File.close,
     io.sync_parent,
+    io.remove_folder_if_empty,
     file_details.make_folder,
     file_details.set_metadata,
     FileControl.any_link_in,
@@ -109,6 +119,16 @@ fn join_drive(volume: Volume, into: Path) -> Outcome {
 
   folder.make_folders(work, mode: 0o700)
   if is_new { destinations.record_as_made(folder, index) }
+  disks.try_out(folder, index) catch error.Error(refusal) {
+    // Leave the destination as it was found, so that another tree can be joined there.
+    if names.is_empty() {
+      folder.remove_tree(work)
+      if is_new { _ = io.remove_folder_if_empty(into) }
+    }
+
+    fail refusal
+  }
+
   folder.save("{work}/index", index.encoded)
   unlock_entries(folder, index)
   before = destinations.survey(folder, index, :size_and_time)
@@ -125,6 +145,7 @@ fn join_drive(volume: Volume, into: Path) -> Outcome {
   if needed.is_empty() {
     // Someone may have removed a folder or a link during this run.
     if not after.is_complete() { fail folder.error("", :changed) }
+    disks.confirm_names(folder, index.plan.assignment.tree)
     finish(folder, index)
   }
 
@@ -150,7 +171,11 @@ fn confirm_complete(folder: io.Folder, index: Index, names: [Text]) -> Outcome {
   // This folder didn't begin empty, so a file's size and time aren't enough.
   claim before destinations.survey(_, _, evidence) { evidence is :checksums }
 
-  if names.sorted() != index.plan.assignment.tree.top_names()
+  // A disk that ignores case may have a name without listing it, which `confirm_names` explains.
+  tree = index.plan.assignment.tree
+  top_names = Set.of(tree.top_names())
+  if not names.all(name => top_names.has(name))
+      or not top_names.all(name => folder.exists(name))
       or not destinations.survey(folder, index, :checksums).is_complete() {
     if names.any(name => destinations.is_work_name(name)) {
       fail error.other(
@@ -161,6 +186,7 @@ fn confirm_complete(folder: io.Folder, index: Index, names: [Text]) -> Outcome {
     fail error.other("{folder.name} isn't empty: name a new folder")
   }
 
+  disks.confirm_names(folder, tree)
   Outcome { needed: [] }
 }
 
@@ -193,18 +219,10 @@ fn make_folders_and_links(folder: io.Folder, index: Index, progress: Progress) {
     if progress.is_present[id] { continue }
     match entry.kind {
       :folder => folders.make_one(folder, tree.path(id), 0o700)
-      :link(target) => make_link(folder, tree.path(id), target)
+      :link(target) => destinations.make_link(folder, tree.path(id), target)
       :file(_) => {}
     }
   }
-}
-
-// The link may lead anywhere, as it did in the source. No call on a Folder follows one.
-fn make_link(folder: io.Folder, path: Str, target: [u8]) {
-  folder.with_parent(path, (parent, name) => {
-    made = FileControl.any_link_in(target, parent.handle, system.raw_name_bytes(name))
-    if made is :failed(reason) { fail reason }
-  })
 }
 
 // Returns whether any piece had been damaged while it waited.

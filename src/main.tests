@@ -2,7 +2,8 @@
 import file_details
 import random
 import sim
-import system
+import system { Disk, Fs }
+import unix { FileControl, FileInfo }
 import server/scenarios {
   CommandResult, check_all_or_nothing, check_concurrent, main_host, read_file, power_loss,
   read_file_bytes, remove_file, run_command, write_file,
@@ -760,8 +761,7 @@ test "on a disk that ignores case, a file doesn't pass for its twin" with scenar
     }
 
     main_host().edit_disk((edit disk) => disk.ignores_case = true)
-    expect run_command("join d1 d2 --into out")
-      == refusal("out/report isn't what the set has there: move it away")
+    expect run_command("join d1 d2 --into out") == case_refusal("Report", "report")
   })
 }
 
@@ -1017,11 +1017,13 @@ test "a folder of mine keeps its permissions if I move a reassembly into it" wit
 }
 
 fn case_refusal(first: Str, second: Str) -> CommandResult {
-  refusal("out ignores case, so it can't hold both {first} and {second}: join onto another disk")
+  refusal(
+    "\"out\" ignores case, so it can't hold both {first} and {second}: join onto another disk"
+  )
 }
 
 fn link_refusal(path: Str) -> CommandResult {
-  refusal("out can't hold links, and {path} is one: join onto another disk")
+  refusal("\"out\" can't hold links, and {path} is one: join onto another disk")
 }
 
 fn ignore_case() {
@@ -1147,7 +1149,7 @@ test "an entry whose name has changed its case isn't there under its own name" w
     rename("out/{path}", "out/{renamed}")
     ignore_case()
     expect run_command("join d2 --into out")
-      == refusal("out/{path} is spelled another way there: rename it, or join onto another disk")
+      == refusal("{path} is spelled another way in out: rename it, or join onto another disk")
 
     rename("out/{renamed}", "aside")
     rename("aside", "out/{path}")
@@ -1172,4 +1174,32 @@ test "whatever fails, twins and links still join on an ordinary disk" with scena
     expect run_command("join d1 --into out").stdout == "complete\n"
     expect listing("out") == planned
   })
+}
+
+test "a refusal names long paths in full" with scenarios {
+  above = "{"x".repeat(200)}/".repeat(15)
+  with_source([("{above}A", 10), ("{above}a", 10)], () => {
+    ship("-d 1MB", 1)
+    ignore_case()
+    message = run_command("join d1 --into out").stderr
+    expect message.contains("{above}A") and message.contains("{above}a")
+    expect message.ends_with("join onto another disk\n")
+  })
+}
+
+test "a link that's denied, as Linux does on FAT, is one that the disk can't hold"
+    with Fs, Disk, FileInfo, FileControl = system.FakeDisk.new() {
+  Fs.files["src/a"] = []
+  file_details.make_symlink("/here/src/a", "src/link")
+  _ = planning.plan_folder("src", [Drive { capacity: 1_000_000 }], "plan")
+  io.make_folders("d1")
+  writing.write_drive(indexes.read(io.open("plan")), 0, "src", "d1")
+
+  FileControl.any_link_in.answer_next(:failed(:denied))
+  _ = joining.join(["d1"], "out") catch e {
+    expect "{e}".contains("can't hold links")
+    return
+  }
+
+  panic("the join wasn't refused")
 }
