@@ -73,6 +73,13 @@ pub fn parse(description: Str) -> Drive {
   drive
 }
 
+// Whether a drive is FAT32 matters only while a plan is made, so the index doesn't keep it.
+pub data Description { drive: Drive, is_fat32: Bool }
+
+pub fn Description.new(text: Str) -> Description {
+  Description { drive: parse(text), is_fat32: text.split(',').has("fat32") }
+}
+
 // Drives are sold in decimal units, so 1GB is a billion bytes.
 fn parse_size(text: Str) -> Size {
   bytes = settings.SizeBase.decimal.parse_size(text) else fail DriveError.bad_size

@@ -38,3 +38,8 @@ test "each setting holds, wherever it comes" {
   words.insert(each(0..=2), "max-file=2kB")
   expect parse("9,{words.join(",")}") == Drive { capacity: 9, block: 512, max_file: 2000 }
 }
+
+test "a drive is FAT32 only if it says so, whatever else it says" {
+  expect Description(each("9,fat32", "9,block=512,fat32", "9,fat32,max-file=1TB")).is_fat32
+  expect not Description(each("9", "9,exfat", "9,block=32KiB,max-file=4294967295")).is_fat32
+}

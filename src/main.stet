@@ -3,7 +3,7 @@ import cli
 import error
 import io
 import ./cut_files
-import ./drives { Drive }
+import ./drives { Description }
 import ./destinations { InTheWay }
 import ./indexes
 import ./joining
@@ -70,8 +70,8 @@ JoinOptions is cli.Cli { into as "--into FOLDER" }
 // The exit code of a reassembly that's going well, but isn't finished.
 const incomplete: u8 = 3
 
-fn parse_drives(descriptions: [Text]) -> List<Drive> {
-  descriptions.map(description => drives.parse(description) catch e {
+fn parse_drives(descriptions: [Text]) -> List<Description> {
+  descriptions.map(description => Description(description) catch e {
     fail cli.invalid("spread", "--drive {description}: {e.message}")
   })
 }

@@ -1191,7 +1191,7 @@ test "a link that's denied, as Linux does on FAT, is one that the disk can't hol
     with Fs, Disk, FileInfo, FileControl = system.FakeDisk.new() {
   Fs.files["src/a"] = []
   file_details.make_symlink("/here/src/a", "src/link")
-  _ = planning.plan_folder("src", [Drive { capacity: 1_000_000 }], "plan")
+  _ = planning.plan_folder("src", [Description("1MB")], "plan")
   io.make_folders("d1")
   writing.write_drive(indexes.read(io.open("plan")), 0, "src", "d1")
 

@@ -1,17 +1,19 @@
 // The `plan` command.
 import error
 import io
-import ./drives { Drive }
+import ./drives { Description, Drive }
+import ./fat32
 import ./indexes { Checksum, Index }
 import ./planner
 import ./plans { Plan }
 import ./ranges
 import ./source
+import ./stored_names
 import ./tree { EntryId, Tree }
 
 // Plans a folder. With `out`, it also reads every file for its checksums, and saves the index
 // there. Not even an earlier plan is replaced, since that looks just like a written drive's index.
-pub fn plan_folder(folder: Path, drives: [Drive], out: Path?) -> Plan {
+pub fn plan_folder(folder: Path, descriptions: [Description], out: Path?) -> Plan {
   claim never uses files except [files.read, io.save_new]
 
   // The index is a file too, so it's within each drive's limit for one.
@@ -19,19 +21,31 @@ pub fn plan_folder(folder: Path, drives: [Drive], out: Path?) -> Plan {
     every drive in result.assignment.drives { result.assignment.index_room <= drive.max_file }
   }
 
+  // No plan is made or saved that puts more in a folder of a FAT32 drive than it can hold.
+  claim if succeeds { suits_formats(result, descriptions) }
+  claim before Index.new(saved, _) { suits_formats(saved, descriptions) }
+
   // The save would refuse this too, but only after every file had been read.
   if out is some(path) and io.exists(path) {
     fail error.other("--out names something that already exists: remove it, or use a new name")
   }
 
   top = io.Folder.open_to_read(folder)
-  plan = plan_tree(source.scan(top), drives)
+  plan = plan_tree(source.scan(top), descriptions.map(description => description.drive))
   if out is some(path) {
     checksums = List.filled_by(plan.assignment.pieces.size, id => read_checksums(top, plan, id))
     io.save_new(path, Index(plan, checksums).encoded)
   }
 
   plan
+}
+
+spec fn suits_formats(plan: Plan, descriptions: [Description]) -> Bool {
+  every drive, description in descriptions {
+    if description.is_fat32 {
+      fat32.can_hold(plan.assignment, stored_names.of_pieces(plan.assignment), drive)
+    }
+  }
 }
 
 fn read_checksums(top: io.Folder, plan: Plan, id: EntryId) -> List<Checksum> {

@@ -3,6 +3,7 @@
 // cut files, get stand-ins. Every stand-in has a ~ and its entry's number, and no name that's kept
 // has a ~, so they never collide.
 import unicode
+import ./plans { Assignment }
 import ./tree { EntryId, Tree }
 
 pub type StoredNames { names: List<Text> }
@@ -27,8 +28,27 @@ pub fn StoredNames.path(self, tree: Tree, id: EntryId) -> Text {
 // Returns the path of one piece of a cut file.
 pub fn StoredNames.piece_path(self, tree: Tree, file: EntryId, number: Size) -> Text {
   entry = tree.entries[file]
-  name = "{stand_in(entry.name, file)}.part{number + 1}"
+  name = piece_name(tree, file, number)
   if entry.parent == 0 { name } else { "{@path(tree, entry.parent)}/{name}" }
+}
+
+fn piece_name(tree: Tree, file: EntryId, number: Size) -> Text {
+  "{stand_in(tree.entries[file].name, file)}.part{number + 1}"
+}
+
+// Returns the name that each piece of each entry has on its drive.
+pub fn of_pieces(assignment: Assignment) -> List<List<Text>> {
+  stored = StoredNames(assignment.tree)
+  List.filled_by(
+    assignment.pieces.size,
+    id => List.filled_by(assignment.pieces[id].size, number => {
+      if assignment.is_cut(id) {
+        piece_name(assignment.tree, id, number)
+      } else {
+        copy stored.names[id]
+      }
+    }),
+  )
 }
 
 fn is_portable(name: Str) -> Bool {

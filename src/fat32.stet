@@ -1,0 +1,40 @@
+// FAT32's limit on the entries in one folder. Only a new plan is held to it, so that older plans
+// and their drives can still be read.
+import ./plans { Assignment }
+
+// No folder on the drive has more entries than FAT32 allows. `names` has the stored name of each
+// piece of each entry.
+pub spec fn can_hold(assignment: Assignment, names: [List<Text>], drive: Int) -> Bool {
+  count = assignment.pieces.size
+  every folder in 0..count {
+    entries_in(assignment, names, folder, drive, count) <= 65_536
+  }
+}
+
+// A folder's own two entries, and those for what it holds of the tree's first `end` entries.
+spec fn entries_in(
+  assignment: Assignment,
+  names: [List<Text>],
+  folder: Int,
+  drive: Int,
+  end: Int,
+) -> Int {
+  2 + range_list(1, end).sum(id => if assignment.tree.entries.get(id)?.parent == folder {
+    entries_for(assignment, names, id, drive)
+  } else {
+    0
+  })
+}
+
+// Each name takes an entry, and one more for every 13 UTF-16 units, rounded up.
+spec fn entries_for(assignment: Assignment, names: [List<Text>], id: Int, drive: Int) -> Int {
+  pieces = assignment.pieces.get(id) else return 0
+  stored = names.get(id) else return 0
+  range_list(0, pieces.size).sum(number => {
+    if pieces.get(number)?.drive == drive and stored.get(number) is some(name) {
+      1 + (name.utf16_size() + 12) / 13
+    } else {
+      0
+    }
+  })
+}
