@@ -8,8 +8,6 @@
   there with just the index and its own folders, or is over the drive's limit for one file.
 - `plan --out` never replaces a file, not even an earlier plan, since that can't be told from a
   drive's index or a plan that was shipped. Should there be an option to replace one?
-- FAT32 allows 65,536 entries in a folder, which may be as few as 3,000 long names. A plan doesn't
-  count them, so a larger folder would fail at `write`. Should `,fat32` split such a folder?
 
 ## Rules that must always hold
 1. Every byte of every file is assigned to exactly one drive.
@@ -22,13 +20,19 @@
 6. Nothing of mine is overwritten or removed: not in the source, on a drive or at the destination.
 7. A join never changes the permissions of a destination that I made myself.
 8. "Complete" means that every planned file, folder and link is there separately, under its own name.
+9. No new plan puts more in a folder of a FAT32 drive than it can hold.
 
 ## Other rules
 - Packing is a search with a limit, so a very tight set may be refused though some packing exists.
 - A folder fits on a drive even if a file in it has to be cut there, as on FAT32.
 - `plan` refuses a drive whose limit for one file is below the room that's set aside for the index,
   even if that drive wouldn't have been used.
-- `block=` and `max-file=` override `fat32` and `exfat`, in any order.
+- `block=` and `max-file=` override `fat32` and `exfat`, in any order. A drive that says `fat32`
+  keeps its limit for one folder, whatever else it says.
+- A FAT32 folder holds 65,536 entries. It takes two itself. Each file, piece or folder that the drive
+  stores directly in it takes one, and one more for every 13 UTF-16 units of its stored name, rounded
+  up. If the packing goes over that, `plan` fails without looking for another. An older plan that
+  goes over it can still be read.
 - A folder that would fit on an empty drive is split only if a search finds no packing that keeps
   every such folder whole. That search has a limit too, which a large, tight set can reach. Even
   then, no folder is left split if one drive has room for the rest of it.

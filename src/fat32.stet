@@ -1,6 +1,8 @@
 // FAT32's limit on the entries in one folder. Only a new plan is held to it, so that older plans
 // and their drives can still be read.
+import ./drives { DriveId }
 import ./plans { Assignment }
+import ./tree { EntryId }
 
 // No folder on the drive has more entries than FAT32 allows. `names` has the stored name of each
 // piece of each entry.
@@ -37,4 +39,44 @@ spec fn entries_for(assignment: Assignment, names: [List<Text>], id: Int, drive:
       0
     }
   })
+}
+
+const max_entries = 65_536
+
+// Returns a folder that has more entries on this drive than FAT32 allows, if there is one.
+pub fn find_crowded(assignment: Assignment, names: [List<Text>], drive: DriveId) -> EntryId? {
+  claim (result is none) == can_hold(assignment, names, drive)
+
+  count_entries(assignment, names, drive).find_where(entries => entries > max_entries)
+}
+
+// Returns the number of entries that each folder has on the drive.
+fn count_entries(assignment: Assignment, names: [List<Text>], drive: DriveId) -> List<Int> {
+  claim result.size == assignment.pieces.size
+  claim every folder, entries in result {
+    entries == entries_in(assignment, names, folder, drive, result.size)
+  }
+
+  var counts = List.filled(assignment.pieces.size, 2)
+  for id in 1..assignment.pieces.size {
+    invariant counts.size == assignment.pieces.size
+    invariant every folder, entries in counts {
+      entries == entries_in(assignment, names, folder, drive, id)
+    }
+
+    counts[assignment.tree.entries[id].parent] += count_for(assignment, names, id, drive)
+  }
+
+  counts
+}
+
+fn count_for(assignment: Assignment, names: [List<Text>], id: EntryId, drive: DriveId) -> Int {
+  claim result == entries_for(assignment, names, id, drive)
+
+  var count = 0
+  for number, piece in assignment.pieces[id] {
+    if piece.drive == drive { count += 1 + names[id][number].utf16_size().ceil_div(13) }
+  }
+
+  count
 }

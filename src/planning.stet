@@ -1,6 +1,7 @@
 // The `plan` command.
 import error
 import io
+import system
 import ./drives { Description, Drive }
 import ./fat32
 import ./indexes { Checksum, Index }
@@ -32,6 +33,7 @@ pub fn plan_folder(folder: Path, descriptions: [Description], out: Path?) -> Pla
 
   top = io.Folder.open_to_read(folder)
   plan = plan_tree(source.scan(top), descriptions.map(description => description.drive))
+  check_formats(top, plan, descriptions)
   if out is some(path) {
     checksums = List.filled_by(plan.assignment.pieces.size, id => read_checksums(top, plan, id))
     io.save_new(path, Index(plan, checksums).encoded)
@@ -44,6 +46,22 @@ spec fn suits_formats(plan: Plan, descriptions: [Description]) -> Bool {
   every drive, description in descriptions {
     if description.is_fat32 {
       fat32.can_hold(plan.assignment, stored_names.of_pieces(plan.assignment), drive)
+    }
+  }
+}
+
+fn check_formats(top: io.Folder, plan: Plan, descriptions: [Description]) {
+  claim succeeds == suits_formats(plan, descriptions)
+
+  if not descriptions.any(description => description.is_fat32) { return }
+
+  names = stored_names.of_pieces(plan.assignment)
+  for drive, description in descriptions {
+    if description.is_fat32 and fat32.find_crowded(plan.assignment, names, drive) is some(crowded) {
+      folder = system.unquoted_line(top.name_of(plan.assignment.tree.path(crowded)))
+      fail error.other(
+        "{folder} has too many names for drive {drive + 1}, which is FAT32: use exfat"
+      )
     }
   }
 }

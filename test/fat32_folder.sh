@@ -21,3 +21,8 @@ done
 for drive in 32GB 32GB,exfat 32GB,block=32KiB,max-file=4294967295; do
   "$PROGRAM" plan src -d $drive > /dev/null
 done
+
+# Only the drive that gets the folder matters, and the top counts as a folder too.
+"$PROGRAM" plan src -d 1MB,fat32 -d 32GB > /dev/null
+if "$PROGRAM" plan src/invoices -d 1kB -d 32GB,fat32 2> error; then fail "the top was accepted"; fi
+grep -q 'src/invoices has too many names for drive 2' error || fail "$(cat error)"
