@@ -1203,3 +1203,26 @@ test "a link that's denied, as Linux does on FAT, is one that the disk can't hol
 
   panic("the join wasn't refused")
 }
+
+const letter_path = "letters/ann.txt"
+
+// Runs a scene in which the letter has arrived, and has a time other than the planned one.
+fn with_retimed_letter(planned: system.FileTime, found: system.FileTime, scene: fn()) {
+  with_source(office, () => {
+    set_time("src/{letter_path}", planned)
+    ship(three_drives, 3)
+    expect run_command("join d1 --into out") == needs("drives 2, 3")
+    set_time("out/{letter_path}", found)
+    scene()
+  })
+}
+
+test "a file whose time the disk has rounded isn't read again for each drive" with scenarios {
+  planned = system.FileTime.from_seconds(1_800_000_000, 123_456_789)
+  with_retimed_letter(planned, system.FileTime.from_seconds(1_800_000_000, 123_456_700), () => {
+    // Any attempt to read it now fails.
+    set_mode(system.any_path("out/{letter_path}"), 0o000)
+    expect run_command("status out").stdout.ends_with("has 4 of 5 files\nstill needs drives 2, 3\n")
+    expect run_command("join d2 --into out") == needs("drive 3")
+  })
+}
