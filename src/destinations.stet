@@ -9,7 +9,7 @@
 //   .spread-SET/F.joined    the first pieces of F, while it's being put together
 import file_details
 import io
-import system
+import system { FileTime }
 import unix { FileControl }
 import ./drives { DriveId }
 import ./indexes { Index, PieceId }
@@ -158,6 +158,16 @@ fn has_entry(folder: io.Folder, index: Index, id: EntryId, evidence: Evidence) -
       }
   }
 
+  // Until the end, a file is read only if its time is too far from the planned one.
+  claim before io.Folder.open(_, _) {
+    evidence is :checksums
+      or (last io.Folder.stat returned some(found)
+        and not is_within_two_seconds(
+          found.modified,
+          index.plan.assignment.tree.entries[id].modified,
+        ))
+  }
+
   entry = index.plan.assignment.tree.entries[id]
   path = index.plan.assignment.tree.path(id)
   found = folder.stat(path) else return false
@@ -185,6 +195,11 @@ spec fn is_match(found: io.Stat, name: Str, index: Index, id: EntryId, evidence:
       and ((evidence is :size_and_time and found.modified == entry.modified)
         or ranges.has_every_piece(name, index, id))
   }
+}
+
+spec fn is_within_two_seconds(a: FileTime, b: FileTime) -> Bool {
+  nanos = (a.seconds - b.seconds) * 1_000_000_000 + a.subsecond_nanos - b.subsecond_nanos
+  -2_000_000_000 <= nanos <= 2_000_000_000
 }
 
 fn has_checksums(file: io.File, index: Index, id: EntryId) -> Bool {

@@ -1226,3 +1226,27 @@ test "a file whose time the disk has rounded isn't read again for each drive" wi
     expect run_command("join d2 --into out") == needs("drive 3")
   })
 }
+
+test "a file is read before the end only if its time is over two seconds off" with scenarios {
+  set_time_limit(300s)
+  planned = each(1_800_000_000_999_999_999, 0, -1)
+  offset = each(0, 1, 2_000_000_000, 2_000_000_001, 3_600_000_000_000) * each(1, -1)
+  (from, to) = (system.FileTime.from_nanos(planned), system.FileTime.from_nanos(planned + offset))
+  with_retimed_letter(from, to, () => {
+    // Only reading the file can show that it's damaged.
+    damage_in_place("out/{letter_path}")
+    in_the_way = refusal("out/{letter_path} isn't what the set has there: move it away")
+    is_near = offset.abs() <= 2_000_000_000
+    expect run_command("status out").exit_code == if is_near { 3 } else { 1 }
+    expect run_command("join d2 --into out") == if is_near { needs("drive 3") } else { in_the_way }
+    expect run_command("join d2 d3 --into out") == in_the_way
+  })
+}
+
+test "an intact file is recognized, however far off its time is" with scenarios {
+  planned = system.FileTime.from_seconds(each(-30_000_000_000, 1, 30_000_000_000))
+  with_retimed_letter(planned, system.FileTime.from_seconds(each(2, 30_000_000_001)), () => {
+    expect run_command("join d2 d3 --into out") == complete
+    expect time_of(system.any_path("out/{letter_path}")) == planned
+  })
+}
