@@ -67,8 +67,9 @@
   finished tree.
 - A damaged file or piece is named and skipped, the rest of its drive is taken, and the drive stays on
   the list of those needed.
-- During a reassembly, a file that has arrived is recognized by its size and time, or else by its
+- During a reassembly, a file that has arrived is recognized without being read if it has its planned
+  size, and its time is within two seconds, inclusive, of the planned one. Otherwise it goes by its
   checksum. One that's removed is needed again, and one that differs stops the join until it's moved.
-  Damage that keeps the size and time is found at the end, when every file is read back.
+  Damage that keeps the size and such a time is found at the end, when every file is read back.
 - If an interrupted join has set permissions that keep their owner out, the next join lifts them
   until it ends. `status`, and a join into the finished tree, don't, and fail with "access is denied".

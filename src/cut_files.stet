@@ -47,6 +47,8 @@ pub fn assemble(folder: io.Folder, index: Index, file: EntryId) -> Size? {
       every later in number..pieces.size { offset + size <= pieces[later].offset }
     }
 
+    invariant number == 0 or (file < index.checksums.size and number <= index.checksums[file].size)
+
     piece_path = destinations.piece_path(index, PieceId { file, number })
     if folder.exists(piece_path) {
       append(joined, piece.offset, folder.open(piece_path), piece.size)

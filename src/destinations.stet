@@ -176,7 +176,7 @@ fn has_entry(folder: io.Folder, index: Index, id: EntryId, evidence: Evidence) -
     :link(target) => found.kind is :link and file_details.link_target_in(folder, path) == target
     :file(size) => found.kind is :file
       and found.size == size
-      and ((evidence is :size_and_time and found.modified == entry.modified)
+      and ((evidence is :size_and_time and is_near(found.modified, entry.modified))
         or has_checksums(folder.open(path), index, id))
   }
 
@@ -192,10 +192,16 @@ spec fn is_match(found: io.Stat, name: Str, index: Index, id: EntryId, evidence:
     :link(target) => found.kind is :link and file_details.link_target_in returned target
     :file(size) => found.kind is :file
       and found.size == size
-      and ((evidence is :size_and_time and found.modified == entry.modified)
+      and ((evidence is :size_and_time and is_within_two_seconds(found.modified, entry.modified))
         or ranges.has_every_piece(name, index, id))
   }
 }
+
+// Disks round times, FAT to as much as two seconds.
+fn is_near(a: FileTime, b: FileTime) -> Bool { (nanos_of(a) - nanos_of(b)).abs() <= 2_000_000_000 }
+
+// `FileTime.to_nanos` reaches only the year 2262.
+fn nanos_of(time: FileTime) -> i128 { i128(time.seconds) * 1_000_000_000 + time.subsecond_nanos }
 
 spec fn is_within_two_seconds(a: FileTime, b: FileTime) -> Bool {
   nanos = (a.seconds - b.seconds) * 1_000_000_000 + a.subsecond_nanos - b.subsecond_nanos
