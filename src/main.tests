@@ -1250,3 +1250,28 @@ test "an intact file is recognized, however far off its time is" with scenarios 
     expect time_of(system.any_path("out/{letter_path}")) == planned
   })
 }
+
+test "twins go through a FAT32 drive, and come back apart on an ordinary disk" with scenarios {
+  with_source([], () => {
+    files = [
+      ("Docs/a.txt", "upper\n"),
+      ("Report", "same\n"),
+      ("docs/a.txt", "lower\n"),
+      ("report", "same\n"),
+    ]
+    for (path, text) in files { write_file("src/{path}", text) }
+    for path in ["usb/mine.txt", "taken/mine.txt"] { write_file(path, "keep\n") }
+    loads = CommandResult {
+      stdout: "drive  capacity      load  files  pieces\n    1    1.0 MB  297.4 kB      4       0\n",
+    }
+
+    expect run_command("plan src -d 1MB,fat32 --out src.plan") == loads
+    expect run_command("write src.plan 1 --from src --to usb").stdout == "drive 1 is written\n"
+    for _ in 0..2 { expect run_command("join usb --into out") == complete }
+    for (path, text) in files { expect read_file("out/{path}") == text }
+    expect run_command("plan out -d 1MB,fat32") == loads
+    expect run_command("join usb --into taken") == refusal(`"taken" isn't empty: name a new folder`)
+    expect run_command("plan src -d 1MB,fat32 --out src.plan")
+      == refusal("--out names something that already exists: remove it, or use a new name")
+  })
+}
