@@ -1,14 +1,5 @@
 # Notes
 
-## Open questions about the spec
-- A file that would fit on some empty drive is never cut, as the spec says, even when cutting it is
-  the only way to make the set fit. Planning then fails and asks for more room. Should there be an
-  option to allow that cut?
-- The spec doesn't say what "too large" means. Here a file is too large for a drive if it doesn't fit
-  there with just the index and its own folders, or is over the drive's limit for one file.
-- `plan --out` never replaces a file, not even an earlier plan, since that can't be told from a
-  drive's index or a plan that was shipped. Should there be an option to replace one?
-
 ## Rules that must always hold
 1. Every byte of every file is assigned to exactly one drive.
 2. No drive's planned load exceeds its stated capacity.
@@ -23,6 +14,9 @@
 9. No new plan puts more in a folder of a FAT32 drive than it can hold.
 
 ## Other rules
+- A file is too large for a drive if it doesn't fit there with just the index and its own folders, or
+  is over the drive's limit for one file. One that would fit on some empty drive is never cut, even if
+  planning then fails.
 - Packing is a search with a limit, so a very tight set may be refused though some packing exists.
 - A folder fits on a drive even if a file in it has to be cut there, as on FAT32.
 - `plan` refuses a drive whose limit for one file is below the room that's set aside for the index,
