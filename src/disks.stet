@@ -38,11 +38,23 @@ fn find_refusal(
   }
 
   path = shown(tree, try link)
-  if destinations.is_allowed(() => destinations.make_link(folder, "{trial}/link", "nowhere")) {
-    return none
-  }
+  if holds_links(folder, trial) { return none }
 
   error.other("{folder.name} can't hold links, and {path} is one: join onto another disk")
+}
+
+// Linux denies a link on FAT. A FUSE driver that has none gives the same reason as a failing disk,
+// so the disk has to show that it still takes a file.
+fn holds_links(folder: io.Folder, trial: Str) -> Bool {
+  destinations.make_link(folder, "{trial}/link", "nowhere") catch io.Error {
+    reason: :unsupported | :denied | :other,
+    ..,
+  } {
+    folder.create_new("{trial}/file", none).close()
+    return false
+  }
+
+  true
 }
 
 // Returns each group of entries in one folder whose names some disk might take for the same.

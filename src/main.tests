@@ -1187,7 +1187,7 @@ test "a refusal names long paths in full" with scenarios {
   })
 }
 
-test "a link that's denied, as Linux does on FAT, is one that the disk can't hold"
+test "a disk can't hold links, whichever way its driver says so"
     with Fs, Disk, FileInfo, FileControl = system.FakeDisk.new() {
   Fs.files["src/a"] = []
   file_details.make_symlink("/here/src/a", "src/link")
@@ -1195,7 +1195,7 @@ test "a link that's denied, as Linux does on FAT, is one that the disk can't hol
   io.make_folders("d1")
   writing.write_drive(indexes.read(io.open("plan")), 0, "src", "d1")
 
-  FileControl.any_link_in.answer_next(:failed(:denied))
+  FileControl.any_link_in.answer_next(:failed(each(:unsupported, :denied, :other)))
   _ = joining.join(["d1"], "out") catch e {
     expect "{e}".contains("can't hold links")
     return
