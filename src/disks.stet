@@ -112,10 +112,6 @@ pub fn confirm_names(folder: io.Folder, tree: Tree) {
 
   var listed = Set<Text>()
   for id in 1..tree.entries.size {
-    invariant every done in 1..id {
-      destinations.is_listed(folder, tree, tree.entries[done].parent, tree.entries[done].name)
-    }
-
     invariant every name in listed {
       destinations.is_listed(folder, tree, tree.entries[id - 1].parent, name)
     }

@@ -60,6 +60,8 @@ fn count_entries(assignment: Assignment, names: [List<Text>], drive: DriveId) ->
   var counts = List.filled(assignment.pieces.size, 2)
   for id in 1..assignment.pieces.size {
     invariant counts.size == assignment.pieces.size
+
+    // Each count covers the entries before this one.
     invariant every folder, entries in counts {
       entries == entries_in(assignment, names, folder, drive, id)
     }
