@@ -2,16 +2,19 @@
 
 ## Rules that must always hold
 1. Every byte of every file is assigned to exactly one drive.
-2. No drive's planned load exceeds its stated capacity.
-3. A file is cut only if it's too large for every drive.
+2. No drive's planned load exceeds its stated capacity. A kept drive's is the one it was written with.
+3. A file is cut only if it's too large for every new drive, or keeps a piece on a kept drive.
 4. A file takes its real name during reassembly only when all its pieces have arrived and passed
    their checksums, even if the power fails on the way.
 5. Whatever order the drives come in, I get back the tree that was planned, and until then I'm told
    just which drives are still needed.
 6. Nothing of mine is overwritten or removed: not in the source, on a drive or at the destination.
+   That includes anything that I added to a reassembly, or edited in it.
 7. A join never changes the permissions of a destination that I made myself.
 8. "Complete" means that every planned file, folder and link is there separately, under its own name.
 9. No new plan puts more in a folder of a FAT32 drive than it can hold.
+10. In any order, the kept and new drives give exactly the newest plan's tree, with its permissions
+    and times, and nothing outdated left over.
 
 ## Other rules
 - A file is too large for a drive if it doesn't fit there with just the index and its own folders, or
@@ -30,7 +33,7 @@
 - A folder that would fit on an empty drive is split only if a search finds no packing that keeps
   every such folder whole. That search has a limit too, which a large, tight set can reach. Even
   then, no folder is left split if one drive has room for the rest of it.
-- A drive that isn't needed is listed as unused, and gets no index.
+- A new drive that isn't needed is listed as unused, and gets no index.
 - The allowances are generous: 256 bytes for a name and 4 more for each of its bytes, and a block for
   a folder on each drive that has some of it. Each drive in use is also charged for the index as a
   file, and for the two folders that hold it and the tree.
@@ -40,7 +43,8 @@
 - Links are never followed inside the tree, and come back with the same target, even one outside it.
 - Pipes, sockets and devices are left out with a warning. Anything unreadable fails the plan, and so
   does a file that ends before its stated size.
-- A plan is a snapshot. A file that has changed since fails the write, and a new one isn't shipped.
+- A plan is a snapshot. A file that has changed or gone since fails the write, which advises `replan`,
+  and a new one isn't shipped.
 - Files on a drive get the default permissions and aren't encrypted. Links and empty folders are only
   in the index.
 - On a drive, a name that FAT refuses, that has a ~, or that differs from another only in case gets a
@@ -67,3 +71,32 @@
   Damage that keeps the size and such a time is found at the end, when every file is read back.
 - If an interrupted join has set permissions that keep their owner out, the next join lifts them
   until it ends. `status`, and a join into the finished tree, don't, and fail with "access is denied".
+
+### Planning again
+- A plan's new drives are those given by `-d`. All of PLAN's drives that aren't kept are retired, even
+  unused ones, and stay so. New drives are numbered on from PLAN's highest, and at least one is used.
+- A file keeps its pieces on kept drives if its path and all its contents are as PLAN has them,
+  whatever its permissions and time. `replan` reads such files to find out, even without `--out`.
+- What a cut file had on retired drives is cut afresh for the new ones.
+- A kept drive's line in the table counts the files and pieces still taken from it, which may be none.
+- Keeping an unknown, unused or retired drive fails. So does keeping every drive that PLAN takes files
+  from, since those would finish the older tree. Keeping no drive is always allowed.
+- `write` refuses a kept or a retired drive, and says which it is.
+- `replan` refuses a source whose top has the name of a work folder of the same line of plans, since
+  `join` would take it for its own and remove it (rule 6).
+
+### Joining after a newer plan
+- `join` and `status` go by the newest plan that the reassembly has met. Two plans are different sets
+  unless one descends from the other.
+- Of the drives in one command, the first with the newest plan is taken first. If a drive has a newer
+  plan's index and it's damaged, none is taken.
+- A kept drive gives only what that plan takes from it. A retired one is skipped with a warning.
+- A plan has been met once its tree has passed the trial of the disk, even if that join then stops.
+  A tree that's refused leaves the reassembly as it was.
+- When a newer plan arrives, files that are right by it stay, wherever they came from. So do waiting
+  pieces that it still takes from kept drives. Other waiting pieces are dropped.
+- What it drops or changes is removed only if it's as the older plan had it: a file by its checksums,
+  a link by its target, a folder once it's empty. Anything else there stops the join until it's moved.
+- A newer plan's work folder is `.spread-FIRST-SET`, where FIRST is the set that its line began with.
+- A join that's interrupted as it removes its work folder leaves a finished tree. Only a drive that
+  was written from that very plan clears up the rest.
