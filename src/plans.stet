@@ -10,9 +10,19 @@ part proofs/plans
 // empty piece on each drive where it appears, and a link has none, since the index holds all of it.
 pub data Piece { drive: DriveId, offset: Size = 0, size: Size = 0 }
 
+// What has become of a drive of an earlier plan.
+pub type Fate = kept | retired
+
 // `pieces` has a list for each of the tree's entries. `index_room` is the number of bytes that are
-// set aside for the index on each drive.
-pub data Assignment { tree: Tree, drives: List<Drive>, index_room: Size, pieces: List<List<Piece>> }
+// set aside for the index on each new drive. The drives of earlier plans come first, and each of
+// those has a fate.
+pub data Assignment {
+  tree: Tree,
+  drives: List<Drive>,
+  index_room: Size,
+  pieces: List<List<Piece>>,
+  fates: List<Fate> = [],
+}
 
 pub type Plan { pub readonly assignment: Assignment }
   claim @assignment.pieces.size == @assignment.tree.entries.size
@@ -22,8 +32,15 @@ pub type Plan { pub readonly assignment: Assignment }
       and every piece in @assignment.pieces[id] { piece.drive < @assignment.drives.size }
   }
   claim every pieces in @assignment.pieces { is_in_order(pieces) }
-  // No drive's planned load exceeds its stated capacity.
-  claim every id, drive in @assignment.drives { planned_load(@assignment, id) <= drive.capacity }
+  // No new drive's planned load exceeds its stated capacity. Nothing is added to the others.
+  claim every id, drive in @assignment.drives {
+    id < @assignment.fates.size or planned_load(@assignment, id) <= drive.capacity
+  }
+  // Nothing is on a retired drive, and some new drive carries the index.
+  claim every pieces in @assignment.pieces {
+    every piece in pieces { @assignment.fates.get(piece.drive) is not :retired }
+  }
+  claim any piece in @assignment.pieces[0] { piece.drive >= @assignment.fates.size }
   // Wherever a piece is, its folder is too, and so is counted in that load.
   claim every id, entry in @assignment.tree.entries {
     every piece in @assignment.pieces[id] { appears_on(@assignment, entry.parent, piece.drive) }
@@ -32,12 +49,14 @@ pub type Plan { pub readonly assignment: Assignment }
   claim every pieces in @assignment.pieces {
     every piece in pieces { is_within_limit(@assignment, piece) }
   }
-  // A file is cut only if it's too large for every drive.
+  // A file is cut only if it keeps a piece, or is too large for every new drive.
   claim every id, entry in @assignment.tree.entries {
     if entry.kind is :file(_) and @assignment.pieces[id].size > 1 {
-      every drive in @assignment.drives {
-        allowances.is_too_large(@assignment.tree, id, drive, @assignment.index_room)
-      }
+      (any piece in @assignment.pieces[id] { piece.drive < @assignment.fates.size })
+        or every number, drive in @assignment.drives {
+          number < @assignment.fates.size
+            or allowances.is_too_large(@assignment.tree, id, drive, @assignment.index_room)
+        }
     }
   }
 
@@ -81,9 +100,10 @@ spec fn planned_room(assignment: Assignment, id: Int, drive_id: Int) -> Int {
   })
 }
 
-// Whatever the allowances are, a drive that has anything on it can hold its bytes and the index.
+// Whatever the allowances are, a new drive that has anything on it can hold its bytes and the
+// index.
 pub proof fn bytes_fit(plan: Plan, id: EntryId, drive: DriveId) {
-  require appears_on(plan.assignment, id, drive)
+  require appears_on(plan.assignment, id, drive) and drive >= plan.assignment.fates.size
   claim drive < plan.assignment.drives.size
     and plan.assignment.index_room + file_bytes(plan.assignment, drive)
       <= plan.assignment.drives[drive].capacity
@@ -122,20 +142,19 @@ pub fn Plan.of(take assignment: Assignment) -> Plan? {
   claim if result is some(plan) { identical(plan.assignment, old assignment) }
 
   count = assignment.tree.entries.size
-  if assignment.pieces.size != count or assignment.pieces[tree.root].is_empty() { return none }
+  if assignment.pieces.size != count { return none }
+  if not assignment.pieces[tree.root].any(piece => assignment.is_new(piece.drive)) { return none }
   if not every id in 0..count { assignment.is_whole(id) } { return none }
   if not every id in 0..count { assignment.is_storable(id) } { return none }
   if not every id in 0..count { not assignment.is_cut_needlessly(id) } { return none }
-  if not every id, drive in assignment.drives { assignment.load(id) <= drive.capacity } {
-    return none
-  }
+  if not every id in 0..assignment.drives.size { not assignment.is_overloaded(id) } { return none }
 
   Plan { assignment }
 }
 
 fn Assignment.is_whole(self, id: EntryId) -> Bool {
   is_tiling(@pieces[id], @tree.entries[id].size())
-    and @pieces[id].all(piece => piece.drive < @drives.size)
+    and @pieces[id].all(piece => piece.drive < @drives.size and not @is_retired(piece.drive))
 }
 
 // Returns whether the pieces follow each other, from a file's first byte to its last.
@@ -178,7 +197,13 @@ fn Assignment.is_storable(self, id: EntryId) -> Bool {
 }
 
 fn Assignment.is_cut_needlessly(self, id: EntryId) -> Bool {
-  @is_cut(id) and @drives.any(drive => fits_alone(@tree, id, drive, @index_room))
+  @is_cut(id) and @pieces[id].all(piece => @is_new(piece.drive)) and any number, drive in @drives {
+    @is_new(number) and fits_alone(@tree, id, drive, @index_room)
+  }
+}
+
+fn Assignment.is_overloaded(self, drive: DriveId) -> Bool {
+  @is_new(drive) and @load(drive) > @drives[drive].capacity
 }
 
 // Returns whether a file would fit on the drive with only the index and the folders above it.
@@ -241,6 +266,11 @@ pub fn Assignment.load(self, drive: DriveId) -> Int {
 
   load
 }
+
+// Returns whether the drive is this plan's own, and not an earlier plan's.
+pub fn Assignment.is_new(self, drive: DriveId) -> Bool { drive >= @fates.size }
+
+pub fn Assignment.is_retired(self, drive: DriveId) -> Bool { @fates.get(drive) is :retired }
 
 pub fn Assignment.is_on(self, id: EntryId, drive: DriveId) -> Bool {
   @pieces[id].any(piece => piece.drive == drive)

@@ -64,3 +64,30 @@ test "an empty file can't be left out" {
     is not none
   expect Plan.of(Assignment { ..assignment, pieces: [on_both, on_both, []] }) is none
 }
+
+test "a file that keeps a piece stays cut, and a kept drive needs no room for the new index" {
+  var assignment = Assignment { ..sample(1_000_000), fates: [:kept] }
+  assignment.drives[0].capacity = 1
+  expect Plan.of(assignment) is not none
+
+  assignment.drives[1].capacity = half_load - 1
+  expect Plan.of(assignment) is none
+}
+
+test "nothing is taken from a retired drive, and the index needs a new one" {
+  expect Plan.of(Assignment { ..sample(20_000), fates: [:retired] }) is none
+  expect Plan.of(Assignment { ..sample(20_000), fates: [:kept, :kept] }) is none
+}
+
+test "only the new drives decide whether a file may be cut" {
+  var assignment = Assignment { ..sample(half_load), fates: [each(Fate.all)] }
+  assignment.drives.insert(0, Drive { capacity: 1_000_000 })
+  for edit pieces in assignment.pieces {
+    for edit piece in pieces { piece.drive += 1 }
+  }
+
+  expect Plan.of(assignment) is not none
+
+  assignment.drives[2].capacity = 1_000_000
+  expect Plan.of(assignment) is none
+}

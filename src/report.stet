@@ -18,7 +18,8 @@ pub fn loads(assignment: Assignment) -> Text {
 }
 
 fn load_cells(assignment: Assignment, drive: DriveId) -> List<Text> {
-  if not assignment.is_on(tree.root, drive) { return ["unused"] }
+  if assignment.is_retired(drive) { return ["retired"] }
+  if assignment.is_new(drive) and not assignment.is_on(tree.root, drive) { return ["unused"] }
 
   var files = 0, pieces = 0
   for id, entry in assignment.tree.entries {
@@ -27,7 +28,8 @@ fn load_cells(assignment: Assignment, drive: DriveId) -> List<Text> {
     if assignment.is_cut(id) { pieces += here } else { files += here }
   }
 
-  [size_text(assignment.load(drive)), files.with_commas(), pieces.with_commas()]
+  load = if assignment.is_new(drive) { size_text(assignment.load(drive)) } else { "kept" }
+  [load, files.with_commas(), pieces.with_commas()]
 }
 
 // Lists what each drive holds. A branch that's whole on a drive takes one line.
