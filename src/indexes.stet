@@ -101,7 +101,7 @@ fn decode(take encoded: List<u8>) -> Index? {
   }
 
   tree = try Tree.of(entries)
-  with_folders = add_folders(tree, pieces)
+  with_folders = plans.add_folders(tree, pieces)
   plan = try Plan.of(Assignment { tree, drives, index_room, pieces: with_folders })
   Index { plan, checksums, encoded }
 }
@@ -114,18 +114,6 @@ pub fn read(file: io.File) -> Index {
 
   decode(file.read_all())
     else fail error.other("the index {file.name} is damaged: any written drive has a copy")
-}
-
-// Puts each folder on every drive that has something below it.
-fn add_folders(tree: Tree, take pieces: List<List<Piece>>) -> List<List<Piece>> {
-  for id in reverse 1..pieces.size {
-    parent = tree.entries[id].parent
-    for drive in pieces[id].map(piece => piece.drive) {
-      pieces[parent].push_unique(Piece { drive })
-    }
-  }
-
-  pieces
 }
 
 // Returns the set's name, which differs for any two indexes.

@@ -1,17 +1,32 @@
 // The planner's working state: what has been put on each drive so far, and the room that's left.
+// It has only the new drives, which it numbers from 0.
+import ./carryovers { Carryover, Gap }
 import ./drives { Drive, DriveId }
 import ./plans { Assignment, Piece }
 import ./tree { EntryId, Tree }
 
-pub type Loading { pub readonly assignment: Assignment, pub readonly free: List<Int> }
+pub type Loading {
+  pub readonly assignment: Assignment,
+  pub readonly free: List<Int>,
+  carryover: Frozen<Carryover>,
+}
 
-pub fn Loading.new(tree: Tree, drives: [Drive], index_room: Size) -> Loading {
+pub fn Loading.new(
+  tree: Tree,
+  drives: [Drive],
+  index_room: Size,
+  carryover: Carryover = Carryover {},
+) -> Loading {
   pieces = List.filled(tree.entries.size, List<Piece>())
   Loading {
     assignment: Assignment { tree, drives, index_room, pieces },
     free: drives.map(drive => Int(drive.capacity)),
+    carryover: Frozen.of(carryover),
   }
 }
+
+// Returns the ranges of a file that are to be placed.
+pub fn Loading.gaps(self, file: EntryId) -> List<Gap> { @carryover.gaps(@assignment.tree, file) }
 
 fn Loading.cost(self, id: EntryId, size: Size, drive: DriveId) -> Int {
   plans.cost(@assignment.tree, id, size, @assignment.drives[drive], @assignment.index_room)
@@ -45,14 +60,21 @@ fn Loading.charge(edit self, id: EntryId, piece: Piece) {
   @assignment.pieces[id].push(piece)
 }
 
-// Puts all of a file on one drive, in as few pieces as its format allows. Returns what `take_back`
-// needs to undo that.
+// Puts all of a file's gaps on one drive, in as few pieces as its format allows. Returns what
+// `take_back` needs to undo that.
 pub fn Loading.put_whole(edit self, file: EntryId, drive: DriveId) -> List<EntryId> {
   size = @assignment.drives[drive].full_piece()
-  (full_pieces, rest) = @assignment.drives[drive].divide(@assignment.tree.entries[file].size())
-  added = @missing_folders(file, drive) + List.filled(full_pieces + 1, file)
-  for number in 0..full_pieces { @put(file, Piece { drive, offset: number * size, size }) }
-  @put(file, Piece { drive, offset: full_pieces * size, size: rest })
+  var added = @missing_folders(file, drive)
+  for gap in @gaps(file) {
+    (full_pieces, rest) = @assignment.drives[drive].divide(gap.size)
+    for number in 0..full_pieces {
+      @put(file, Piece { drive, offset: gap.offset + number * size, size })
+    }
+
+    @put(file, Piece { drive, offset: gap.offset + full_pieces * size, size: rest })
+    added.grow_by(full_pieces + 1, file)
+  }
+
   added
 }
 

@@ -8,6 +8,10 @@
 // That scatters their folders, so last of all it gathers those that some drive has room for.
 //
 // Each of those two stages ends with a packing that goes by block sizes, if all else has failed.
+//
+// A newer plan packs only what its kept drives lack. A file that keeps some of its pieces is cut
+// already, so it counts as oversized.
+import ./carryovers { Carryover, Gap }
 import ./drives { Drive, DriveId }
 import ./loading { Loading }
 import ./plans { Piece, Plan }
@@ -16,28 +20,65 @@ import ./tree { EntryId, Tree }
 // No room was found for this entry. For the root, that means for the index.
 pub data NoRoom { entry: EntryId }
 
-pub fn plan(tree: Tree, drives: [Drive], index_room: Size) -> Plan {
+// `drives` are the new ones.
+pub fn plan(
+  tree: Tree,
+  drives: [Drive],
+  index_room: Size,
+  carryover: Carryover = Carryover {},
+) -> Plan {
   claim if succeeds {
     identical(result.assignment.tree, tree)
-      and result.assignment.drives == drives
+      and result.assignment.drives == carryover.drives + drives
+      and result.assignment.fates == carryover.fates
       and result.assignment.index_room == index_room
   }
 
   var whole = List<EntryId>(), oversized = List<EntryId>()
   for id in files_by_size(tree) {
+    if carryover.pieces.has(id) {
+      if not carryover.gaps(tree, id).is_empty() { oversized.push(id) }
+      continue
+    }
+
     fits = drives.any(drive => plans.fits_alone(tree, id, drive, index_room))
     if fits { whole.push(id) } else { oversized.push(id) }
   }
 
-  empty = Loading(tree, drives, index_room)
-  pieces = arrange(empty, whole, oversized).assignment.pieces
-  Plan.of(plans.Assignment { tree, drives, index_room, pieces })
-    else panic("the planner broke a rule")
+  empty = Loading(tree, drives, index_room, carryover)
+  pieces = with_kept(tree, arrange(empty, whole, oversized).assignment.pieces, carryover)
+  assignment = plans.Assignment {
+    tree,
+    drives: carryover.drives + drives,
+    index_room,
+    pieces,
+    fates: carryover.fates,
+  }
+
+  Plan.of(assignment) else panic("the planner broke a rule")
+}
+
+// Numbers the new drives on from the earlier ones, and adds the pieces that those keep.
+fn with_kept(
+  tree: Tree,
+  take pieces: List<List<Piece>>,
+  carryover: Carryover,
+) -> List<List<Piece>> {
+  for edit placed in pieces {
+    for edit piece in placed { piece.drive += carryover.drives.size }
+  }
+
+  for file, kept in carryover.pieces {
+    pieces[file].extend(kept)
+    pieces[file].sort_by(piece => piece.offset)
+  }
+
+  plans.add_folders(tree, pieces)
 }
 
 // Both lists of files are in order of size, largest first.
 fn arrange(empty: Loading, whole: [EntryId], oversized: [EntryId]) -> Loading {
-  everything = Branches(empty.assignment, whole, oversized)
+  everything = Branches(empty, whole, oversized)
   keep_folders_whole(empty, everything, whole, oversized) catch NoRoom(_) {
     var loading = split_folders(empty, whole, oversized)
     gather(edit loading, everything)
@@ -56,7 +97,7 @@ fn keep_folders_whole(
   loose = oversized.filter(file => tops.has(file))
   if not loose.is_empty() {
     // It's best if the rest of a loose file's folder stays together too.
-    rest = Branches(empty.assignment, whole, oversized.filter(file => not tops.has(file)))
+    rest = Branches(empty, whole, oversized.filter(file => not tops.has(file)))
     {
       return pack(empty, rest, largest_that_fit(empty, rest), loose)
     } catch NoRoom(_) {}
@@ -70,7 +111,7 @@ fn keep_folders_whole(
 
 // Lets every cut file leave its folder, and then the other files too.
 fn split_folders(empty: Loading, whole: [EntryId], oversized: [EntryId]) -> Loading {
-  uncut = Branches(empty.assignment, whole, [])
+  uncut = Branches(empty, whole, [])
   if not oversized.is_empty() {
     {
       return pack(empty, uncut, largest_that_fit(empty, uncut), oversized)
@@ -173,13 +214,16 @@ fn split_as_needed(
 }
 
 fn place_rest(edit loading: Loading, whole: [EntryId], oversized: [EntryId]) {
-  branches = Branches(loading.assignment, whole, [])
+  branches = Branches(loading, whole, [])
   place_branches(edit loading, branches)
   place_last(edit loading, oversized)
 }
 
 fn place_last(edit loading: Loading, oversized: [EntryId]) {
-  for file in oversized { place_in_pieces(edit loading, file) }
+  for file in oversized {
+    for gap in loading.gaps(file) { place_in_pieces(edit loading, file, gap) }
+  }
+
   if loading.assignment.pieces[tree.root].is_empty() { place_index(edit loading) }
 }
 
@@ -265,14 +309,14 @@ type Branches {
 fn format_of(drive: Drive) -> Drive { Drive { ..drive, capacity: 0 } }
 
 // Only the oversized files may be cut.
-fn Branches.new(assignment: plans.Assignment, whole: [EntryId], oversized: [EntryId]) -> Branches {
-  tree = assignment.tree
+fn Branches.new(loading: Loading, whole: [EntryId], oversized: [EntryId]) -> Branches {
+  tree = loading.assignment.tree
   count = tree.entries.size
   var branches = Branches {
     children: List.filled(count, List<EntryId>()),
     largest_uncut: tree.entries.map(_ => Size(0)),
     costs: Map.of(
-      Set.of(assignment.drives.map(format_of)).keys(),
+      Set.of(loading.assignment.drives.map(format_of)).keys(),
       format => (format, List.filled(count, 0)),
     ),
   }
@@ -290,7 +334,7 @@ fn Branches.new(assignment: plans.Assignment, whole: [EntryId], oversized: [Entr
     branches.largest_uncut[entry.parent] =
       max(branches.largest_uncut[entry.parent], branches.largest_uncut[id])
     for format, edit costs in branches.costs {
-      costs[id] += cost_on_one_drive(tree, id, format)
+      costs[id] += loading.gaps(id).sum(gap => cost_on_one_drive(tree, id, gap.size, format))
       costs[entry.parent] += costs[id]
     }
   }
@@ -298,8 +342,8 @@ fn Branches.new(assignment: plans.Assignment, whole: [EntryId], oversized: [Entr
   branches
 }
 
-fn cost_on_one_drive(tree: Tree, id: EntryId, drive: Drive) -> Int {
-  (full_pieces, rest) = drive.divide(tree.entries[id].size())
+fn cost_on_one_drive(tree: Tree, id: EntryId, size: Size, drive: Drive) -> Int {
+  (full_pieces, rest) = drive.divide(size)
   full_pieces * plans.cost(tree, id, drive.full_piece(), drive, 0)
     + plans.cost(tree, id, rest, drive, 0)
 }
@@ -352,12 +396,11 @@ fn drives_for_branch(loading: Loading, branches: Branches, branch: EntryId) -> L
   loading.drives_for(branch, drive => branches.need(branch, drive, loading.assignment.index_room))
 }
 
-// Cuts a file into as few pieces as it can, by filling the largest space first.
-fn place_in_pieces(edit loading: Loading, file: EntryId) {
-  size = loading.assignment.tree.entries[file].size()
-  var offset: Size = 0
+// Cuts a range of a file into as few pieces as it can, by filling the largest space first.
+fn place_in_pieces(edit loading: Loading, file: EntryId, gap: Gap) {
+  var offset = gap.offset
   loop {
-    rest = size - offset
+    rest = gap.offset + gap.size - offset
     if loading.drives_for_piece(file, rest).first() is some(drive) {
       return loading.put(file, Piece { drive, offset, size: rest })
     }

@@ -312,3 +312,41 @@ test "a set that fits with room to spare is planned, whatever the block sizes" (
   if owned.all(drive => drive.capacity < film) { files.push(("film", film)) }
   _ = plan(tree_of(files), owned, 1000)
 }
+
+// Plans with drive 0 kept and drive 1 retired. Each of `kept` is a path, an offset and a size.
+fn replan_in_mb(files: [(Text, Int)], kept: [(Text, Int, Int)], capacities: [Int]) -> Plan {
+  tree = tree_of(files.map(((path, size)) => (copy path, Size(size * mb))))
+  var carryover = Carryover {
+    drives: List.filled(2, Drive { capacity: 100 * mb }),
+    fates: [:kept, :retired],
+  }
+
+  for (path, offset, size) in kept {
+    piece = Piece { drive: 0, offset: offset * mb, size: size * mb }
+    carryover.pieces.get_or_insert(id_of(tree, path), []).push(piece)
+  }
+
+  plan(tree, capacities.map(size => Drive { capacity: size * mb + 200_000 }), 1000, carryover)
+}
+
+test "kept files take no room on the new drives, where the rest of a folder stays together" {
+  files: List<(Text, Int)> = [("a/old", 50), ("a/1", 2), ("a/2", 2), ("b/empty", 0), ("c", 3)]
+  planned = replan_in_mb(files, [("a/old", 0, 50), ("b/empty", 0, 0)], [3, 4])
+  expect drives_of(planned, "a/old") == [0] and drives_of(planned, "b") == [0]
+  expect drives_of(planned, "a").sorted() == [0, 3] and drives_of(planned, "c") == [2]
+}
+
+test "a new drive carries the index, even if every file is kept" {
+  expect drives_of(replan_in_mb([("a", 5)], [("a", 0, 5)], [9, 1]), "").sorted() == [0, 3]
+}
+
+test "the gaps around kept pieces go on new drives, and are cut if they have to be" {
+  kept: List<(Text, Int, Int)> = [("film", 2, 3), ("film", 6, 1)]
+  expect drives_of(replan_in_mb([("film", 12)], kept, [50]), "film") == [2, 0, 2, 0, 2]
+  expect drives_of(replan_in_mb([("film", 12)], kept, [3, 3, 2]), "film") == [4, 0, 2, 0, 3, 2]
+  expect replan_in_mb([("film", 12)], kept, [3, 4]) fails NoRoom { .. }
+}
+
+test "a file that keeps nothing is cut if it's too large for the new drives" {
+  expect drives_of(replan_in_mb([("film", 12)], [], [7, 7]), "film") == [2, 3]
+}

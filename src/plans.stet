@@ -137,6 +137,18 @@ spec fn bytes_on(assignment: Assignment, id: Int, drive: Int) -> Int {
   pieces.sum(piece => if piece.drive == drive { piece.size } else { 0 })
 }
 
+// Puts each folder on every drive that has something below it.
+pub fn add_folders(tree: Tree, take pieces: List<List<Piece>>) -> List<List<Piece>> {
+  for id in reverse 1..pieces.size {
+    parent = tree.entries[id].parent
+    for drive in pieces[id].map(piece => piece.drive) {
+      pieces[parent].push_unique(Piece { drive })
+    }
+  }
+
+  pieces
+}
+
 // Returns none if the assignment breaks a rule.
 pub fn Plan.of(take assignment: Assignment) -> Plan? {
   claim if result is some(plan) { identical(plan.assignment, old assignment) }

@@ -1,0 +1,30 @@
+// What a newer plan takes over from the one before it. For a first plan, that's nothing.
+import ./drives { Drive }
+import ./plans { Fate, Piece }
+import ./tree { EntryId, Tree }
+
+// `pieces` has those that stay on kept drives, in order, for each file of the newer tree that has
+// any.
+pub data Carryover {
+  drives: List<Drive> = [],
+  fates: List<Fate> = [],
+  pieces: Map<EntryId, List<Piece>> = Map(),
+}
+
+pub data Gap { offset: Size, size: Size }
+
+// Returns the ranges of a file that have to go on new drives, in order.
+pub fn Carryover.gaps(self, tree: Tree, file: EntryId) -> List<Gap> {
+  size = tree.entries[file].size()
+  kept = @pieces.get(file) else return [Gap { offset: 0, size }]
+
+  var gaps = List<Gap>(), end: Size = 0
+  for piece in kept {
+    if end < piece.offset { gaps.push(Gap { offset: end, size: piece.offset - end }) }
+    end = piece.offset + piece.size
+  }
+
+  if end < size { gaps.push(Gap { offset: end, size: size - end }) }
+
+  gaps
+}
