@@ -1,14 +1,17 @@
 // What a newer plan takes over from the one before it. For a first plan, that's nothing.
 import ./drives { Drive }
+import ./indexes { Checksum, History }
 import ./plans { Fate, Piece }
 import ./tree { EntryId, Tree }
 
 // `pieces` has those that stay on kept drives, in order, for each file of the newer tree that has
-// any.
+// any. `checksums` has theirs, by file and offset.
 pub data Carryover {
   drives: List<Drive> = [],
   fates: List<Fate> = [],
   pieces: Map<EntryId, List<Piece>> = Map(),
+  checksums: Map<(EntryId, Size), Checksum> = Map(),
+  history: History = History {},
 }
 
 pub data Gap { offset: Size, size: Size }
