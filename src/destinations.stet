@@ -177,7 +177,7 @@ fn has_entry(folder: io.Folder, index: Index, id: EntryId, evidence: Evidence) -
     :file(size) => found.kind is :file
       and found.size == size
       and ((evidence is :size_and_time and is_near(found.modified, entry.modified))
-        or has_checksums(folder.open(path), index, id))
+        or ranges.has_checksums(folder.open(path), index, id))
   }
 
   if not is_same { fail InTheWay { path: folder.name_of(path) } }
@@ -206,18 +206,6 @@ fn nanos_of(time: FileTime) -> i128 { i128(time.seconds) * 1_000_000_000 + time.
 spec fn is_within_two_seconds(a: FileTime, b: FileTime) -> Bool {
   nanos = (a.seconds - b.seconds) * 1_000_000_000 + a.subsecond_nanos - b.subsecond_nanos
   -2_000_000_000 <= nanos <= 2_000_000_000
-}
-
-fn has_checksums(file: io.File, index: Index, id: EntryId) -> Bool {
-  claim if succeeds and result { ranges.has_every_piece(file.name, index, id) }
-
-  for number, piece in index.plan.assignment.pieces[id] {
-    if ranges.checksum(file, piece.offset, piece.size) != index.checksums[id][number] {
-      return false
-    }
-  }
-
-  true
 }
 
 // Each entry's folder has listed its very name. On a disk that ignores case, two paths can lead to

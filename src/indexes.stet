@@ -218,6 +218,10 @@ pub fn Index.piece(self, id: PieceId) -> Piece { @plan.assignment.pieces[id.file
 
 pub fn Index.checksum(self, id: PieceId) -> Checksum { @checksums[id.file][id.number] }
 
+pub fn Index.pieces_of(self, file: EntryId) -> List<PieceId> {
+  List.filled_by(@plan.assignment.pieces[file].size, number => PieceId { file, number })
+}
+
 // Returns the id that a piece has in its own drive's index.
 pub fn Index.origin(self, id: PieceId) -> PieceId { @origins.get(id) else id }
 

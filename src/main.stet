@@ -9,6 +9,7 @@ import ./indexes
 import ./joining
 import ./planning
 import ./receiving
+import ./replanning { Basis }
 import ./report
 import ./status
 import ./volumes
@@ -33,6 +34,7 @@ claim never uses io.Folder.rename_new except [
 // Divides a tree among small drives, and reassembles it from them in any order.
 type Command =
   | plan(source: cli.File, PlanOptions)  // decide what goes on each drive
+  | replan(plan: cli.File, ReplanOptions)  // plan again, keeping drives that are written
   | show(plan: cli.File)  // list what goes on each drive
   | write(plan: cli.File, number: DriveNumber, WriteOptions)  // copy one drive's share onto it
   | check(drive: cli.File)  // test a written drive against its checksums
@@ -51,6 +53,20 @@ type Descriptions = List<Text> where it.size > 0, "is needed, once for each driv
 PlanOptions is cli.Cli { drives as "-d --drive SIZE", out as "-o --out PLAN" }
 
 type DriveNumber = Int where 1 <= it <= Size.largest()
+
+data ReplanOptions {
+  from: cli.File,           // the folder that was planned, as it is now
+  keep: List<DriveNumber>,  // a written drive that stays as it is: the others are retired
+  drives: Descriptions,     // a new drive, as for plan
+  out: cli.File?,           // save the newer plan as a new file
+}
+
+ReplanOptions is cli.Cli {
+  from as "--from SOURCE"
+  keep as "--keep N"
+  drives as "-d --drive SIZE"
+  out as "-o --out NEW"
+}
 
 data WriteOptions {
   from: cli.File,  // the folder that was planned
@@ -114,6 +130,12 @@ fn run(command: Command) -> u8 {
   match command {
     :plan(source, options) => {
       plan = planning.plan_folder(source.path(), parse_drives(options.drives), options.out?.path())
+      io.write_stdout(report.loads(plan.assignment))
+    }
+    :replan(older, options) => {
+      drives = parse_drives(options.drives)
+      basis = Basis(indexes.read(io.open(older.path())), options.keep.map(number => number - 1))
+      plan = planning.plan_folder(options.from.path(), drives, options.out?.path(), basis)
       io.write_stdout(report.loads(plan.assignment))
     }
     :show(plan) => {

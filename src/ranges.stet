@@ -20,6 +20,16 @@ pub fn checksum(file: io.File, offset: Size, size: Size) -> Checksum? {
   read(file, offset, size, _ => {})
 }
 
+pub fn has_checksums(file: io.File, index: Index, id: EntryId) -> Bool {
+  claim if succeeds and result { has_every_piece(file.name, index, id) }
+
+  for number, piece in index.plan.assignment.pieces[id] {
+    if checksum(file, piece.offset, piece.size) != index.checksums[id][number] { return false }
+  }
+
+  true
+}
+
 // Each piece's range has been read from the file with this name, and has matched its checksum.
 pub spec fn has_every_piece(name: Str, index: Index, file: EntryId) -> Bool {
   every number, piece in index.plan.assignment.pieces[file] {

@@ -83,3 +83,18 @@ pub fn Tree.lineage(self, id: EntryId) -> List<EntryId> {
 pub fn Tree.path(self, id: EntryId) -> Text {
   @lineage(id).reversed()[1..].map(step => @entries[step].name[..]).join("/")
 }
+
+// Returns, for each entry, the one that has the same path in the other tree, whatever its kind.
+pub fn Tree.counterparts(self, other: Tree) -> List<EntryId?> {
+  var by_place = Map<(EntryId, Text), EntryId>()
+  for id, entry in other.entries { by_place[(entry.parent, entry.name)] = id }
+
+  var found: List<EntryId?> = [root]
+  for entry in @entries[1..] {
+    found.push(
+      if found[entry.parent] is some(parent) { by_place.get((parent, entry.name)) } else { none }
+    )
+  }
+
+  found
+}
