@@ -1389,3 +1389,28 @@ test "replan counts only what the new drives have to hold, and names them by the
       .contains("over drive 5's limit for one file")
   })
 }
+
+test "write refuses a kept or a retired drive, and says which it is" with scenarios {
+  with_edited_draft(() => {
+    _ = run_command("replan plan --from src --keep 1 -d 1MB --out two.plan")
+    expect run_command("write two.plan 1 --from src --to d1")
+      == refusal("drive 1 is kept from an earlier plan, and stays as it is")
+    expect run_command("write two.plan 2 --from src --to d2")
+      == refusal("drive 2 is retired, and is no longer needed")
+  })
+}
+
+test "write advises replan when a file has changed or gone, or has become something else"
+    with scenarios {
+  path = each("src/letters", "src/letters/ann.txt")
+  replacement: Kind? = each(none, :file, :empty_folder, :link)
+  with_plan(() => {
+    rename(path, "aside")
+    if replacement is some(kind) { add_entry(path, kind) }
+    what = if path.ends_with(".txt") and replacement == :file { "changed" } else { "gone" }
+    expect run_command(write_command(1)) == refusal(
+      "\"src/letters/ann.txt\" has {what} since the plan was made: use replan, which can keep written drives"
+    )
+    expect files_in("d1") == ["mine"]
+  })
+}

@@ -39,6 +39,13 @@ pub fn write_drive(index: Index, drive: DriveId, source_path: Path, mount: Path)
     io.File.close,
   ]
 
+  if index.plan.assignment.fates.get(drive) is some(fate) {
+    fail match fate {
+      :kept => error.other("drive {drive + 1} is kept from an earlier plan, and stays as it is")
+      :retired => error.other("drive {drive + 1} is retired, and is no longer needed")
+    }
+  }
+
   if not index.drives_in_use().has(drive) {
     fail error.other("the plan puts nothing on drive {drive + 1}")
   }
@@ -113,11 +120,20 @@ fn write_draft(index: Index, drive: DriveId, source: io.Folder, mount: io.Folder
 fn copy_piece(index: Index, id: PieceId, source: io.Folder, take to: io.File) {
   tree = index.plan.assignment.tree
   piece = index.piece(id)
-  from = source.open(tree.path(id.file))
+  path = tree.path(id.file)
+  from = source.open(path) catch e {
+    if e.reason is not :missing | :not_folder | :is_folder | :not_file | :link { fail e }
+    fail outdated(source.name_of(path), "has gone")
+  }
+
   checksum = ranges.read(from, piece.offset, piece.size, chunk => to.add(chunk))
   if checksum != index.checksum(id) or from.size() != tree.entries[id.file].size() {
-    fail error.other("{from.name} has changed since the plan was made")
+    fail outdated(from.name, "has changed")
   }
 
   to.close()
+}
+
+fn outdated(name: Str, what: LogLine) -> error.Error {
+  error.other("{name} {what} since the plan was made: use replan, which can keep written drives")
 }
