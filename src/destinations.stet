@@ -7,6 +7,9 @@
 //   .spread-SET/incoming/   files that are being copied, which count for nothing
 //   .spread-SET/F.N         piece N of the cut file F, which has passed its checksum
 //   .spread-SET/F.joined    the first pieces of F, while it's being put together
+//
+// For a plan that was made from an earlier one, it's .spread-FIRST-SET, so that a drive of any plan
+// in the line can find it.
 import file_details
 import io
 import system { FileTime }
@@ -18,8 +21,20 @@ import ./tree { EntryId, Tree }
 
 const work_prefix = ".spread-"
 
+pub fn line_name(index: Index) -> Text { "{work_prefix}{index.first_set_name()}" }
+
 // The tree can't have this name in it, since the name comes from a hash of the tree.
-pub fn work_name(index: Index) -> Text { "{work_prefix}{index.set_name()}" }
+pub fn work_name(index: Index) -> Text {
+  suffix = if index.history.ancestors.is_empty() { "" } else { "-{index.set_name()}" }
+  "{line_name(index)}{suffix}"
+}
+
+// Returns whether some plan of the same line could have this name for its work folder. `replan`
+// keeps such names out of a newer tree's top.
+pub fn is_work_name_in_line(index: Index, name: Str) -> Bool {
+  suffix = name.strip_prefix(line_name(index)) else return false
+  suffix.is_empty() or (suffix.strip_prefix("-") is some(set) and indexes.is_set_name(set))
+}
 
 pub fn is_work_name(name: Str) -> Bool { name.starts_with(work_prefix) }
 

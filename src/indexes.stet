@@ -194,7 +194,12 @@ fn Index.set_id(self) -> SetId { @encoded.be64(first_line.size) else panic("it h
 // Returns the set's name, which differs for any two indexes.
 pub fn Index.set_name(self) -> Text { name_of(@set_id()) }
 
+// Returns the name of the set that this plan's line began with, which for a first plan is its own.
+pub fn Index.first_set_name(self) -> Text { name_of(@history.ancestors.first() else @set_id()) }
+
 fn name_of(set: SetId) -> Text { codec.hex(set.be_bytes()) }
+
+pub fn is_set_name(text: Str) -> Bool { codec.from_hex(text)?.size == 8 }
 
 // Returns the history of a plan that's made from this one.
 pub fn Index.next_history(self, take origins: List<PieceId>) -> History {

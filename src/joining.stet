@@ -10,6 +10,7 @@ import ./disks
 import ./drives { DriveId }
 import ./folders
 import ./indexes { Index }
+import ./reassemblies
 import ./receiving
 import ./report
 import ./tree { Entry, EntryId }
@@ -45,10 +46,10 @@ pub fn join(mounts: [Path], into: Path) -> Outcome {
   outcome
 }
 
-fn join_drive(volume: Volume, into: Path) -> Outcome {
+fn join_drive(take own: Volume, into: Path) -> Outcome {
   claim if succeeds { is_still_needed(result.needed) }
   claim before destinations.survey(place, index, _) {
-    identical(index, volume.index) and any io.Folder.open_to_edit(path) returned opened {
+    identical(index, own.index) and any io.Folder.open_to_edit(path) returned opened {
       path == into and opened.name == place.name
     }
   }
@@ -72,11 +73,11 @@ fn join_drive(volume: Volume, into: Path) -> Outcome {
   }
 
   // Files are written and removed only in the work folder. Nothing else that it calls replaces one.
-  claim before io.Folder.save(_, path, _, _, _) { is_work(volume.index, path) }
-  claim before io.Folder.create_new(_, path, _, _, _) { is_work(volume.index, path) }
-  claim before io.Folder.open_to_write(_, path, _, _, _) { is_work(volume.index, path) }
-  claim before io.Folder.remove(_, path, _) { is_work(volume.index, path) }
-  claim before io.Folder.remove_tree(_, path, _) { is_work(volume.index, path) }
+  claim before io.Folder.save(_, path, _, _, _) { is_work(own.index, path) }
+  claim before io.Folder.create_new(_, path, _, _, _) { is_work(own.index, path) }
+  claim before io.Folder.open_to_write(_, path, _, _, _) { is_work(own.index, path) }
+  claim before io.Folder.remove(_, path, _) { is_work(own.index, path) }
+  claim before io.Folder.remove_tree(_, path, _) { is_work(own.index, path) }
   claim never uses files except [
     files.read,
     io.Folder.save,
@@ -102,20 +103,28 @@ fn join_drive(volume: Volume, into: Path) -> Outcome {
     FileControl.any_link_in,
   ]
 
-  index = volume.index
   is_new = make_destination(into)
   folder = io.Folder.open_to_edit(into)
   _lock = folder.lock()
-  work = destinations.work_name(index)
   names = folder.list_names()
-  if not names.is_empty() and not names.has(work) {
-    outcome = confirm_complete(folder, index, names)
+  found = reassemblies.find_work(folder, names, own.index)
+  if not names.is_empty() and found is none {
+    outcome = confirm_complete(folder, own.index, names)
 
     // A run may have stopped just before this, its last step. The folder is new only if another
     // join filled it before this one got the lock.
-    restore_root(folder, index, is_new)
+    restore_root(folder, own.index, is_new)
     return outcome
   }
+
+  work = found else destinations.work_name(own.index)
+  volume = match take reassemblies.newer_than(own.index, folder, work) {
+    some(newer) => own.under(newer)
+    none => take own
+  }
+
+  index = volume.index
+  if index.plan.assignment.is_retired(volume.drive) { warn_retired(volume.drive) }
 
   folder.make_folders(work, mode: 0o700)
   if is_new { destinations.record_as_made(folder, index) }
@@ -152,7 +161,11 @@ fn join_drive(volume: Volume, into: Path) -> Outcome {
   Outcome { needed, has_met_damage: was_drive_damaged or was_piece_damaged }
 }
 
-spec fn is_work(index: Index, path: Str) -> Bool { path.starts_with(destinations.work_name(index)) }
+spec fn is_work(index: Index, path: Str) -> Bool { path.starts_with(destinations.line_name(index)) }
+
+fn warn_retired(drive: DriveId) {
+  Log.line("spread: skipped drive {drive + 1}, which a newer plan has retired")
+}
 
 // Returns false if it was there already.
 fn make_destination(into: Path) -> Bool {
@@ -178,9 +191,7 @@ fn confirm_complete(folder: io.Folder, index: Index, names: [Text]) -> Outcome {
       or not top_names.all(name => folder.exists(name))
       or not destinations.survey(folder, index, :checksums).is_complete() {
     if names.any(name => destinations.is_work_name(name)) {
-      fail error.other(
-        "{folder.name} is being reassembled from another set than {index.set_name()}"
-      )
+      fail reassemblies.another_set(folder, index)
     }
 
     fail error.other("{folder.name} isn't empty: name a new folder")

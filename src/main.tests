@@ -1,6 +1,8 @@
 // These tests run the real main on a simulated machine.
+import codec
 import file_details
 import random
+import sha256
 import sim
 import system { Disk, Fs }
 import unix { FileControl, FileInfo }
@@ -1412,5 +1414,115 @@ test "write advises replan when a file has changed or gone, or has become someth
       "\"src/letters/ann.txt\" has {what} since the plan was made: use replan, which can keep written drives"
     )
     expect files_in("d1") == ["mine"]
+  })
+}
+
+// Makes a newer plan, and writes each new drive that it uses. Returns their numbers.
+fn ship_again(older: Str, options: Str, newer: Str) -> List<Int> {
+  loads = run_command("replan {older} --from src {options} --out {newer}")
+  expect loads.exit_code == 0
+
+  var written = List<Int>()
+  for number, line in loads.stdout.lines() {
+    if number == 0 or ["kept", "retired", "unused"].any(word => line.contains(word)) { continue }
+    write_file("d{number}/mine", "keep")
+    expect run_command("write {newer} {number} --from src --to d{number}").exit_code == 0
+    written.push(number)
+  }
+
+  written
+}
+
+// Drive 1 is kept for a.txt, drive 2 is retired, and drive 3 has the rest.
+fn with_newer_drive(scene: fn()) {
+  with_edited_draft(() => {
+    expect ship_again("plan", "--keep 1 -d 1MB", "two.plan") == [3]
+    scene()
+  })
+}
+
+// Returns a line for everything below a folder, with its mode, its time and what it holds.
+fn describe(top: Path) -> List<Text> {
+  main_host().run_function(() => {
+    folder = io.Folder.open_to_read(top)
+    folder.walk("", _ => true).map(entry => {
+      held = match entry.stat.kind {
+        :file => folder.read(entry.name)
+        :link => file_details.link_target_in(folder, entry.name)
+        else => []
+      }
+
+      mode = file_details.metadata_in(folder, entry.name)?.mode else 0
+      "{entry.name} {entry.stat.kind} {mode} {entry.stat.modified} {codec.hex(sha256.sha256(held))}"
+    })
+  })
+}
+
+fn expect_source() { expect describe("out") == describe("src") }
+
+fn retired_warning(number: Int) -> Text {
+  "spread: skipped drive {number}, which a newer plan has retired\n"
+}
+
+test "after a newer drive, a kept one gives what's still right, and a retired one nothing"
+    with scenarios {
+  with_newer_drive(() => {
+    damage("d1/spread/drive-1/b.txt")
+    expect run_command("check d1").exit_code == 1 and run_command("check d3").exit_code == 0
+
+    expect run_command("join d3 --into out") == needs("drive 1")
+    expect run_command("join d2 --into out")
+      == CommandResult { ..needs("drive 1"), stderr: retired_warning(2) }
+    expect run_command("status out").stdout.ends_with("has 3 of 4 files\nstill needs drive 1\n")
+    expect run_command("join d1 --into out") == complete
+    expect_source()
+  })
+}
+
+test "a kept drive is read by the names that it was written with" with scenarios {
+  with_drives(() => {
+    // This changes the film's number, which is in its pieces' names.
+    write_file("src/a", "new")
+    expect ship_again("plan", "--keep 1 --keep 3 -d 30kB,block=512 -d 30kB,block=512", "two.plan")
+      == [4, 5]
+    expect run_command("join d5 d4 d3 --into out") == needs("drive 1")
+    expect run_command("join d1 --into out") == complete
+    expect_source()
+  })
+}
+
+test "a finished tree is judged by the drive's own plan, and never updated" with scenarios {
+  with_newer_drive(() => {
+    expect run_command("join d1 d2 --into older") == complete
+    expect run_command("join d3 d1 --into out") == complete
+    before = describe("older")
+    expect run_command("join d3 --into older") == refusal(`"older" isn't empty: name a new folder`)
+    expect run_command("join d1 --into out") == refusal(`"out" isn't empty: name a new folder`)
+    expect run_command("join d3 --into out") == complete
+    expect describe("older") == before
+    expect_source()
+  })
+}
+
+test "two plans that were made from one are different sets" with scenarios {
+  with_newer_drive(() => {
+    rename("d3", "sibling")
+    _ = ship_again("plan", "--keep 1 -d 2MB", "other.plan")
+    expect run_command("join d3 --into out") == needs("drive 1")
+    expect run_command("join sibling --into out").stderr.contains("from another set")
+    expect run_command("join d1 --into out") == complete
+  })
+}
+
+test "replan refuses a tree that would pass for a reassembly of its own line" with scenarios {
+  with_edited_draft(() => {
+    name = work_folder().trim_prefix("out/") + each("", "-0123456789abcdef")
+    write_file("src/{name} copy/index", "mine")
+    write_file("src/docs/{name}/index", "mine")
+    expect run_command("replan plan --from src -d 1MB").exit_code == 0
+
+    write_file("src/{name}/index", "mine")
+    expect run_command("replan plan --from src -d 1MB")
+      == refusal("join would take src/{name} for its own work folder: move it away")
   })
 }

@@ -2,6 +2,7 @@
 import error
 import io
 import ./carryovers { Carryover }
+import ./destinations
 import ./drives { DriveId }
 import ./indexes { Index, PieceId }
 import ./plans { Fate }
@@ -45,6 +46,12 @@ fn cant_keep(drive: DriveId, reason: LogLine) -> error.Error {
 
 // `tree` is the source as it is now, and `top` is its folder.
 pub fn Basis.carry_over(self, top: io.Folder, tree: Tree) -> Carryover {
+  for name in tree.top_names() {
+    if destinations.is_work_name_in_line(@index, name) {
+      fail error.other("join would take {top.name_of(name)} for its own work folder: move it away")
+    }
+  }
+
   older = @index.plan.assignment
   var carryover = Carryover { drives: older.drives, fates: @fates }, origins = List<PieceId>()
   for file, counterpart in tree.counterparts(older.tree) {

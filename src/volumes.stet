@@ -16,11 +16,12 @@ pub const index_name = "index"
 
 pub fn files_name(drive: DriveId) -> Text { "drive-{drive + 1}" }
 
+// `index` is the plan that the drive is read by, and `paths` says where that plan's pieces are.
 pub type Volume {
   pub readonly index: Index,
   pub readonly drive: DriveId,
   files: io.Folder,
-  names: StoredNames,
+  paths: Map<PieceId, Text>,
 }
 
 // `mount` is the folder that the drive was written to.
@@ -33,7 +34,19 @@ pub fn open(mount: io.Folder) -> Volume {
     else fail error.other("{top.name} should have exactly one drive-N folder")
 
   names = StoredNames(index.plan.assignment.tree)
-  Volume { index, drive, files: top.subfolder(files_name(drive)), names }
+  paths = Map.of(index.pieces_on(drive), id => (id, stored_path(index, names, id)))
+  Volume { index, drive, files: top.subfolder(files_name(drive)), paths }
+}
+
+// Returns the drive as a newer plan sees it, with only the pieces that are still taken from it.
+pub fn Volume.under(take self, take newer: Index) -> Volume {
+  var paths = Map<PieceId, Text>()
+  for id in newer.pieces_on(@drive) {
+    paths[id] = @paths.get(newer.origin(id))
+      else fail error.other("drive {@drive + 1} lacks what set {newer.set_name()} takes from it")
+  }
+
+  Volume { index: newer, drive: @drive, files: take @files, paths }
 }
 
 pub fn stored_path(index: Index, names: StoredNames, id: PieceId) -> Text {
@@ -59,7 +72,7 @@ pub spec fn has_read_piece(volume: Volume, id: PieceId) -> Bool {
   }
 }
 
-fn Volume.name_of(self, id: PieceId) -> Text { @files.name_of(stored_path(@index, @names, id)) }
+fn Volume.name_of(self, id: PieceId) -> Text { @files.name_of(@paths[id]) }
 
 // Passes a piece's bytes to `add`, and only then fails if they were wrong. A failure of `add`
 // itself is passed on as it is.
@@ -68,7 +81,7 @@ pub fn Volume.read_piece(self, id: PieceId, add: fn([u8]) fails io.Error) {
 
   var is_adding = false
   checksum = {
-    file = @files.open(stored_path(@index, @names, id))
+    file = @files.open(@paths[id])
     ranges.read(file, 0, @index.piece(id).size, chunk => {
       is_adding = true
       add(chunk)
@@ -98,7 +111,7 @@ fn Volume.check_piece(self, id: PieceId) {
   }
 
   @read_piece(id, _ => {})
-  if @files.open(stored_path(@index, @names, id)).size() != @index.piece(id).size {
+  if @files.open(@paths[id]).size() != @index.piece(id).size {
     fail BadPiece { reason: "bytes have been added to its end" }
   }
 }

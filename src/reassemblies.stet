@@ -1,0 +1,37 @@
+// Which plan a reassembly goes by. Its work folder is named for the newest one that it has met.
+import error
+import io
+import ./destinations
+import ./indexes { Index }
+
+// Returns the name of the work folder, if the destination has one of this plan or of a relative.
+pub fn find_work(folder: io.Folder, names: [Text], index: Index) -> Text? {
+  var found = names.filter(name => destinations.is_work_name_in_line(index, name))
+  if found.size > 1 {
+    fail error.other("can't tell which set {folder.name} is being joined from")
+  }
+
+  found.pop()
+}
+
+// Returns the newest plan that a reassembly has met.
+pub fn newest_plan(folder: io.Folder, work: Str) -> Index {
+  indexes.read(folder.open("{work}/index"))
+}
+
+// Returns the reassembly's plan if it's newer than a drive's own. It fails if they're different
+// sets.
+pub fn newer_than(own: Index, folder: io.Folder, work: Str) -> Index? {
+  if work == destinations.work_name(own) { return none }
+
+  met = newest_plan(folder, work)
+  if destinations.work_name(met) != work or not met.descends_from(own) {
+    fail another_set(folder, own)
+  }
+
+  met
+}
+
+pub fn another_set(folder: io.Folder, own: Index) -> error.Error {
+  error.other("{folder.name} is being reassembled from another set than {own.set_name()}")
+}
