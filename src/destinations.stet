@@ -2,6 +2,7 @@
 // arrived is whatever is there. Until the tree is complete, it has a work folder:
 //
 //   .spread-SET/index       the set's index
+//   .spread-SET/next…       a newer plan's index, until what it makes outdated has been removed
 //   .spread-SET/made        the destination's inode number, if it was `join` that made it
 //   .spread-SET/trial/      names and a link, while they're tried out on the disk
 //   .spread-SET/incoming/   files that are being copied, which count for nothing
@@ -38,9 +39,23 @@ pub fn is_work_name_in_line(index: Index, name: Str) -> Bool {
 
 pub fn is_work_name(name: Str) -> Bool { name.starts_with(work_prefix) }
 
-pub fn piece_path(index: Index, id: PieceId) -> Text { "{work_name(index)}/{id.file}.{id.number}" }
+// Returns where a newer index waits in `work`. It counts only once that folder is named `renamed`.
+pub fn next_path(work: Str, renamed: Str) -> Text { "{work}/next{renamed}" }
 
-pub fn trial_path(index: Index) -> Text { "{work_name(index)}/trial" }
+// A piece has the same name under every plan that keeps it, and no other piece of the line has that
+// name. So after the first plan, F.N is followed by the drive's number.
+pub fn piece_name(index: Index, id: PieceId) -> Text {
+  PieceId { file, number } = index.origin(id)
+  drive = index.piece(id).drive
+  is_of_first_plan = index.history.ancestors.is_empty() or drive < index.history.first_drives
+  if is_of_first_plan { "{file}.{number}" } else { "{file}.{number}.{drive + 1}" }
+}
+
+pub fn piece_path(index: Index, id: PieceId) -> Text {
+  "{work_name(index)}/{piece_name(index, id)}"
+}
+
+pub fn trial_path(work: Str) -> Text { "{work}/trial" }
 
 pub fn incoming_path(index: Index) -> Text { "{work_name(index)}/incoming" }
 
@@ -50,18 +65,19 @@ pub fn draft_path(index: Index, id: PieceId) -> Text {
 
 pub fn joined_path(index: Index, file: EntryId) -> Text { "{work_name(index)}/{file}.joined" }
 
-fn made_path(index: Index) -> Text { "{work_name(index)}/made" }
+fn made_path(work: Str) -> Text { "{work}/made" }
 
 // The record says which folder was made, since the user may move or copy it into one of their own.
 // It leaves out the device, whose number can change when a disk is plugged in again.
 fn made_record(folder: io.Folder) -> Text { "{file_details.metadata_of(folder).inode}\n" }
 
-pub fn record_as_made(folder: io.Folder, index: Index) {
-  folder.save(made_path(index), made_record(folder))
+pub fn record_as_made(folder: io.Folder, work: Str) {
+  folder.save(made_path(work), made_record(folder))
 }
 
 pub fn is_recorded_as_made(folder: io.Folder, index: Index) -> Bool {
-  folder.exists(made_path(index)) and folder.read(made_path(index)) == made_record(folder).bytes
+  path = made_path(work_name(index))
+  folder.exists(path) and folder.read(path) == made_record(folder).bytes
 }
 
 // `is_present` says which entries are there under their real names.
@@ -161,7 +177,8 @@ fn has_piece(folder: io.Folder, index: Index, id: PieceId) -> Bool {
       and joined.size >= piece.offset + piece.size)
 }
 
-fn has_entry(folder: io.Folder, index: Index, id: EntryId, evidence: Evidence) -> Bool {
+// Fails if something else is there.
+pub fn has_entry(folder: io.Folder, index: Index, id: EntryId, evidence: Evidence) -> Bool {
   claim if succeeds {
     last io.Folder.stat(place, path) returned stat
       and place.name == folder.name

@@ -5,18 +5,16 @@ import io
 import system
 import unicode
 import ./destinations
-import ./indexes { Index }
 import ./tree { EntryId, Tree }
 
 // Fails if the disk would merge two of the tree's names, or can't hold its links. It tries them in
 // the work folder, which has to be there.
-pub fn try_out(folder: io.Folder, index: Index) {
-  tree = index.plan.assignment.tree
+pub fn try_out(folder: io.Folder, work: Str, tree: Tree) {
   groups = lookalikes(tree)
   link = tree.entries.find_where(entry => entry.kind is :link(_))
   if groups.is_empty() and link is none { return }
 
-  trial = destinations.trial_path(index)
+  trial = destinations.trial_path(work)
   folder.remove_tree(trial, durable: false)
   folder.make_folders(trial, durable: false)
   refusal = find_refusal(folder, trial, tree, groups, link)

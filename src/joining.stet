@@ -14,6 +14,7 @@ import ./reassemblies
 import ./receiving
 import ./report
 import ./tree { Entry, EntryId }
+import ./upgrading
 import ./volumes { Volume }
 
 pub data Outcome { needed: List<DriveId>, has_met_damage: Bool = false }
@@ -72,7 +73,8 @@ fn join_drive(take own: Volume, into: Path) -> Outcome {
     path == into and file_details.make_folder(into) returned _
   }
 
-  // Files are written and removed only in the work folder. Nothing else that it calls replaces one.
+  // Files are written and removed only in the work folder, apart from the entries that a newer plan
+  // has made outdated. Nothing else that it calls replaces one.
   claim before io.Folder.save(_, path, _, _, _) { is_work(own.index, path) }
   claim before io.Folder.create_new(_, path, _, _, _) { is_work(own.index, path) }
   claim before io.Folder.open_to_write(_, path, _, _, _) { is_work(own.index, path) }
@@ -80,6 +82,7 @@ fn join_drive(take own: Volume, into: Path) -> Outcome {
   claim before io.Folder.remove_tree(_, path, _) { is_work(own.index, path) }
   claim never uses files except [
     files.read,
+    upgrading.clear_entry,
     io.Folder.save,
     io.Folder.create_new,
     io.Folder.open_to_write,
@@ -127,8 +130,8 @@ fn join_drive(take own: Volume, into: Path) -> Outcome {
   if index.plan.assignment.is_retired(volume.drive) { warn_retired(volume.drive) }
 
   folder.make_folders(work, mode: 0o700)
-  if is_new { destinations.record_as_made(folder, index) }
-  disks.try_out(folder, index) catch error.Error(refusal) {
+  if is_new { destinations.record_as_made(folder, work) }
+  disks.try_out(folder, work, index.plan.assignment.tree) catch error.Error(refusal) {
     // Leave the destination as it was found, so that another tree can be joined there.
     if names.is_empty() {
       folder.remove_tree(work)
@@ -138,7 +141,7 @@ fn join_drive(take own: Volume, into: Path) -> Outcome {
     fail refusal
   }
 
-  folder.save("{work}/index", index.encoded)
+  adopt_plan(folder, work, index)
   unlock_entries(folder, index)
   before = destinations.survey(folder, index, :size_and_time)
   make_folders_and_links(folder, index, before)
@@ -162,6 +165,19 @@ fn join_drive(take own: Volume, into: Path) -> Outcome {
 }
 
 spec fn is_work(index: Index, path: Str) -> Bool { path.starts_with(destinations.line_name(index)) }
+
+// Makes this the work folder's index, once nothing of an older plan's is left that it doesn't have.
+fn adopt_plan(folder: io.Folder, present_work: Str, index: Index) {
+  work = destinations.work_name(index)
+  if present_work != work { upgrading.begin(folder, present_work, index) }
+  if reassemblies.older_plan(folder, work) is some(older) {
+    unlock_entries(folder, older)
+    upgrading.clear_outdated(folder, older, index)
+  }
+
+  folder.save("{work}/index", index.encoded)
+  folder.remove(destinations.next_path(work, work), durable: false)
+}
 
 fn warn_retired(drive: DriveId) {
   Log.line("spread: skipped drive {drive + 1}, which a newer plan has retired")

@@ -12,6 +12,7 @@ import ./receiving
 import ./replanning { Basis }
 import ./report
 import ./status
+import ./upgrading
 import ./volumes
 import ./writing
 
@@ -28,6 +29,7 @@ claim never uses files except [
 claim never uses io.Folder.rename_new except [
   receiving.receive,
   cut_files.assemble,
+  upgrading.begin,
   writing.write_drive,
 ]
 

@@ -1526,3 +1526,128 @@ test "replan refuses a tree that would pass for a reassembly of its own line" wi
       == refusal("join would take src/{name} for its own work folder: move it away")
   })
 }
+
+test "a newer plan that arrives partway keeps what's right, and replaces what's outdated"
+    with scenarios {
+  with_newer_drive(() => {
+    if each(true, false) {
+      expect run_command("join d1 --into out") == needs("drive 2")
+      expect run_command("join d3 --into out") == complete
+    } else {
+      expect run_command("join d2 --into out") == needs("drive 1")
+
+      // What the retired drive gave is still right, so its damaged copy here isn't read.
+      damage("d3/spread/drive-3/docs/2026/c.txt")
+      expect run_command("join d3 --into out") == needs("drive 1")
+      expect run_command("join d1 --into out") == complete
+    }
+
+    expect_source()
+    expect mode_of("out") == mode_of("src")
+  })
+}
+
+fn remove_tree(path: Str) {
+  main_host().run_function(() => io.remove_tree(system.any_path(path)))
+}
+
+// Runs a scene in which x has arrived as one kind of entry, and drive 3's newer plan has another
+// kind there, or nothing. Drive 2 is retired, and drive 3 has all that drive 1 didn't give.
+fn with_changed_entry(was: Kind, now: Kind?, scene: fn()) {
+  with_source([("a", 18_000), ("b", 35_000)], () => {
+    add_entry("src/x", was)
+    ship("-d 25kB,block=512 -d 50kB,block=512", 2)
+    expect run_command("join d1 --into out") == needs("drive 2")
+    expect listing("out").any(entry => entry.0 == "x")
+
+    remove_tree("src/x")
+    match now {
+      some(:file) => write_file("src/x", "sane")
+      some(:link) => main_host().run_function(() => file_details.make_symlink("/here/d2", "src/x"))
+      some(kind) => add_entry("src/x", kind)
+      none => {}
+    }
+
+    expect ship_again("plan", "--keep 1 -d 1MB", "two.plan") == [3]
+    scene()
+  })
+}
+
+test "a name may be dropped, or change its kind" with scenarios {
+  with_changed_entry(each(Kind.all), each(none, :file, :empty_folder, :full_folder, :link), () => {
+    expect run_command("join d3 --into out") == complete
+    expect_source()
+  })
+}
+
+test "what I've edited or added isn't removed as outdated, and the join goes on once it's moved"
+    with scenarios {
+  (was, path) = each(
+    (Kind.file, "out/x"),
+    (Kind.link, "out/x"),
+    (Kind.full_folder, "out/x"),
+    (Kind.full_folder, "out/x/inner"),
+    (Kind.full_folder, "out/x/added"),
+  )
+  with_changed_entry(was, each(none, :file), () => {
+    // It has the planned file's size, and nearly its time.
+    remove_tree(path)
+    write_file(path, "mine")
+    set_time(path, time_of("src/a"))
+    for drive in ["d3", "d1", "d2"] {
+      joined = run_command("join {drive} --into out")
+      expect joined.exit_code == 1
+      expect joined.stderr.ends_with("spread: {path} isn't what the set has there: move it away\n")
+      expect read_file(path) == "mine"
+    }
+
+    // The newer plan has been met, so the retired drive can't finish the older tree.
+    rename(path, "aside")
+    expect run_command("join d2 --into out").stdout == "still needs drive 3\n"
+    expect run_command("join d3 --into out") == complete
+    expect_source()
+  })
+}
+
+test "a link of mine in an outdated folder's place isn't followed or removed" with scenarios {
+  with_changed_entry(:full_folder, none, () => {
+    rename("out/x", "aside")
+    main_host().run_function(() => file_details.make_symlink("/here/aside", "out/x"))
+    expect run_command("join d3 --into out")
+      == refusal("out/x isn't what the set has there: move it away")
+    expect read_file("aside/inner") == "same"
+  })
+}
+
+test "a newer tree that the disk can't hold leaves the reassembly as it was" with scenarios {
+  is_link = each(true, false)
+  with_edited_draft(() => {
+    if is_link { make_link("src/link") } else { write_file("src/D.txt", "twin") }
+    _ = ship_again("plan", "--keep 1 -d 1MB", "two.plan")
+    _ = run_command("join d1 --into out")
+    main_host().edit_disk((edit disk) => (disk.ignores_case, disk.supports_links) = (true, false))
+
+    before = listing("out")
+    expect run_command("join d3 --into out")
+      == if is_link { link_refusal("link") } else { case_refusal("D.txt", "d.txt") }
+    expect listing("out") == before and read_file("out/b.txt") == "draft\n"
+    expect run_command("join d2 --into out") == complete
+  })
+}
+
+test "a waiting piece stays only if its drive is kept and its file is unchanged" with scenarios {
+  (keep, is_edited) = (each(2, 3), each(true, false))
+  with_drives(() => {
+    expect run_command("join d2 --into out") == needs("drives 1, 3")
+    write_file("src/a", "new")
+    if is_edited { damage_in_place("src/video/film.mov") }
+    expect ship_again("plan", "--keep 1 --keep {keep} -d 1MB", "two.plan") == [4]
+
+    // Either way, no piece is left under the older plan's name.
+    has_film = keep == 2 or is_edited
+    expect run_command("join d4 --into out") == needs_all(if has_film { [1] } else { [1, 3] })
+    expect files_in("out").count(path => path.starts_with(".spread-") and path.contains("/7.")) == 0
+    expect run_command("join d3 d1 --into out").stdout == "complete\n"
+    expect_source()
+  })
+}

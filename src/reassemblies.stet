@@ -16,6 +16,15 @@ pub fn find_work(folder: io.Folder, names: [Text], index: Index) -> Text? {
 
 // Returns the newest plan that a reassembly has met.
 pub fn newest_plan(folder: io.Folder, work: Str) -> Index {
+  next = destinations.next_path(work, work)
+  indexes.read(folder.open(if folder.exists(next) { next } else { "{work}/index" }))
+}
+
+// Returns the plan that the destination's entries came by, if it has yet to be cleared of what the
+// newest plan makes outdated.
+pub fn older_plan(folder: io.Folder, work: Str) -> Index? {
+  if not folder.exists(destinations.next_path(work, work)) { return none }
+
   indexes.read(folder.open("{work}/index"))
 }
 
@@ -24,12 +33,19 @@ pub fn newest_plan(folder: io.Folder, work: Str) -> Index {
 pub fn newer_than(own: Index, folder: io.Folder, work: Str) -> Index? {
   if work == destinations.work_name(own) { return none }
 
-  met = newest_plan(folder, work)
-  if destinations.work_name(met) != work or not met.descends_from(own) {
-    fail another_set(folder, own)
+  // A join was interrupted before it began, or else as it cleared up after finishing the tree.
+  if not folder.exists("{work}/index") {
+    if folder.list_names().size == 1 { return none }
+    fail error.other("{folder.name} isn't empty: join the drive that was interrupted again")
   }
 
-  met
+  met = newest_plan(folder, work)
+  if destinations.work_name(met) == work {
+    if met.descends_from(own) { return met }
+    if own.descends_from(met) { return none }
+  }
+
+  fail another_set(folder, own)
 }
 
 pub fn another_set(folder: io.Folder, own: Index) -> error.Error {

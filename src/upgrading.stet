@@ -1,0 +1,101 @@
+// Moves a reassembly on to a newer plan. First the work folder gets the newer index beside its own,
+// and then the newer plan's name. From that moment every join goes by the newer plan, and clears
+// away what's outdated before it adds anything. Only then is the older index replaced.
+import file_details
+import io
+import ./destinations { InTheWay }
+import ./indexes { Index }
+import ./tree { EntryId }
+
+// `work` is the work folder's present name. If it has no index yet, nothing has arrived.
+pub fn begin(folder: io.Folder, work: Str, newer: Index) {
+  renamed = destinations.work_name(newer)
+  if folder.exists("{work}/index") {
+    folder.save(destinations.next_path(work, renamed), newer.encoded)
+  }
+
+  folder.rename_new(work, renamed)
+
+  // A plan that was still waiting for its turn is skipped.
+  folder.remove(destinations.next_path(renamed, work), durable: false)
+}
+
+// Removes what the newer plan drops or changes. It fails at anything that the user has put there.
+pub fn clear_outdated(folder: io.Folder, older: Index, newer: Index) {
+  // Going backward empties a folder before it's reached.
+  tree = older.plan.assignment.tree
+  counterparts = tree.counterparts(newer.plan.assignment.tree)
+  for id in reverse 1..tree.entries.size {
+    if not is_unchanged(older, id, newer, counterparts[id]) {
+      clear_entry(folder, older, id, newer, counterparts[id])
+    }
+  }
+
+  still_wanted = Set.of(waiting_names(newer))
+  for name in waiting_names(older) {
+    if still_wanted.has(name) { continue }
+    folder.remove("{destinations.work_name(newer)}/{name}", durable: false)
+  }
+
+  folder.sync_tree()
+}
+
+// Returns whether the two indexes alone show that an entry needs nothing done. They can't for a
+// file that has been cut in other places.
+fn is_unchanged(older: Index, id: EntryId, newer: Index, counterpart: EntryId?) -> Bool {
+  other = counterpart else return false
+  was = older.plan.assignment.tree.entries[id]
+  now = newer.plan.assignment.tree.entries[other]
+  was.kind == now.kind
+    and (was.kind is not :file(_)
+      or (older.checksums[id] == newer.checksums[other] and was.modified == now.modified))
+}
+
+pub fn clear_entry(
+  folder: io.Folder,
+  older: Index,
+  id: EntryId,
+  newer: Index,
+  counterpart: EntryId?,
+) {
+  path = older.plan.assignment.tree.path(id)
+  found = look(folder, path) else return
+  if counterpart is some(other) and is_right(folder, newer, other) {
+    // With its newer time, a survey recognizes a file without reading it.
+    modified = newer.plan.assignment.tree.entries[other].modified
+    _ = destinations.is_allowed(() => file_details.set_metadata(folder, path, none, modified))
+    return
+  }
+
+  if not destinations.has_entry(folder, older, id, :checksums) { return }
+
+  if found.kind is :folder {
+    if folder.remove_folder_if_empty(path, durable: false) { return }
+    name = folder.list_names(path).first() else fail folder.error(path, :changed)
+    fail InTheWay { path: folder.name_of("{path}/{name}") }
+  }
+
+  // Reading a large file takes long enough for the user to edit it.
+  if folder.stat(path) != found { fail InTheWay { path: folder.name_of(path) } }
+  folder.remove(path, durable: false)
+}
+
+// If a link is in the place of a folder above the path, that folder's turn or the survey names it.
+fn look(folder: io.Folder, path: Str) -> io.Stat? {
+  folder.stat(path) catch io.Error { reason: :link, .. } { none }
+}
+
+fn is_right(folder: io.Folder, newer: Index, id: EntryId) -> Bool {
+  destinations.has_entry(folder, newer, id, :checksums) catch InTheWay(_) { false }
+}
+
+// Returns the names that the pieces of a plan's cut files wait under.
+fn waiting_names(index: Index) -> List<Text> {
+  var names = List<Text>()
+  for file in 0..index.plan.assignment.pieces.size {
+    if not index.plan.assignment.is_cut(file) { continue }
+    for id in index.pieces_of(file) { names.push(destinations.piece_name(index, id)) }
+  }
+
+  names
+}
