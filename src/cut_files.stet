@@ -91,3 +91,28 @@ fn append(joined: io.File, offset: Size, piece: io.File, size: Size) {
   joined.resize(offset)
   piece.read_with(0, size, chunk => joined.add(chunk))
 }
+
+// Turns a file that's partly joined back into waiting pieces, since a newer plan may keep only some
+// of them. Going backward needs room for only one piece more.
+pub fn take_apart(folder: io.Folder, index: Index, file: EntryId) {
+  joined_path = destinations.joined_path(index, file)
+  if not folder.exists(joined_path) { return }
+
+  joined = folder.open_to_write(joined_path)
+  for number, piece in reverse index.plan.assignment.pieces[file] {
+    if joined.size() < piece.offset + piece.size { continue }
+
+    piece_path = destinations.piece_path(index, PieceId { file, number })
+    if not folder.exists(piece_path) {
+      folder.save_with(
+        piece_path,
+        mode: 0o600,
+        add => joined.read_with(piece.offset, piece.size, add),
+      )
+    }
+
+    joined.resize(piece.offset)
+  }
+
+  folder.remove(joined_path)
+}

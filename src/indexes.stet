@@ -223,6 +223,11 @@ pub fn Index.piece(self, id: PieceId) -> Piece { @plan.assignment.pieces[id.file
 
 pub fn Index.checksum(self, id: PieceId) -> Checksum { @checksums[id.file][id.number] }
 
+pub fn Index.cut_files(self) -> List<EntryId> {
+  ids = List.filled_by(@plan.assignment.pieces.size, id => EntryId(id))
+  ids.filter(id => @plan.assignment.is_cut(id))
+}
+
 pub fn Index.pieces_of(self, file: EntryId) -> List<PieceId> {
   List.filled_by(@plan.assignment.pieces[file].size, number => PieceId { file, number })
 }

@@ -76,6 +76,7 @@ fn join_drive(take own: Volume, into: Path) -> Outcome {
   // Files are written and removed only in the work folder, apart from the entries that a newer plan
   // has made outdated. Nothing else that it calls replaces one.
   claim before io.Folder.save(_, path, _, _, _) { is_work(own.index, path) }
+  claim before io.Folder.save_with(_, path, _, _, _) { is_work(own.index, path) }
   claim before io.Folder.create_new(_, path, _, _, _) { is_work(own.index, path) }
   claim before io.Folder.open_to_write(_, path, _, _, _) { is_work(own.index, path) }
   claim before io.Folder.remove(_, path, _) { is_work(own.index, path) }
@@ -84,6 +85,7 @@ fn join_drive(take own: Volume, into: Path) -> Outcome {
     files.read,
     upgrading.clear_entry,
     io.Folder.save,
+    io.Folder.save_with,
     io.Folder.create_new,
     io.Folder.open_to_write,
     io.Folder.remove,

@@ -1651,3 +1651,29 @@ test "a waiting piece stays only if its drive is kept and its file is unchanged"
     expect_source()
   })
 }
+
+// Runs a scene in which the film's pieces from drives 1 and 2 have been put together, and the one
+// from drive 3 was found damaged. A newer plan keeps drives 2 and 3, and drive 1's piece is on the
+// new drives 4 and 5.
+fn with_half_joined_film(scene: fn()) {
+  with_source([("film", 90_000)], () => {
+    ship(three_drives, 3)
+    expect run_command("join d2 d3 --into out") == needs("drive 1")
+    damage("{work_folder()}/1.2")
+    expect run_command("join d1 --into out").stdout == "still needs drive 3\n"
+    expect read_file_bytes("{work_folder()}/1.joined") is not none
+
+    write_file("src/a", "new")
+    drives = "-d 30kB,block=512 -d 30kB,block=512"
+    expect ship_again("plan", "--keep 2 --keep 3 {drives}", "two.plan") == [4, 5]
+    scene()
+  })
+}
+
+test "of a file that's partly put together, just the kept pieces still count" with scenarios {
+  with_half_joined_film(() => {
+    expect run_command("join d5 --into out") == needs("drives 3, 4")
+    expect run_command("join d3 d4 --into out") == complete
+    expect_source()
+  })
+}

@@ -3,14 +3,18 @@
 // away what's outdated before it adds anything. Only then is the older index replaced.
 import file_details
 import io
+import ./cut_files
 import ./destinations { InTheWay }
 import ./indexes { Index }
+import ./reassemblies
 import ./tree { EntryId }
 
 // `work` is the work folder's present name. If it has no index yet, nothing has arrived.
 pub fn begin(folder: io.Folder, work: Str, newer: Index) {
   renamed = destinations.work_name(newer)
   if folder.exists("{work}/index") {
+    met = reassemblies.newest_plan(folder, work)
+    for file in met.cut_files() { cut_files.take_apart(folder, met, file) }
     folder.save(destinations.next_path(work, renamed), newer.encoded)
   }
 
@@ -91,11 +95,7 @@ fn is_right(folder: io.Folder, newer: Index, id: EntryId) -> Bool {
 
 // Returns the names that the pieces of a plan's cut files wait under.
 fn waiting_names(index: Index) -> List<Text> {
-  var names = List<Text>()
-  for file in 0..index.plan.assignment.pieces.size {
-    if not index.plan.assignment.is_cut(file) { continue }
-    for id in index.pieces_of(file) { names.push(destinations.piece_name(index, id)) }
-  }
-
-  names
+  index.cut_files()
+    .flat_map(file => index.pieces_of(file))
+    .map(id => destinations.piece_name(index, id))
 }
