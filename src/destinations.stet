@@ -90,12 +90,22 @@ pub type Evidence = size_and_time | checksums
 // Something else has the name that an entry needs.
 pub data InTheWay { path: Text }
 
-pub fn survey(folder: io.Folder, index: Index, evidence: Evidence) -> Progress {
+// What has the name of an `outdated` entry is an older plan's, so that entry counts as absent.
+pub fn survey(
+  folder: io.Folder,
+  index: Index,
+  evidence: Evidence,
+  outdated: Set<EntryId> = Set(),
+) -> Progress {
   claim if succeeds {
     result.is_present.size == index.plan.assignment.pieces.size
       and result.is_present[0]
       and every id in 1..result.is_present.size {
-        is_entry_judged(result.is_present, folder, index, id, evidence)
+        if outdated.has(id) {
+          not result.is_present[id]
+        } else {
+          is_entry_judged(result.is_present, folder, index, id, evidence)
+        }
       }
   }
 
@@ -113,7 +123,9 @@ pub fn survey(folder: io.Folder, index: Index, evidence: Evidence) -> Progress {
     invariant progress.is_present.size == id and progress.is_present[0]
 
     entry = assignment.tree.entries[id]
-    is_present = progress.is_present[entry.parent] and has_entry(folder, index, id, evidence)
+    is_present = progress.is_present[entry.parent]
+      and not outdated.has(id)
+      and has_entry(folder, index, id, evidence)
     progress.is_present.push(is_present)
     if is_present or entry.kind is not :file(_) { continue }
 

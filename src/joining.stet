@@ -23,7 +23,8 @@ pub data Outcome { needed: List<DriveId>, has_met_damage: Bool = false }
 // are none only if every file, folder and link is there under its own name, and each file has
 // passed its checksums.
 pub spec fn is_still_needed(drives: [DriveId]) -> Bool {
-  last destinations.survey(folder, index, evidence) returned progress
+  last destinations.survey(folder, index, evidence, outdated) returned progress
+    and outdated.is_empty()
     and (evidence is :checksums or not drives.is_empty())
     and (destinations.has_own_names(folder, index.plan.assignment.tree) or not drives.is_empty())
     and drives.is_empty() == (every is_present in progress.is_present { is_present })

@@ -1677,3 +1677,45 @@ test "of a file that's partly put together, just the kept pieces still count" wi
     expect_source()
   })
 }
+
+// Runs a scene in which an edit of mine has stopped the move to drive 4's plan, which changes both
+// a/1 and a/2. The outdated a/1 is still there, and has the size and the time of the newer one.
+fn with_stopped_upgrade(scene: fn()) {
+  with_uncut_drives(() => {
+    expect run_command("join d1 --into out") == needs("drive 2")
+    for path in ["src/a/1", "src/a/2"] { damage_in_place(path) }
+    expect ship_again("plan", "--keep 2 -d 1MB", "two.plan") == [4]
+    write_file("out/a/2", "mine")
+    expect run_command("join d4 --into out") == edit_refusal
+    scene()
+  })
+}
+
+const edit_refusal = refusal("out/a/2 isn't what the set has there: move it away")
+
+test "status goes by a newer plan from the moment that it's met" with scenarios {
+  with_stopped_upgrade(() => {
+    expect run_command("status out") == edit_refusal
+
+    rename("out/a/2", "aside")
+    before = describe("out")
+    heading = run_command("show two.plan").stdout.lines()[0]
+    expect run_command("status out").stdout
+      == "{heading}\nhas 0 of 3 files\nstill needs drives 2, 4\n"
+    expect describe("out") == before
+  })
+}
+
+test "a still newer plan takes over from one that was stopped" with scenarios {
+  with_stopped_upgrade(() => {
+    // The outdated file is right again, and so is mine.
+    damage_in_place("src/a/1")
+    write_file("src/a/2", "mine")
+    expect ship_again("two.plan", "--keep 2 -d 1MB", "three.plan") == [5]
+    remove_tree("d5/spread/drive-5/a")
+    expect run_command("join d5 --into out") == needs("drive 2")
+    expect run_command("join d4 d2 --into out")
+      == CommandResult { ..complete, stderr: retired_warning(4) }
+    expect_source()
+  })
+}

@@ -2,8 +2,10 @@
 import error
 import io
 import ./destinations
-import ./indexes { Index }
+import ./indexes
+import ./reassemblies
 import ./report
+import ./upgrading
 
 // Describes a reassembly that's under way.
 pub fn describe(into: Path) -> Text {
@@ -19,8 +21,13 @@ pub fn describe(into: Path) -> Text {
   folder = io.Folder.open_to_read(into)
   _lock = folder.lock(shared: true)
   work = find_work(folder) else fail error.other("no reassembly is under way in {folder.name}")
-  index = read_index(folder, work)
-  progress = destinations.survey(folder, index, :size_and_time)
+  index = reassemblies.newest_plan(folder, work)
+  outdated = match reassemblies.older_plan(folder, work) {
+    some(older) => upgrading.find_outdated(folder, older, index)
+    none => Set()
+  }
+
+  progress = destinations.survey(folder, index, :size_and_time, outdated)
   needed = progress.needed_drives(index)
   next = if needed.is_empty() {
     "has every piece: join any drive again to finish\n"
@@ -44,7 +51,7 @@ fn find_work(folder: io.Folder) -> Text? {
     var shipped = Set<Text>()
     for name in names {
       // A lookalike's index may be anything. If it's the real one that fails, several names remain.
-      index = read_index(folder, name) catch _ { continue }
+      index = indexes.read(folder.open("{name}/index")) catch _ { continue }
       shipped.extend(index.plan.assignment.tree.top_names())
     }
 
@@ -57,5 +64,3 @@ fn find_work(folder: io.Folder) -> Text? {
 
   names.pop()
 }
-
-fn read_index(folder: io.Folder, work: Str) -> Index { indexes.read(folder.open("{work}/index")) }

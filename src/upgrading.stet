@@ -55,6 +55,29 @@ fn is_unchanged(older: Index, id: EntryId, newer: Index, counterpart: EntryId?) 
       or (older.checksums[id] == newer.checksums[other] and was.modified == now.modified))
 }
 
+// What's at the path of an older plan's entry. It's right if it's what the newer plan has there.
+type Verdict = absent | right(EntryId) | outdated(io.Stat)
+
+// Fails if it's as neither plan has it.
+fn judge(
+  folder: io.Folder,
+  older: Index,
+  id: EntryId,
+  newer: Index,
+  counterpart: EntryId?,
+) -> Verdict {
+  // If a link is in the place of a folder above it, that folder's turn or the survey names it.
+  path = older.plan.assignment.tree.path(id)
+  found = (folder.stat(path) catch io.Error { reason: :link, .. } { none }) else return :absent
+  if counterpart is some(other) and is_right(folder, newer, other) { return :right(other) }
+
+  if destinations.has_entry(folder, older, id, :checksums) { :outdated(found) } else { :absent }
+}
+
+fn is_right(folder: io.Folder, newer: Index, id: EntryId) -> Bool {
+  destinations.has_entry(folder, newer, id, :checksums) catch InTheWay(_) { false }
+}
+
 pub fn clear_entry(
   folder: io.Folder,
   older: Index,
@@ -63,34 +86,38 @@ pub fn clear_entry(
   counterpart: EntryId?,
 ) {
   path = older.plan.assignment.tree.path(id)
-  found = look(folder, path) else return
-  if counterpart is some(other) and is_right(folder, newer, other) {
-    // With its newer time, a survey recognizes a file without reading it.
-    modified = newer.plan.assignment.tree.entries[other].modified
-    _ = destinations.is_allowed(() => file_details.set_metadata(folder, path, none, modified))
-    return
+  match judge(folder, older, id, newer, counterpart) {
+    :absent => {}
+    :right(other) => {
+      // With its newer time, a survey recognizes a file without reading it.
+      modified = newer.plan.assignment.tree.entries[other].modified
+      _ = destinations.is_allowed(() => file_details.set_metadata(folder, path, none, modified))
+    }
+    :outdated(found) if found.kind is :folder => {
+      if folder.remove_folder_if_empty(path, durable: false) { return }
+      name = folder.list_names(path).first() else fail folder.error(path, :changed)
+      fail InTheWay { path: folder.name_of("{path}/{name}") }
+    }
+    :outdated(found) => {
+      // Reading a large file takes long enough for the user to edit it.
+      if folder.stat(path) != found { fail InTheWay { path: folder.name_of(path) } }
+      folder.remove(path, durable: false)
+    }
   }
-
-  if not destinations.has_entry(folder, older, id, :checksums) { return }
-
-  if found.kind is :folder {
-    if folder.remove_folder_if_empty(path, durable: false) { return }
-    name = folder.list_names(path).first() else fail folder.error(path, :changed)
-    fail InTheWay { path: folder.name_of("{path}/{name}") }
-  }
-
-  // Reading a large file takes long enough for the user to edit it.
-  if folder.stat(path) != found { fail InTheWay { path: folder.name_of(path) } }
-  folder.remove(path, durable: false)
 }
 
-// If a link is in the place of a folder above the path, that folder's turn or the survey names it.
-fn look(folder: io.Folder, path: Str) -> io.Stat? {
-  folder.stat(path) catch io.Error { reason: :link, .. } { none }
-}
+// Returns the newer plan's entries whose names something outdated still has. This changes nothing.
+pub fn find_outdated(folder: io.Folder, older: Index, newer: Index) -> Set<EntryId> {
+  var outdated = Set<EntryId>()
+  for id, counterpart in older.plan.assignment.tree.counterparts(newer.plan.assignment.tree) {
+    if not is_unchanged(older, id, newer, counterpart)
+        and judge(folder, older, id, newer, counterpart) is :outdated(_)
+        and counterpart is some(other) {
+      outdated.add(other)
+    }
+  }
 
-fn is_right(folder: io.Folder, newer: Index, id: EntryId) -> Bool {
-  destinations.has_entry(folder, newer, id, :checksums) catch InTheWay(_) { false }
+  outdated
 }
 
 // Returns the names that the pieces of a plan's cut files wait under.
