@@ -17,7 +17,8 @@ import ./tree { Entry, EntryId }
 import ./upgrading
 import ./volumes { Volume }
 
-pub data Outcome { needed: List<DriveId>, has_met_damage: Bool = false }
+// `finished` is the plan whose tree is complete, if it is.
+pub data Outcome { needed: List<DriveId>, has_met_damage: Bool = false, finished: Index? = none }
 
 // By the latest look at the destination, these are just the drives with something missing. There
 // are none only if every file, folder and link is there under its own name, and each file has
@@ -37,15 +38,57 @@ pub fn join(mounts: [Path], into: Path) -> Outcome {
   claim if succeeds { is_still_needed(result.needed) }
 
   var outcome = Outcome { needed: [] }
-  for at, mount in mounts {
+  ordered = newest_first(mounts)
+  for at, mount in ordered {
     invariant if at > 0 { is_still_needed(outcome.needed) }
 
     latest = join_drive(volumes.open(io.Folder.open_to_read(mount)), into)
-    if latest.needed.is_empty() { return latest }
+    if latest.finished is some(index) {
+      warn_of_retired(index, ordered[at + 1..])
+      return latest
+    }
+
     outcome = Outcome { ..latest, has_met_damage: outcome.has_met_damage or latest.has_met_damage }
   }
 
   outcome
+}
+
+// Moves the drive with the newest plan to the front, so that the reassembly meets it before any
+// older drive can add what's outdated, or finish the older tree.
+fn newest_first(mounts: [Path]) -> List<Path> {
+  claim if succeeds { result.size == mounts.size }
+
+  var first = 0, newest: Index? = none
+  for at in 1..mounts.size {
+    if not volumes.is_of_newer_plan(mounts[at]) { continue }
+
+    lead = newest.take() else index_on(mounts[0])
+    index = index_on(mounts[at])
+    (first, newest) = if index.descends_from(lead) { (at, index) } else { (first, lead) }
+  }
+
+  var ordered = copy mounts
+  ordered.insert(0, ordered.remove(first))
+  ordered
+}
+
+fn index_on(mount: Path) -> Index { volumes.open(io.Folder.open_to_read(mount)).index }
+
+// These drives weren't needed, so it doesn't matter if one can't be read.
+fn warn_of_retired(index: Index, mounts: [Path]) {
+  if index.history.ancestors.is_empty() { return }
+
+  for mount in mounts {
+    volume = volumes.open(io.Folder.open_to_read(mount)) catch _ { continue }
+    if index.descends_from(volume.index) { warn_if_retired(index, volume.drive) }
+  }
+}
+
+fn warn_if_retired(index: Index, drive: DriveId) {
+  if index.plan.assignment.is_retired(drive) {
+    Log.line("spread: skipped drive {drive + 1}, which a newer plan has retired")
+  }
 }
 
 fn join_drive(take own: Volume, into: Path) -> Outcome {
@@ -130,7 +173,7 @@ fn join_drive(take own: Volume, into: Path) -> Outcome {
   }
 
   index = volume.index
-  if index.plan.assignment.is_retired(volume.drive) { warn_retired(volume.drive) }
+  warn_if_retired(index, volume.drive)
 
   folder.make_folders(work, mode: 0o700)
   if is_new { destinations.record_as_made(folder, work) }
@@ -162,6 +205,7 @@ fn join_drive(take own: Volume, into: Path) -> Outcome {
     if not after.is_complete() { fail folder.error("", :changed) }
     disks.confirm_names(folder, index.plan.assignment.tree)
     finish(folder, index)
+    return Outcome { needed, finished: index }
   }
 
   Outcome { needed, has_met_damage: was_drive_damaged or was_piece_damaged }
@@ -180,10 +224,6 @@ fn adopt_plan(folder: io.Folder, present_work: Str, index: Index) {
 
   folder.save("{work}/index", index.encoded)
   folder.remove(destinations.next_path(work, work), durable: false)
-}
-
-fn warn_retired(drive: DriveId) {
-  Log.line("spread: skipped drive {drive + 1}, which a newer plan has retired")
 }
 
 // Returns false if it was there already.
@@ -217,7 +257,7 @@ fn confirm_complete(folder: io.Folder, index: Index, names: [Text]) -> Outcome {
   }
 
   disks.confirm_names(folder, tree)
-  Outcome { needed: [] }
+  Outcome { needed: [], finished: index }
 }
 
 // A run that stopped in `finish` may have left modes that keep even their owner out.

@@ -1719,3 +1719,42 @@ test "a still newer plan takes over from one that was stopped" with scenarios {
     expect_source()
   })
 }
+
+test "of the drives in one command the newest counts, wherever it comes" with scenarios {
+  drives = each("d1 d2 d3", "d1 d3 d2", "d2 d1 d3", "d2 d3 d1", "d3 d1 d2", "d3 d2 d1")
+  with_newer_drive(() => {
+    damage("d1/spread/drive-1/b.txt")
+    for _ in 0..2 {
+      expect run_command("join {drives} --into out")
+        == CommandResult { ..complete, stderr: retired_warning(2) }
+      expect_source()
+    }
+  })
+}
+
+test "a newer drive whose index is damaged doesn't let the older tree be finished" with scenarios {
+  with_newer_drive(() => {
+    write_file("d3/spread/index", (read_file_bytes("two.plan") else [])[..100])
+    expect run_command("join d1 d2 d3 --into out").stderr.contains("d3/spread/index is damaged")
+    expect mode_of("out") is none
+
+    // Anything else is looked at only when its turn comes.
+    expect run_command("join d1 d2 nothing --into out") == complete
+  })
+}
+
+test "an edited folder is shipped without writing its first drive again" with scenarios {
+  with_source([], () => {
+    write_file("src/a.txt", "stays\n")
+    write_file("src/b.txt", "draft\n")
+    write_file("src/docs/2026/c.txt", "report\n")
+    ship("-d 22kB -d 27kB", 1)
+    write_file("src/b.txt", "final\n")
+    write_file("src/d.txt", "new\n")
+    expect ship_again("plan", "--keep 1 -d 1MB", "two.plan") == [3]
+    expect run_command("join d1 --into out") == needs("drive 2")
+    expect run_command("join d3 --into out") == complete
+    expect_source()
+    expect run_command("join d3 --into other") == needs("drive 1")
+  })
+}

@@ -38,6 +38,12 @@ pub fn open(mount: io.Folder) -> Volume {
   Volume { index, drive, files: top.subfolder(files_name(drive)), paths }
 }
 
+// Returns whether the folder looks like a drive of a plan that was made from an earlier one.
+// Opening it says what's wrong with one that can't be read.
+pub fn is_of_newer_plan(mount: Path) -> Bool {
+  indexes.is_newer(io.Folder.open_to_read(mount).open("{top_name}/{index_name}")) catch _ { false }
+}
+
 // Returns the drive as a newer plan sees it, with only the pieces that are still taken from it.
 pub fn Volume.under(take self, take newer: Index) -> Volume {
   var paths = Map<PieceId, Text>()
