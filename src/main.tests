@@ -6,6 +6,7 @@ import sha256
 import sim
 import system { Disk, Fs }
 import unix { FileControl, FileInfo }
+import ./plans { Piece }
 import server/scenarios {
   CommandResult, check_all_or_nothing, check_concurrent, main_host, read_file, power_loss,
   read_file_bytes, remove_file, run_command, write_file,
@@ -1756,5 +1757,156 @@ test "an edited folder is shipped without writing its first drive again" with sc
     expect run_command("join d3 --into out") == complete
     expect_source()
     expect run_command("join d3 --into other") == needs("drive 1")
+  })
+}
+
+// One plan, as a plain model sees it.
+type Edition { files: Map<Text, List<u8>>, pieces: Map<Text, List<Piece>>, description: List<Text> }
+
+fn edition_of(plan: Str) -> Edition {
+  index = main_host().run_function(() => indexes.read(io.open(system.any_path(plan))))
+  assignment = index.plan.assignment
+  var edition = Edition { files: Map(), pieces: Map(), description: describe("src") }
+  for id, entry in assignment.tree.entries {
+    if entry.kind is not :file(_) { continue }
+    path = assignment.tree.path(id)
+    edition.files[path] = read_file_bytes("src/{path}") else panic("it was just planned")
+    edition.pieces[path] = assignment.pieces[id]
+  }
+
+  edition
+}
+
+const spots: List<Text> = ["a", "b", "b/c", "b/d", "b/d/e", "f", "f/g", "h"]
+
+// Makes one change to the source. There are few contents, so a file often goes back to earlier
+// ones.
+fn change_source(edit rng: random.Rng) {
+  spot = spots[rng.below(spots.size)]
+  path = "src/{spot}"
+  found = listing("src")
+  if found.any(((name, kind)) => spot.starts_with("{name}/") and kind is not :folder) { return }
+
+  is_file = found.has((spot, :file))
+  match rng.below(10) {
+    0 if is_file => set_mode(system.any_path(path), 0o600 + 0o140 * rng.below(2))
+    1 if is_file => set_time(path, long_ago)
+    2 if is_file and (read_file_bytes(path) else []).size > 5 => damage_in_place(path)
+    3 => remove_tree(path)
+    4 => {
+      remove_tree(path)
+      main_host().run_function(() => io.make_folders(system.any_path(path)))
+      if rng.below(2) == 0 {
+        remove_tree(path)
+        make_link(path)
+      }
+    }
+    else => {
+      remove_tree(path)
+      write_file(path, contents(spot, [0, 9000, 9000, 50_000][rng.below(4)]))
+    }
+  }
+}
+
+// Ships a tree that changes twice. Returns the editions, and the one that wrote each drive.
+fn ship_editions(edit rng: random.Rng) -> (List<Edition>, Map<Int, Int>) {
+  drives = " -d 40kB,block=512 -d 30kB,block=1024,max-file=12kB".repeat(8)
+  for _ in 0..8 { change_source(edit rng) }
+  expect run_command("plan src{drives} --out 0.plan").exit_code == 0
+  var editions: List<Edition> = [edition_of("0.plan")], written = Map<Int, Int>()
+  var live = Set.of(editions[0].pieces.values().flat_map(pieces => numbers_of(pieces))).keys()
+  for number in live {
+    write_file("d{number}/mine", "keep")
+    expect run_command("write 0.plan {number} --from src --to d{number}").exit_code == 0
+    written[number] = 0
+  }
+
+  for at in 1..=2 {
+    older = copy editions[at - 1]
+    for _ in 0..3 { change_source(edit rng) }
+
+    // At least one drive that gives files is retired.
+    giving = older.pieces.values().flat_map(pieces => numbers_of(pieces))
+    retired = rng.choice(giving)
+    keep = live.filter(number => retired is some(other) and number != other and rng.below(4) > 0)
+    options = keep.map(number => " --keep {number}").join("") + drives
+    added = ship_again("{at - 1}.plan", options.trim(), "{at}.plan")
+    for number in added { written[number] = at }
+    live = keep + added
+
+    newer = edition_of("{at}.plan")
+    for path, pieces in newer.pieces {
+      is_unchanged = older.files.get(path) == newer.files[path]
+      expect pieces.filter(piece => not added.has(piece.drive + 1))
+        == if is_unchanged {
+          older.pieces[path].filter(piece => keep.has(piece.drive + 1))
+        } else {
+          []
+        }
+    }
+
+    editions.push(newer)
+  }
+
+  (editions, written)
+}
+
+fn numbers_of(pieces: [Piece]) -> List<Int> { pieces.map(piece => piece.drive + 1) }
+
+// What a reassembly has, by the model.
+type Arrived { files: Map<Text, List<u8>> = Map(), waiting: List<(Text, Piece)> = [] }
+
+// Returns the drives that are still needed.
+fn Arrived.join(edit self, edition: Edition, number: Int) -> List<Int> {
+  @files.retain((path, held) => edition.files.get(path) == held)
+  @waiting.retain(((path, piece)) => edition.pieces.get(path) is some(all) and all.has(piece))
+
+  var needed = Set<Int>()
+  for path, pieces in edition.pieces {
+    if @files.has(path) { continue }
+    for piece in pieces {
+      if piece.drive + 1 == number { @waiting.push((path, piece)) }
+    }
+
+    missing = pieces.filter(piece => not @waiting.has((path, piece)))
+    needed.extend(numbers_of(missing))
+    if missing.is_empty() {
+      @files[path] = edition.files[path]
+      @waiting.retain(piece => piece.0 != path)
+    }
+  }
+
+  needed.keys()
+}
+
+test "drives of three plans, in any order, give the newest tree that has been met" (seed: u16)
+    with scenarios {
+  set_time_limit(300s)
+  with_source([("z", 30_000), ("b/film", 70_000)], () => {
+    var rng = random.new(seed)
+    (editions, written) = ship_editions(edit rng)
+
+    // Half of the orders begin with older drives, which leaves the most to clear away.
+    var order = written.keys(), arrived = Arrived {}, newest = 0
+    rng.shuffle(edit order)
+    if rng.below(2) == 0 {
+      order = order.sorted_by(number => written[number] + rng.below(2))
+    }
+
+    for number in order {
+      newest = max(newest, written[number])
+      needed = arrived.join(editions[newest], number)
+      joined = run_command("join d{number} --into out")
+      expect CommandResult { ..joined, stderr: "" } == needs_all(needed)
+      expect joined.stderr == "" or joined.stderr == retired_warning(number)
+      if needed.is_empty() {
+        expect describe("out") == editions[newest].description
+        return
+      }
+
+      expect run_command("status out").stdout.ends_with(joined.stdout)
+    }
+
+    panic("no tree was finished")
   })
 }
