@@ -1910,3 +1910,130 @@ test "drives of three plans, in any order, give the newest tree that has been me
     panic("no tree was finished")
   })
 }
+
+// Runs a scene in which drives 1 and 2 of the office have been joined. A newer plan retires drive
+// 1, drops a folder and changes a file. It still needs the piece that's waiting, and drive 3.
+fn with_changed_office(scene: fn()) {
+  with_drives(() => {
+    expect run_command("join d1 d2 --into out") == needs("drive 3")
+    remove_tree("src/accounts/2026")
+    write_file("src/accounts/2026", "now a file")
+    damage_in_place("src/{letter_path}")
+    expect ship_again("plan", "--keep 2 --keep 3 -d 1MB", "two.plan") == [4]
+    scene()
+  })
+}
+
+test "whatever fails as a newer plan arrives, the join carries on with any drive" with scenarios {
+  set_time_limit(300s)
+  next = each("d1", "d2", "d4")
+  with_changed_office(() => {
+    // The source's own times haven't been synced, so a power cut can change them.
+    planned = describe("src")
+    simulate(() => { _ = run_command("join d4 --into out") })
+    for command in ["status out", "join {next} --into out"] {
+      answer = run_command(command)
+      expect answer.exit_code == 3
+      expect ["drive 3\n", "drives 3, 4\n"].any(drives => answer.stdout.ends_with(drives))
+    }
+
+    expect run_command("join d4 --into out") == needs("drive 3")
+    power_loss()
+    expect run_command("join d3 --into out") == complete
+    expect describe("out") == planned
+  })
+}
+
+test "whatever fails as a half-joined file is taken apart, its kept piece still counts"
+    with scenarios {
+  set_time_limit(300s)
+  with_half_joined_film(() => {
+    simulate(() => { _ = run_command("join d5 --into out") })
+    expect run_command("join d5 --into out") == needs("drives 3, 4")
+    expect run_command("join d3 d4 --into out") == complete
+    expect_source()
+  })
+}
+
+// Returns whether the join was still running at that operation.
+fn kill_at(operation: Int, command: Str) -> Bool {
+  sim.pause_at_file_operation(
+    operation,
+    1m,
+    () => run_command(command),
+    process => sim.kill(process),
+  ).1 is not none
+}
+
+test "a first join that's killed anywhere carries on with a drive of the other plan"
+    with scenarios {
+  set_time_limit(300s)
+  (first, next) = each(("d1", "d3"), ("d3", "d1"))
+  operation = each(1..=300)
+  with_newer_drive(() => {
+    was_running = kill_at(operation, "join {first} --into out")
+    if operation == 300 { expect not was_running }  // So no operation was left out.
+    expect run_command("join {next} --into out").stderr == ""
+    expect run_command("join d1 d3 --into out") == complete
+    expect_source()
+  })
+}
+
+test "a tree that's finished but for its empty work folder isn't updated" with scenarios {
+  with_newer_drive(() => {
+    expect run_command("join d1 d2 --into out") == complete
+    before = describe("out")
+    add_entry(work_folder(), :empty_folder)
+    expect run_command("join d3 --into out")
+      == refusal(`"out" isn't empty: join the drive that was interrupted again`)
+    expect run_command("join d1 --into out") == complete
+    expect describe("out") == before
+  })
+}
+
+test "permissions that an interrupted join has set don't keep outdated files in place"
+    with scenarios {
+  with_modes(0o500, 0o000, () => {
+    expect run_command("join d1 --into out") == complete
+    main_host().edit_disk((edit disk) => disk.ignores_modes = true)
+    write_file("{work_folder()}/index", read_file_bytes("plan") else [])
+    remove_tree("src/b")
+    expect ship_again("plan", "-d 1MB", "two.plan") == [2]
+    main_host().edit_disk((edit disk) => disk.ignores_modes = false)
+    expect run_command("join d2 --into out") == complete
+    expect_source()
+  })
+}
+
+test "a newer and an older drive may be joined at once" with scenarios {
+  set_time_limit(300s)
+  with_changed_office(() => {
+    check_concurrent("join d4 --into out", each("join d2 --into out", "status out"))
+  })
+}
+
+test "an outdated file that I edit while it's being read is kept" with scenarios {
+  set_time_limit(300s)
+  var lost = List<Int>()
+  for operation in 1..=150 {
+    with_newer_drive(() => {
+      _ = run_command("join d1 --into out")
+      (_, was_edited) = sim.pause_at_file_operation(
+        operation,
+        1m,
+        () => run_command("join d3 --into out"),
+        _ => {
+          is_outdated = read_file("out/b.txt") == "draft\n"
+          if is_outdated { write_file("out/b.txt", "my own draft\n") }
+          is_outdated
+        },
+      )
+
+      if operation == 150 { expect was_edited != true }  // So no operation was left out.
+      if was_edited == true and read_file("out/b.txt") != "my own draft\n" { lost.push(operation) }
+    })
+  }
+
+  // No system call removes a file only if it's unchanged, so the removal itself can't be covered.
+  expect lost.size == 1
+}
