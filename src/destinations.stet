@@ -117,6 +117,10 @@ pub fn survey(
     every id in result.missing { index.is_piece(id) and not result.is_present[id.file] }
   }
 
+  claim if succeeds and not result.missing.is_empty() {
+    any is_present in result.is_present { not is_present }
+  }
+
   assignment = index.plan.assignment
   var progress = Progress { is_present: [true], missing: Set() }
   for id in 1..assignment.pieces.size {

@@ -24,8 +24,7 @@ pub data Outcome { needed: List<DriveId>, has_met_damage: Bool = false, finished
 // are none only if every file, folder and link is there under its own name, and each file has
 // passed its checksums.
 pub spec fn is_still_needed(drives: [DriveId]) -> Bool {
-  last destinations.survey(folder, index, evidence, outdated) returned progress
-    and outdated.is_empty()
+  last destinations.survey(folder, index, evidence) returned progress
     and (evidence is :checksums or not drives.is_empty())
     and (destinations.has_own_names(folder, index.plan.assignment.tree) or not drives.is_empty())
     and drives.is_empty() == (every is_present in progress.is_present { is_present })
@@ -94,10 +93,12 @@ fn warn_if_retired(index: Index, drive: DriveId) {
 fn join_drive(take own: Volume, into: Path) -> Outcome {
   claim if succeeds { is_still_needed(result.needed) }
   claim before destinations.survey(place, index, _) {
-    identical(index, own.index) and any io.Folder.open_to_edit(path) returned opened {
+    is_plan_for(own.index, index) and any io.Folder.open_to_edit(path) returned opened {
       path == into and opened.name == place.name
     }
   }
+
+  claim before destinations.survey(_, _, _, outdated) { outdated.is_empty() }
 
   // Permissions are set only on the tree's entries, and on a destination that a join made.
   claim before file_details.set_metadata(_, path, mode, _, _, _, _) {
@@ -109,8 +110,15 @@ fn join_drive(take own: Volume, into: Path) -> Outcome {
 
   claim before destinations.record_as_made(_, _) { file_details.make_folder(into) returned _ }
 
-  // Nothing is copied until the disk has been tried out.
+  // Nothing is copied, and no newer plan is taken up, until the disk has been tried out.
   claim before receiving.receive(_, _, _) { disks.try_out returned _ }
+  claim before upgrading.begin(_, work, _, _) {
+    is_work(own.index, work) and disks.try_out returned _
+  }
+
+  // Nor is anything copied, or the tree finished, while an older plan has yet to be cleared away.
+  claim before receiving.receive(_, _, _) { is_up_to_date() }
+  claim before finish(_, _) { is_up_to_date() }
 
   // The destination itself is removed only if it's empty, and this run made it.
   claim before io.remove_folder_if_empty(path, _) {
@@ -123,16 +131,23 @@ fn join_drive(take own: Volume, into: Path) -> Outcome {
   claim before io.Folder.save_with(_, path, _, _, _) { is_work(own.index, path) }
   claim before io.Folder.create_new(_, path, _, _, _) { is_work(own.index, path) }
   claim before io.Folder.open_to_write(_, path, _, _, _) { is_work(own.index, path) }
-  claim before io.Folder.remove(_, path, _) { is_work(own.index, path) }
+  claim before io.Folder.remove(place, path, _) {
+    is_work(own.index, path) or upgrading.is_as_older_plan_had_it(place, path)
+  }
+
+  claim before io.Folder.remove_folder_if_empty(place, path, _) {
+    upgrading.is_as_older_plan_had_it(place, path)
+  }
+
   claim before io.Folder.remove_tree(_, path, _) { is_work(own.index, path) }
   claim never uses files except [
     files.read,
-    upgrading.clear_entry,
     io.Folder.save,
     io.Folder.save_with,
     io.Folder.create_new,
     io.Folder.open_to_write,
     io.Folder.remove,
+    io.Folder.remove_folder_if_empty,
     io.Folder.remove_tree,
     io.Folder.rename_new,
     io.Folder.open_to_edit,
@@ -167,9 +182,11 @@ fn join_drive(take own: Volume, into: Path) -> Outcome {
   }
 
   work = found else destinations.work_name(own.index)
-  volume = match take reassemblies.newer_than(own.index, folder, work) {
-    some(newer) => own.under(newer)
-    none => take own
+  met = reassemblies.other_plan(own.index, folder, work)
+  volume = if met is some(newer) and newer.descends_from(own.index) {
+    own.under(newer)
+  } else {
+    take own
   }
 
   index = volume.index
@@ -187,7 +204,8 @@ fn join_drive(take own: Volume, into: Path) -> Outcome {
     fail refusal
   }
 
-  adopt_plan(folder, work, index)
+  if work != destinations.work_name(index) { upgrading.begin(folder, work, met, index) }
+  adopt_plan(folder, index)
   unlock_entries(folder, index)
   before = destinations.survey(folder, index, :size_and_time)
   make_folders_and_links(folder, index, before)
@@ -211,12 +229,23 @@ fn join_drive(take own: Volume, into: Path) -> Outcome {
   Outcome { needed, has_met_damage: was_drive_damaged or was_piece_damaged }
 }
 
+// A drive is read by its own plan, or by the reassembly's if that was made from it.
+spec fn is_plan_for(own: Index, index: Index) -> Bool {
+  identical(index, own) or any reassemblies.other_plan returned some(met) {
+    identical(index, met) and met.descends_from(own)
+  }
+}
+
+spec fn is_up_to_date() -> Bool {
+  last reassemblies.older_plan returned older
+    and (older is none or upgrading.clear_outdated returned _)
+}
+
 spec fn is_work(index: Index, path: Str) -> Bool { path.starts_with(destinations.line_name(index)) }
 
 // Makes this the work folder's index, once nothing of an older plan's is left that it doesn't have.
-fn adopt_plan(folder: io.Folder, present_work: Str, index: Index) {
+fn adopt_plan(folder: io.Folder, index: Index) {
   work = destinations.work_name(index)
-  if present_work != work { upgrading.begin(folder, present_work, index) }
   if reassemblies.older_plan(folder, work) is some(older) {
     unlock_entries(folder, older)
     upgrading.clear_outdated(folder, older, index)

@@ -25,11 +25,7 @@ pub fn plan_folder(
   claim never uses files except [files.read, io.save_new]
 
   // The index is a file too, so it's within each new drive's limit for one.
-  claim if succeeds {
-    every id, drive in result.assignment.drives {
-      id < result.assignment.fates.size or result.assignment.index_room <= drive.max_file
-    }
-  }
+  claim if succeeds { has_room_for_index(result) }
 
   // No plan is made or saved that puts more in a folder of a FAT32 drive than it can hold.
   claim if succeeds { suits_formats(result, descriptions) }
@@ -52,6 +48,12 @@ pub fn plan_folder(
   }
 
   plan
+}
+
+spec fn has_room_for_index(plan: Plan) -> Bool {
+  every id, drive in plan.assignment.drives {
+    id < plan.assignment.fates.size or plan.assignment.index_room <= drive.max_file
+  }
 }
 
 spec fn suits_formats(plan: Plan, descriptions: [Description]) -> Bool {
@@ -98,6 +100,9 @@ fn read_checksums(top: io.Folder, plan: Plan, id: EntryId, carryover: Carryover)
 }
 
 fn plan_tree(tree: Tree, drives: [Drive], carryover: Carryover) -> Plan {
+  proved require carryover.fates.size == carryover.drives.size
+  claim if succeeds { has_room_for_index(result) }
+
   kept = carryover.pieces.values().sum(pieces => pieces.sum(piece => piece.size))
   shortfall = drives.sum(drive => -i128(drive.capacity)) + tree.total_size - kept
   if shortfall > 0 {

@@ -28,9 +28,13 @@ pub fn older_plan(folder: io.Folder, work: Str) -> Index? {
   indexes.read(folder.open("{work}/index"))
 }
 
-// Returns the reassembly's plan if it's newer than a drive's own. It fails if they're different
-// sets.
-pub fn newer_than(own: Index, folder: io.Folder, work: Str) -> Index? {
+// Returns the reassembly's newest plan, if it has one other than a drive's own. It fails if they're
+// different sets.
+pub fn other_plan(own: Index, folder: io.Folder, work: Str) -> Index? {
+  claim if succeeds and result is some(met) {
+    destinations.work_name(met) == work and (met.descends_from(own) or own.descends_from(met))
+  }
+
   if work == destinations.work_name(own) { return none }
 
   // A join was interrupted before it began, or else as it cleared up after finishing the tree.
@@ -40,12 +44,10 @@ pub fn newer_than(own: Index, folder: io.Folder, work: Str) -> Index? {
   }
 
   met = newest_plan(folder, work)
-  if destinations.work_name(met) == work {
-    if met.descends_from(own) { return met }
-    if own.descends_from(met) { return none }
-  }
+  is_related = met.descends_from(own) or own.descends_from(met)
+  if not is_related or destinations.work_name(met) != work { fail another_set(folder, own) }
 
-  fail another_set(folder, own)
+  met
 }
 
 pub fn another_set(folder: io.Folder, own: Index) -> error.Error {

@@ -11,6 +11,7 @@ import ./tree { EntryId, Tree }
 
 // The plan that a newer one is made from, and what's to become of each of its drives.
 pub type Basis { index: Index, fates: List<Fate> }
+  claim @fates.size == @index.plan.assignment.drives.size
 
 pub fn Basis.new(take index: Index, keep: [DriveId]) -> Basis {
   assignment = index.plan.assignment
@@ -46,6 +47,8 @@ fn cant_keep(drive: DriveId, reason: LogLine) -> error.Error {
 
 // `tree` is the source as it is now, and `top` is its folder.
 pub fn Basis.carry_over(self, top: io.Folder, tree: Tree) -> Carryover {
+  claim if succeeds { result.fates.size == result.drives.size }
+
   for name in tree.top_names() {
     if destinations.is_work_name_in_line(@index, name) {
       fail error.other("join would take {top.name_of(name)} for its own work folder: move it away")
@@ -76,6 +79,17 @@ fn Basis.kept_pieces(
   file: EntryId,
   counterpart: EntryId,
 ) -> List<PieceId> {
+  claim if succeeds and not result.is_empty() {
+    tree.entries[file].size() == @index.plan.assignment.tree.entries[counterpart].size()
+      and ranges.has_every_piece(top.name_of(tree.path(file)), @index, counterpart)
+  }
+
+  claim if succeeds {
+    every id in result {
+      id.file == counterpart and @fates[@index.piece(id).drive] is :kept
+    }
+  }
+
   older = @index.plan.assignment
   kind = tree.entries[file].kind
   if kind is not :file(_) or kind != older.tree.entries[counterpart].kind { return [] }

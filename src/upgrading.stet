@@ -9,12 +9,16 @@ import ./indexes { Index }
 import ./reassemblies
 import ./tree { EntryId }
 
-// `work` is the work folder's present name. If it has no index yet, nothing has arrived.
-pub fn begin(folder: io.Folder, work: Str, newer: Index) {
+// `work` is the work folder's present name, and `met` is its plan. If it has none yet, nothing has
+// arrived.
+pub fn begin(folder: io.Folder, work: Str, met: Index?, newer: Index) {
+  claim before io.Folder.rename_new(_, from, to, _, into) {
+    from == work and to == destinations.work_name(newer) and into is none
+  }
+
   renamed = destinations.work_name(newer)
-  if folder.exists("{work}/index") {
-    met = reassemblies.newest_plan(folder, work)
-    for file in met.cut_files() { cut_files.take_apart(folder, met, file) }
+  if met is some(older) {
+    for file in older.cut_files() { cut_files.take_apart(folder, older, file) }
     folder.save(destinations.next_path(work, renamed), newer.encoded)
   }
 
@@ -22,6 +26,16 @@ pub fn begin(folder: io.Folder, work: Str, newer: Index) {
 
   // A plan that was still waiting for its turn is skipped.
   folder.remove(destinations.next_path(renamed, work), durable: false)
+}
+
+// The latest entry to be looked at has this path, and was found to be what the reassembly's older
+// plan has there. For a file, that was by its checksums.
+pub spec fn is_as_older_plan_had_it(folder: io.Folder, path: Str) -> Bool {
+  last destinations.has_entry(place, index, id, evidence) returned true
+    and place.name == folder.name
+    and path == index.plan.assignment.tree.path(id)
+    and evidence is :checksums
+    and any reassemblies.older_plan returned some(older) { identical(index, older) }
 }
 
 // Removes what the newer plan drops or changes. It fails at anything that the user has put there.
@@ -78,13 +92,7 @@ fn is_right(folder: io.Folder, newer: Index, id: EntryId) -> Bool {
   destinations.has_entry(folder, newer, id, :checksums) catch InTheWay(_) { false }
 }
 
-pub fn clear_entry(
-  folder: io.Folder,
-  older: Index,
-  id: EntryId,
-  newer: Index,
-  counterpart: EntryId?,
-) {
+fn clear_entry(folder: io.Folder, older: Index, id: EntryId, newer: Index, counterpart: EntryId?) {
   path = older.plan.assignment.tree.path(id)
   match judge(folder, older, id, newer, counterpart) {
     :absent => {}

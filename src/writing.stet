@@ -21,6 +21,9 @@ pub fn write_drive(index: Index, drive: DriveId, source_path: Path, mount: Path)
       and after copy_piece returned _ { io.Folder.sync_tree returned _ }
   }
 
+  // A kept or retired drive is never written.
+  claim before io.Folder.open_to_edit(_) { drive >= index.plan.assignment.fates.size }
+
   // It replaces and removes nothing but its own unfinished folder.
   claim before io.Folder.save(_, path, _, _, _) { path.starts_with(draft_name(index)) }
   claim before io.Folder.remove_tree(_, path, _) { path == draft_name(index) }
