@@ -26,3 +26,10 @@ done
 "$PROGRAM" plan src -d 1MB,fat32 -d 32GB > /dev/null
 if "$PROGRAM" plan src/invoices -d 1kB -d 32GB,fat32 2> error; then fail "the top was accepted"; fi
 grep -q 'src/invoices has too many names for drive 2' error || fail "$(cat error)"
+
+# A newer plan is held to the limit too, but only for what goes on its new drives.
+"$PROGRAM" plan src -d 32GB --out plan > /dev/null
+if "$PROGRAM" replan plan --from src -d 32GB,fat32 2> error; then fail "replan accepted it"; fi
+grep -q 'src/invoices has too many names for drive 2' error || fail "$(cat error)"
+"$PROGRAM" plan src -d 5MB -d 5MB --out halves > /dev/null
+"$PROGRAM" replan halves --from src --keep 1 -d 32GB,fat32 > /dev/null
