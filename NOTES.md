@@ -59,8 +59,8 @@
   refusal names the first clash, or else the first link. It leaves a reassembly that was under way as
   it is, and otherwise removes the work folder, and the destination too if that run made it.
 - An entry that the destination lists under another spelling keeps the tree from being complete.
-- Until the tree is complete, the destination has a `.spread-SET` folder, and what `join` creates is
-  private to the user. Permissions are set at the end, or a warning says that the disk refused.
+- Until the tree is complete, the destination has a work folder, `.spread-SET`, and what `join` creates
+  is private to the user. Permissions are set at the end, or a warning says that the disk refused.
 - The destination gets the time of the source's top, whoever made it, even in a join into the
   finished tree.
 - A damaged file or piece is named and skipped, the rest of its drive is taken, and the drive stays on
@@ -88,15 +88,17 @@
 ### Joining after a newer plan
 - `join` and `status` go by the newest plan that the reassembly has met. Two plans are different sets
   unless one descends from the other.
-- Of the drives in one command, the first with the newest plan is taken first. If a drive has a newer
-  plan's index and it's damaged, none is taken.
+- Of the drives in one command, the first with the newest plan is taken first, and judges a
+  finished tree. If a drive has a newer plan's index and it's damaged, none is taken.
 - A kept drive gives only what that plan takes from it. A retired one is skipped with a warning.
-- A plan has been met once its tree has passed the trial of the disk, even if that join then stops.
-  A tree that's refused leaves the reassembly as it was.
+- A join that stops at something in the way has still met its plan. One whose tree is refused for its
+  names or links hasn't, and leaves the reassembly as it was.
 - When a newer plan arrives, files that are right by it stay, wherever they came from. So do waiting
   pieces that it still takes from kept drives. Other waiting pieces are dropped.
 - What it drops or changes is removed only if it's as the older plan had it: a file by its checksums,
   a link by its target, a folder once it's empty. Anything else there stops the join until it's moved.
+  For a folder, the message names the first thing that's left in it.
 - A newer plan's work folder is `.spread-FIRST-SET`, where FIRST is the set that its line began with.
 - A join that's interrupted as it removes its work folder leaves a finished tree. Only a drive that
-  was written from that very plan clears up the rest.
+  was written from that very plan clears up the rest. One that's interrupted before it has saved its
+  index is carried on by any drive of the line, unless something has been added to the destination.
