@@ -1,5 +1,11 @@
 # Notes
 
+## Open questions
+- Should `write --reuse` clear a file that I've added inside a retired drive's `spread` folder? By
+  rule 6 it doesn't: it refuses the stick until that's moved.
+- Is one of a retired drive's own files mine once I've edited it there? That can't be told from damage,
+  and a damaged drive is a likely one to retire, so it's cleared with the rest.
+
 ## Rules that must always hold
 1. Every byte of every file is assigned to exactly one drive.
 2. No drive's planned load exceeds its stated capacity. A kept drive's is the one it was written with.
@@ -15,6 +21,8 @@
 9. No new plan puts more in a folder of a FAT32 drive than it can hold.
 10. In any order, the kept and new drives give exactly the newest plan's tree, with its permissions
     and times, and nothing outdated left over.
+11. A drive that the plan still needs is never cleared.
+12. A stick that's half cleared or half written never passes `check`.
 
 ## Other rules
 - A file is too large for a drive if it doesn't fit there with just the index and its own folders, or
@@ -50,7 +58,8 @@
 - On a drive, a name that FAT refuses, that has a ~, or that differs from another only in case gets a
   stand-in such as `a_b~12`. A piece is named like `film.mov~7.part2`.
 - `write` refuses a drive with less free space than its planned load. If the drive has a `spread`
-  folder, it checks it when it's the same drive of the same set, and otherwise refuses.
+  folder, it checks it when it's the same drive of the same set, and otherwise refuses, unless
+  `--reuse` may clear it.
 - `check` calls a file damaged if bytes have been added to its end. `join` still takes the bytes that
   were planned, if they pass their checksum. Both ignore files on the drive that aren't the set's.
 - A killed `write` leaves `spread-unfinished-SET`, which the next write of that set removes.
@@ -84,6 +93,18 @@
 - `write` refuses a kept or a retired drive, and says which it is.
 - `replan` refuses a source whose top has the name of a work folder of the same line of plans, since
   `join` would take it for its own and remove it (rule 6).
+
+### Reusing a retired stick
+- `write --reuse` clears only a drive that PLAN lists as retired, and that was written from a plan that
+  PLAN descends from. Of a kept one it says "kept". Any other is refused as it is without `--reuse`.
+- Without `--reuse`, the refusal of a retired drive advises it.
+- Nothing is cleared if drive N is kept, retired or unused, or the source folder can't be opened.
+- Nor is it if the source is inside the stick's `spread` folder, or that folder has a file, folder or
+  link that the retired drive wasn't written with (rule 6). The message names the first such thing.
+  The drive's own files go by their names, and may be damaged or missing.
+- Free space is judged, and the source's files are read, after the clearing. So a write that fails for
+  either leaves the stick with no drive.
+- What an interrupted clearing leaves of the retired drive is in PLAN's `spread-unfinished-SET`.
 
 ### Joining after a newer plan
 - `join` and `status` go by the newest plan that the reassembly has met. Two plans are different sets
