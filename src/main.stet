@@ -73,6 +73,7 @@ ReplanOptions is cli.Cli {
 data WriteOptions {
   from: cli.File,  // the folder that was planned
   to: cli.File,    // where the drive is mounted
+  reuse: Bool,     // if it holds a drive that the plan has retired, clear that off first
 }
 
 WriteOptions is cli.Cli { from as "--from SOURCE", to as "--to DRIVE" }
@@ -149,7 +150,7 @@ fn run(command: Command) -> u8 {
     }
     :write(plan, number, options) => {
       index = indexes.read(io.open(plan.path()))
-      writing.write_drive(index, number - 1, options.from.path(), options.to.path())
+      writing.write_drive(index, number - 1, options.from.path(), options.to.path(), options.reuse)
       io.write_stdout("drive {number} is written\n")
     }
     :check(drive) => {

@@ -2037,3 +2037,183 @@ test "an outdated file that I edit while it's being read is kept" with scenarios
   // No system call removes a file only if it's unchanged, so the removal itself can't be covered.
   expect lost.size == 1
 }
+
+fn written(number: Int) -> CommandResult { CommandResult { stdout: "drive {number} is written\n" } }
+
+fn set_of(plan: Str) -> Text { run_command("show {plan}").stdout.lines()[0] }
+
+test "an edited folder is shipped on the same two sticks" with scenarios {
+  with_source([], () => {
+    write_file("src/a.txt", "stays\n")
+    write_file("src/docs/b.txt", "draft\n")
+    write_file("usb1/label.txt", "red\n")
+    write_file("usb2/label.txt", "blue\n")
+    expect run_command("plan src -d 18kB -d 22kB --out one.plan").stdout == table_heading + """
+          1   18.0 kB  17.5 kB      1       0
+          2   22.0 kB  21.9 kB      1       0
+
+      """
+    expect run_command("write one.plan 1 --from src --to usb1 --reuse") == written(1)
+    expect run_command("write one.plan 2 --from src --to usb2") == written(2)
+
+    write_file("src/docs/b.txt", "final\n")
+    expect run_command("replan one.plan --from src --keep 1 -d 22kB --out two.plan").stdout
+      == table_heading + """
+            1   18.0 kB     kept      1       0
+            2   22.0 kB  retired
+            3   22.0 kB  21.9 kB      1       0
+
+        """
+
+    set = set_of("one.plan")
+    expect run_command("write two.plan 3 --from src --to usb2")
+      == refusal("\"usb2\" already holds drive 2 of {set} (retired): add --reuse to clear it off")
+    expect run_command("write two.plan 3 --from src --to usb1 --reuse")
+      == refusal("\"usb1\" already holds drive 1 of {set} (kept): use another stick")
+    expect run_command("write two.plan 3 --from src --to usb2 --reuse") == written(3)
+    expect files_in("usb2") == ["label.txt", "spread/drive-3/docs/b.txt", "spread/index"]
+    expect run_command("check usb2").stdout == "drive 3 of {set_of("two.plan")} is intact\n"
+    expect run_command("join usb1 usb2 --into out") == complete
+    expect_source()
+  })
+}
+
+const reuse_command = "write two.plan 3 --from src --to d2 --reuse"
+
+// The stick d2 has what d3 has, which was empty when drive 3 was written to it.
+fn expect_reused() {
+  expect listing("d2") == listing("d3")
+  for path in files_in("d3") {
+    expect read_file_bytes("d2/{path}") == read_file_bytes("d3/{path}")
+  }
+}
+
+// Returns what the command printed, having checked that it left the stick as it was.
+fn run_without_changing(stick: Path, command: Str) -> CommandResult {
+  before = describe(stick)
+  result = run_command(command)
+  expect describe(stick) == before
+  result
+}
+
+// Each stick is named for the drive that it holds.
+test "of all the drives of four plans, a plan clears just those that it has retired"
+    with scenarios {
+  set_time_limit(300s)
+  (plan, number, kept, retired): (Str, Int, List<Text>, List<Text>) = each(
+    ("plan", 2, [], []),
+    ("two.plan", 3, ["d1"], ["d2"]),
+    ("sibling.plan", 3, ["d2"], ["d1"]),
+    ("three.plan", 4, ["d1"], ["d2", "d3"]),
+  )
+  option = each("", " --reuse")
+  with_edited_draft(() => {
+    expect ship_again("plan", "--keep 2 -d 1MB", "sibling.plan") == [3]
+    rename("d3", "sibling3")
+    expect ship_again("plan", "--keep 1 -d 1MB", "two.plan") == [3]
+    expect ship_again("two.plan", "--keep 1 -d 22kB -d 27kB", "three.plan") == [4, 5]
+    for (stick, own_plan, own_number) in [
+      ("d1", "plan", 1),
+      ("d2", "plan", 2),
+      ("d3", "two.plan", 3),
+      ("sibling3", "sibling.plan", 3),
+      ("d4", "three.plan", 4),
+      ("d5", "three.plan", 5),
+    ] {
+      command = "write {plan} {number} --from src --to {stick}{option}"
+      if retired.has(stick) and option != "" {
+        expect run_command(command) == written(number)
+        expect run_command("check {stick}").stdout == "drive {number} of {set_of(plan)} is intact\n"
+        continue
+      }
+
+      holds = "\"{stick}\" already holds drive {own_number} of {set_of(own_plan)}"
+      expected = if own_plan == plan and own_number == number {
+        written(number)
+      } else if retired.has(stick) {
+        refusal("{holds} (retired): add --reuse to clear it off")
+      } else if kept.has(stick) and option != "" {
+        refusal("{holds} (kept): use another stick")
+      } else {
+        refusal(holds)
+      }
+
+      expect run_without_changing(system.any_path(stick), command) == expected
+    }
+  })
+}
+
+test "a drive from outside the plan's line isn't cleared, though its number is retired"
+    with scenarios {
+  with_newer_drive(() => {
+    // This plan retires drives 1 to 3 of its own line, which shares only the first two.
+    _ = run_command("replan plan --from src --keep 2 -d 1MB --out sibling.plan")
+    _ = run_command("replan sibling.plan --from src -d 1MB --out niece.plan")
+    expect run_without_changing("d3", "write niece.plan 4 --from src --to d3 --reuse")
+      == refusal("\"d3\" already holds drive 3 of {set_of("two.plan")}")
+
+    _ = run_command("plan src -d 1MB -d 1MB --out other.plan")
+    _ = run_command("replan other.plan --from src -d 1MB --out stranger.plan")
+    expect run_without_changing("d2", "write stranger.plan 3 --from src --to d2 --reuse")
+      == refusal("\"d2\" already holds drive 2 of {set_of("plan")}")
+  })
+}
+
+test "a retired drive isn't cleared if its index can't be read" with scenarios {
+  with_newer_drive(() => {
+    write_file("d2/spread/index", (read_file_bytes("plan") else [])[..100])
+    expect run_without_changing("d2", reuse_command)
+      == refusal("the index d2/spread/index is damaged: any written drive has a copy")
+
+    remove_file("d2/spread/index")
+    expect run_without_changing("d2", reuse_command)
+      == refusal(`"d2/spread/index": no such file or folder`)
+  })
+}
+
+test "nothing is cleared for a drive that can't be written" with scenarios {
+  with_edited_draft(() => {
+    _ = run_command("replan plan --from src --keep 1 -d 1MB -d 1kB --out two.plan")
+    for (arguments, message) in [
+      ("1 --from src", "drive 1 is kept from an earlier plan, and stays as it is"),
+      ("2 --from src", "drive 2 is retired, and is no longer needed"),
+      ("4 --from src", "the plan puts nothing on drive 4"),
+      ("5 --from src", "the plan puts nothing on drive 5"),
+      ("3 --from nothing", `"nothing": no such file or folder`),
+    ] {
+      expect run_without_changing("d2", "write two.plan {arguments} --to d2 --reuse")
+        == refusal(message)
+    }
+  })
+}
+
+test "free space is judged after the clearing" with scenarios {
+  (needed, is_enough) = each((9000, true), (30_000, false))
+  with_drives(() => {
+    remove_tree("src")
+    write_file("src/new", contents("new", needed))
+    _ = run_command("replan plan --from src -d 1MB,block=512 --out two.plan")
+    main_host().edit_disk((edit disk) => disk.free_bytes = 0)
+    result = run_command("write two.plan 4 --from src --to d1 --reuse")
+    if is_enough {
+      expect result == written(4)
+    } else {
+      expect result.exit_code == 1 and result.stderr.contains("bytes free, and needs")
+      expect files_in("d1") == ["mine"]
+    }
+  })
+}
+
+test "a retired drive is cleared though it's damaged, or has an unfinished write beside it"
+    with scenarios {
+  with_newer_drive(() => {
+    match each(1..=3) {
+      1 => damage("d2/spread/drive-2/docs/2026/c.txt")
+      2 => remove_tree("d2/spread/drive-2/docs")
+      else => write_file("d2/spread-unfinished-{set_of("two.plan").trim_prefix("set ")}/index", "")
+    }
+
+    expect run_command(reuse_command) == written(3)
+    expect_reused()
+  })
+}

@@ -1,5 +1,6 @@
 // The `write` command. A drive's folder is built under another name and renamed once it's durable,
-// so a drive that was pulled out early can't pass for a finished one.
+// so a drive that was pulled out early can't pass for a finished one. A retired drive is given
+// that other name before any of it is removed, so a half-cleared one can't either.
 import error
 import io
 import system { Disk }
@@ -9,16 +10,24 @@ import ./indexes { Index, PieceId }
 import ./ranges
 import ./source
 import ./stored_names { StoredNames }
-import ./volumes
+import ./volumes { Volume }
 
-pub fn write_drive(index: Index, drive: DriveId, source_path: Path, mount: Path) {
+pub fn write_drive(
+  index: Index,
+  drive: DriveId,
+  source_path: Path,
+  mount: Path,
+  may_reuse: Bool = false,
+) {
   // The drive's folder gets its name only if no copy failed, and it has been synced since the last.
-  claim before io.Folder.rename_new(place, from, _, _, _) {
-    copy_piece never failed
-      and last io.Folder.sync_tree(synced, path) returned _
-      and synced.name == place.name
-      and path == from
-      and after copy_piece returned _ { io.Folder.sync_tree returned _ }
+  claim before io.Folder.rename_new(place, from, to, _, _) {
+    if to != draft_name(index) {
+      copy_piece never failed
+        and last io.Folder.sync_tree(synced, path) returned _
+        and synced.name == place.name
+        and path == from
+        and after copy_piece returned _ { io.Folder.sync_tree returned _ }
+    }
   }
 
   // A kept or retired drive is never written.
@@ -60,9 +69,21 @@ pub fn write_drive(index: Index, drive: DriveId, source_path: Path, mount: Path)
   from = io.Folder.open_to_read(source_path)
   to = io.Folder.open_to_edit(mount)
   _lock = to.lock()
-  if to.exists(volumes.top_name) { return confirm_written(index, drive, to) }
-
   draft = draft_name(index)
+  if to.exists(volumes.top_name) {
+    held = volumes.open(to)
+
+    // Writing a drive again only checks it.
+    if held.index.encoded == index.encoded and held.drive == drive {
+      held.check()
+      return to.sync()
+    }
+
+    check_reusable(index, held, to, may_reuse)
+    to.remove_tree(draft)
+    to.rename_new(volumes.top_name, draft)
+  }
+
   to.remove_tree(draft)
   check_free_space(to, index.plan.assignment.load(drive))
   write_draft(index, drive, from, to, draft) catch failure {
@@ -75,17 +96,23 @@ pub fn write_drive(index: Index, drive: DriveId, source_path: Path, mount: Path)
 
 fn draft_name(index: Index) -> Text { "spread-unfinished-{index.set_name()}" }
 
-// Writing a drive again only checks it. A drive that holds something else is never overwritten.
-fn confirm_written(index: Index, drive: DriveId, mount: io.Folder) {
-  volume = volumes.open(mount)
-  if volume.index.encoded != index.encoded or volume.drive != drive {
-    fail error.other(
-      "{mount.name} already holds drive {volume.drive + 1} of set {volume.index.set_name()}"
-    )
+// Fails unless the drive that's on the stick may be cleared off.
+fn check_reusable(index: Index, held: Volume, mount: io.Folder, may_reuse: Bool) {
+  // A number says nothing about a drive from outside the plan's line.
+  fate = if index.descends_from(held.index) {
+    index.plan.assignment.fates.get(held.drive)
+  } else {
+    none
   }
 
-  volume.check()
-  mount.sync()
+  holds: LogLine =
+    "{mount.name} already holds drive {held.drive + 1} of set {held.index.set_name()}"
+  match (fate, may_reuse) {
+    (:retired, true) => {}
+    (:retired, false) => fail error.other("{holds} (retired): add --reuse to clear it off")
+    (:kept, true) => fail error.other("{holds} (kept): use another stick")
+    else => fail error.other(holds)
+  }
 }
 
 fn check_free_space(mount: io.Folder, load: Int) {
