@@ -2217,3 +2217,67 @@ test "a retired drive is cleared though it's damaged, or has an unfinished write
     expect_reused()
   })
 }
+
+test "nothing of mine is cleared with a retired drive, and the write goes on once it's moved"
+    with scenarios {
+  path = "d2/spread/" + each("notes", "drive-1", "drive-2/a.txt", "drive-2/docs/2026/notes")
+  kind = each(Kind.all)
+  with_newer_drive(() => {
+    add_entry(path, kind)
+    expect run_without_changing("d2", reuse_command).exit_code == 1
+
+    // With two drive-N folders, it can't be told which drive this is.
+    expect run_command(reuse_command) == refusal(
+      if path == "d2/spread/drive-1" {
+        `"d2/spread" should have exactly one drive-N folder`
+      } else {
+        "{path} isn't part of drive 2: move it away"
+      }
+    )
+
+    rename(path, "aside")
+    expect run_command(reuse_command) == written(3)
+    expect_reused()
+  })
+}
+
+test "something of mine isn't cleared because it has taken the name of another kind of entry"
+    with scenarios {
+  (below, kind): (Str, Kind) = each(
+    ("docs", :file),
+    ("docs", :link),
+    ("docs/2026/c.txt", :full_folder),
+    ("docs/2026/c.txt", :link),
+  )
+  path = "d2/spread/drive-2/{below}"
+  with_newer_drive(() => {
+    remove_tree(path)
+    add_entry(path, kind)
+    expect run_without_changing("d2", reuse_command)
+      == refusal("{path} isn't part of drive 2: move it away")
+  })
+}
+
+test "a source that's inside the retired drive isn't cleared with it" with scenarios {
+  with_newer_drive(() => {
+    for from in ["d2/spread", "d2/spread/drive-2", "d1/../d2/spread/drive-2/docs"] {
+      expect run_without_changing("d2", "write two.plan 3 --from {from} --to d2 --reuse")
+        == refusal("the source can't be inside the drive that's to be cleared")
+    }
+
+    rename("src", "d2/spreadsheets")
+    expect run_command("write two.plan 3 --from d2/spreadsheets --to d2 --reuse") == written(3)
+  })
+}
+
+test "pieces, stand-ins and empty folders are known as the retired drive's own" with scenarios {
+  with_source(office + [("why?/a~", 10), ("Video/b", 10)], () => {
+    add_entry("src/empty/nested", :empty_folder)
+    make_link("src/link")
+    ship(three_drives, 3)
+    _ = run_command("replan plan --from src -d 1MB --out two.plan")
+    for number in 1..=3 {
+      expect run_command("write two.plan 4 --from src --to d{number} --reuse") == written(4)
+    }
+  })
+}

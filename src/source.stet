@@ -42,9 +42,9 @@ fn entry_of(parent: EntryId, name: Str, take kind: Kind, metadata: Metadata) -> 
   Entry { parent, name, kind, mode: metadata.mode & 0o777, modified: metadata.modified }
 }
 
-// Returns whether something that exists is the source or is below it. `io.is_within` would need
+// Returns whether something that exists is the folder or is below it. `io.is_within` would need
 // the limits to let the program edit the source.
-pub fn contains(source: Path, path: Path) -> Bool {
+pub fn contains(folder: Path, path: Path) -> Bool {
   io.stat(path) is not none
-    and "{io.real_path(path)}/".starts_with("{io.real_path(source).trim_suffix("/")}/")
+    and "{io.real_path(path)}/".starts_with("{io.real_path(folder).trim_suffix("/")}/")
 }

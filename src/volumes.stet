@@ -64,6 +64,37 @@ pub fn stored_path(index: Index, names: StoredNames, id: PieceId) -> Text {
   }
 }
 
+// Returns the paths of the folders in a drive's part of the tree, each after its parent.
+pub fn stored_folders(index: Index, names: StoredNames, drive: DriveId) -> List<Text> {
+  assignment = index.plan.assignment
+  var paths = List<Text>()
+  for id in 1..assignment.pieces.size {
+    if assignment.tree.entries[id].kind is :folder and assignment.is_on(id, drive) {
+      paths.push(names.path(assignment.tree, id))
+    }
+  }
+
+  paths
+}
+
+// Returns the name of the first thing in the drive's folder that it wasn't written with. `mount` is
+// where the drive was opened.
+pub fn Volume.find_added(self, mount: io.Folder) -> Text? {
+  share = files_name(@drive)
+  var written = Map<Text, system.FileKind>()
+  written[index_name] = :file
+  written[share] = :folder
+  for _, path in @paths { written["{share}/{path}"] = :file }
+  for path in stored_folders(@index, StoredNames(@index.plan.assignment.tree), @drive) {
+    written["{share}/{path}"] = :folder
+  }
+
+  top = mount.subfolder(top_name)
+  found = top.walk("", path => written.get(path) is :folder)
+  added = try found.first_where(entry => written.get(entry.name) != entry.stat.kind)
+  top.name_of(added.name)
+}
+
 // A piece on a drive can't be read, or isn't what was planned. The other pieces may be fine.
 pub data BadPiece { reason: Text }
 

@@ -80,6 +80,10 @@ pub fn write_drive(
     }
 
     check_reusable(index, held, to, may_reuse)
+    if source.contains("{mount}/{volumes.top_name}", source_path) {
+      fail error.other("the source can't be inside the drive that's to be cleared")
+    }
+
     to.remove_tree(draft)
     to.rename_new(volumes.top_name, draft)
   }
@@ -113,6 +117,12 @@ fn check_reusable(index: Index, held: Volume, mount: io.Folder, may_reuse: Bool)
     (:kept, true) => fail error.other("{holds} (kept): use another stick")
     else => fail error.other(holds)
   }
+
+  if held.find_added(mount) is some(path) {
+    fail error.other(
+      "{system.unquoted_line(path)} isn't part of drive {held.drive + 1}: move it away"
+    )
+  }
 }
 
 fn check_free_space(mount: io.Folder, load: Int) {
@@ -127,18 +137,13 @@ fn check_free_space(mount: io.Folder, load: Int) {
 }
 
 fn write_draft(index: Index, drive: DriveId, source: io.Folder, mount: io.Folder, draft: Str) {
-  assignment = index.plan.assignment
   files_path = "{draft}/{volumes.files_name(drive)}"
   mount.make_folders(files_path, durable: false)
   mount.save("{draft}/{volumes.index_name}", index.encoded, durable: false)
 
   files = mount.subfolder(files_path)
-  names = StoredNames(assignment.tree)
-  for id in 1..assignment.pieces.size {
-    if assignment.tree.entries[id].kind is :folder and assignment.is_on(id, drive) {
-      folders.make_one(files, names.path(assignment.tree, id))
-    }
-  }
+  names = StoredNames(index.plan.assignment.tree)
+  for path in volumes.stored_folders(index, names, drive) { folders.make_one(files, path) }
 
   for id in index.pieces_on(drive) {
     copy_piece(index, id, source, files.create_new(volumes.stored_path(index, names, id), none))
