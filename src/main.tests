@@ -2080,13 +2080,20 @@ test "an edited folder is shipped on the same two sticks" with scenarios {
 
 const reuse_command = "write two.plan 3 --from src --to d2 --reuse"
 
-// The stick d2 has what d3 has, which was empty when drive 3 was written to it.
-fn expect_reused() {
-  expect listing("d2") == listing("d3")
-  for path in files_in("d3") {
-    expect read_file_bytes("d2/{path}") == read_file_bytes("d3/{path}")
-  }
+// The path of everything on a stick, with a file's contents.
+type Holdings = List<(Text, List<u8>?)>
+
+fn holdings(stick: Path) -> Holdings {
+  main_host().run_function(() => {
+    folder = io.Folder.open_to_read(stick)
+    folder.walk("", _ => true).map(entry => {
+      (copy entry.name, if entry.stat.kind is :file { some(folder.read(entry.name)) } else { none })
+    })
+  })
 }
+
+// The stick d2 has what d3 has, which was empty when drive 3 was written to it.
+fn expect_reused() { expect holdings("d2") == holdings("d3") }
 
 // Returns what the command printed, having checked that it left the stick as it was.
 fn run_without_changing(stick: Path, command: Str) -> CommandResult {
@@ -2279,5 +2286,73 @@ test "pieces, stand-ins and empty folders are known as the retired drive's own" 
     for number in 1..=3 {
       expect run_command("write two.plan 4 --from src --to d{number} --reuse") == written(4)
     }
+  })
+}
+
+// If d2 passes `check`, it has just what it had before, or just what d3 has.
+fn expect_whole_or_refused(before: Holdings) {
+  // This comes first, since a simulation may cut the power after any command.
+  now = holdings("d2")
+  checked = run_command("check d2")
+  if checked.exit_code == 0 {
+    expect now == if checked.stdout.starts_with("drive 2 ") { before } else { holdings("d3") }
+  } else {
+    expect checked == refusal(`"d2" isn't a drive of a set`)
+  }
+}
+
+fn expect_reuse_to_finish() {
+  expect run_command(reuse_command) == written(3)
+  power_loss()
+  expect_reused()
+}
+
+test "whatever fails in a reuse, no half drive passes check, and running it again finishes"
+    with scenarios {
+  set_time_limit(300s)
+  with_newer_drive(() => {
+    before = holdings("d2")
+    simulate(() => { _ = run_command(reuse_command) })
+    expect_whole_or_refused(before)
+    expect_reuse_to_finish()
+  })
+}
+
+test "a reuse that's killed as it puts the drive aside can lose power when it's run again"
+    with scenarios {
+  set_time_limit(300s)
+  with_newer_drive(() => {
+    before = holdings("d2")
+
+    // This is the rename, without the sync that would have followed it.
+    draft = "spread-unfinished-{set_of("two.plan").trim_prefix("set ")}"
+    main_host().run_function(() => io.rename("d2/spread", "d2/{draft}", durable: false))
+    simulate(() => { _ = run_command(reuse_command) })
+    expect_whole_or_refused(before)
+    expect_reuse_to_finish()
+  })
+}
+
+test "a kept drive isn't touched, whatever fails" with scenarios {
+  set_time_limit(300s)
+  with_newer_drive(() => {
+    before = describe("d1/spread")
+    simulate(() => {
+      _ = run_command("write two.plan 3 --from src --to d1 --reuse")
+    })
+
+    expect describe("d1/spread") == before
+  })
+}
+
+test "of two reuses of one stick, the second doesn't clear what the first wrote" with scenarios {
+  set_time_limit(300s)
+  with_edited_draft(() => {
+    _ = run_command("replan plan --from src --keep 1 -d 22kB -d 27kB --out two.plan")
+    check_concurrent(
+      reuse_command,
+      each(reuse_command, "write two.plan 4 --from src --to d2 --reuse"),
+      reads: ["check d2"],
+    )
   })
 }

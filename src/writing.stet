@@ -88,6 +88,8 @@ pub fn write_drive(
     to.rename_new(volumes.top_name, draft)
   }
 
+  // If a run was killed just after that rename, a power cut could still undo it.
+  if to.exists(draft) { to.sync() }
   to.remove_tree(draft)
   check_free_space(to, index.plan.assignment.load(drive))
   write_draft(index, drive, from, to, draft) catch failure {
