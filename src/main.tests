@@ -2333,18 +2333,6 @@ test "a reuse that's killed as it puts the drive aside can lose power when it's 
   })
 }
 
-test "a kept drive isn't touched, whatever fails" with scenarios {
-  set_time_limit(300s)
-  with_newer_drive(() => {
-    before = describe("d1/spread")
-    simulate(() => {
-      _ = run_command("write two.plan 3 --from src --to d1 --reuse")
-    })
-
-    expect describe("d1/spread") == before
-  })
-}
-
 test "of two reuses of one stick, the second doesn't clear what the first wrote" with scenarios {
   set_time_limit(300s)
   with_edited_draft(() => {

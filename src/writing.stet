@@ -30,10 +30,37 @@ pub fn write_drive(
     }
   }
 
-  // A kept or retired drive is never written.
-  claim before io.Folder.open_to_edit(_) { drive >= index.plan.assignment.fates.size }
+  // Any other rename puts a drive aside to be cleared. That takes `--reuse`, and a drive of the
+  // plan's own line that it has retired, with nothing of the user's in it.
+  claim before io.Folder.rename_new(place, from, to, _, _) {
+    if to == draft_name(index) {
+      may_reuse
+        and from == volumes.top_name
+        and (any volumes.open(stick) returned held {
+          stick.name == place.name
+            and index.descends_from(held.index)
+            and index.plan.assignment.fates.get(held.drive) is :retired
+        })
+        and any Volume.find_added(_, stick) returned none { stick.name == place.name }
+    }
+  }
 
-  // It replaces and removes nothing but its own unfinished folder.
+  // The plan takes no piece of any file from a drive that's cleared.
+  claim before io.Folder.rename_new(_, _, to, _, _) {
+    if to == draft_name(index) {
+      every volumes.open returned held {
+        every id: PieceId { not index.is_piece_on(id, held.drive) }
+      }
+    }
+  }
+
+  // A kept, retired or unused drive is never written, and nothing is cleared for one.
+  claim before io.Folder.open_to_edit(_) {
+    drive >= index.plan.assignment.fates.size and index.plan.assignment.is_on(0, drive)
+  }
+
+  // It replaces and removes nothing but its own unfinished folder, or a drive that it has put
+  // there.
   claim before io.Folder.save(_, path, _, _, _) { path.starts_with(draft_name(index)) }
   claim before io.Folder.remove_tree(_, path, _) { path == draft_name(index) }
   claim never uses files except [
