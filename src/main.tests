@@ -2344,3 +2344,33 @@ test "of two reuses of one stick, the second doesn't clear what the first wrote"
     )
   })
 }
+
+// Runs a scene in which drive 1 is kept for a.txt. Drive 2 is retired, and has a draft of
+// docs/b.txt. Drive 3 has the final one.
+fn with_final_draft(scene: fn()) {
+  with_source([], () => {
+    write_file("src/a.txt", "stays\n")
+    write_file("src/docs/b.txt", "draft\n")
+    set_mode("src", 0o755)
+    ship("-d 18kB -d 22kB", 2)
+    write_file("src/docs/b.txt", "final\n")
+    expect ship_again("plan", "--keep 1 -d 22kB", "two.plan") == [3]
+    scene()
+  })
+}
+
+fn edit_warning(path: Str) -> Text { "spread: {path} isn't as it was written: move it away\n" }
+
+test "my edit on a retired drive isn't cleared, and the write goes on once it's moved"
+    with scenarios {
+  path = "d2/spread/drive-2/docs/b.txt"
+  with_final_draft(() => {
+    write_file(path, "draft\nmy note\n")
+    expect run_without_changing("d2", reuse_command)
+      == CommandResult { exit_code: 1, stderr: edit_warning(path) }
+
+    rename(path, "aside")
+    expect run_command(reuse_command) == written(3)
+    expect_reused()
+  })
+}
