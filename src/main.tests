@@ -2374,3 +2374,59 @@ test "my edit on a retired drive isn't cleared, and the write goes on once it's 
     expect_reused()
   })
 }
+
+// What I may do to one of a drive's own files.
+type Change = leave | touch | remove | alter | lengthen | shorten | lock
+
+fn apply_change(path: Str, change: Change) {
+  held = read_file_bytes(path) else panic("there's no such file")
+  match change {
+    :leave => {}
+    :touch => set_time(path, long_ago)
+    :remove => remove_file(path)
+    :alter => damage_in_place(path)
+    :lengthen => write_file(path, held + [0])
+    :shorten => write_file(path, held[1..])
+    :lock => set_mode(system.any_path(path), 0o000)
+  }
+}
+
+test "a retired drive is cleared just if all that's left of it is as written, and the rest is named" (
+  changes: [Change; 4],
+  has_added: Bool,
+) with scenarios {
+  set_time_limit(300s)
+  with_source([("a", 10), ("film", 15_000), ("why?/b", 10)], () => {
+    ship("-d 1MB,max-file=9000", 1)
+    expect run_command("replan plan --from src -d 1MB --out two.plan").exit_code == 0
+
+    // These are a plain file, two pieces, and a file below a stand-in.
+    stored = files_in("d1/spread/drive-1").map(path => "d1/spread/drive-1/{path}")
+    expect stored.size == changes.size
+
+    var warnings = ""
+    for at, change in changes {
+      apply_change(stored[at], change)
+      if change is not :leave | :touch | :remove { warnings.add(edit_warning(stored[at])) }
+    }
+
+    if has_added {
+      write_file("d1/spread/notes", "mine")
+      warnings.add("spread: d1/spread/notes isn't part of drive 1: move it away\n")
+    }
+
+    before = stored_bytes("d1")
+    result = run_command("write two.plan 2 --from src --to d1 --reuse")
+    if warnings.is_empty() {
+      expect result == written(2)
+    } else {
+      expect result == CommandResult { exit_code: 1, stderr: warnings }
+      expect stored_bytes("d1") == before
+    }
+  })
+}
+
+// Unlike `holdings`, this can read a file whatever its permissions are.
+fn stored_bytes(stick: Str) -> Holdings {
+  files_in(stick).map(path => (copy path, read_file_bytes("{stick}/{path}")))
+}

@@ -95,6 +95,22 @@ pub fn Volume.find_added(self, mount: io.Folder) -> Text? {
   top.name_of(added.name)
 }
 
+// Every file that the latest listing found, apart from the index, has been read as a piece of the
+// drive, and had its size and checksum.
+pub spec fn has_no_edits(volume: Volume) -> Bool {
+  last io.Folder.walk returned found and every entry in found {
+    if entry.stat.kind is :file and entry.name != index_name { is_checked(volume, entry.name) }
+  }
+}
+
+spec fn is_checked(volume: Volume, path: Str) -> Bool {
+  any Volume.check_piece(checked, id) returned _ {
+    identical(checked.index, volume.index) and checked.path_in_top(id) == path
+  }
+}
+
+fn Volume.path_in_top(self, id: PieceId) -> Text { "{files_name(@drive)}/{@paths[id]}" }
+
 // A piece on a drive can't be read, or isn't what was planned. The other pieces may be fine.
 pub data BadPiece { reason: Text }
 

@@ -45,6 +45,13 @@ pub fn write_drive(
     }
   }
 
+  // Nothing that the user has edited is cleared.
+  claim before io.Folder.rename_new(_, _, to, _, _) {
+    if to == draft_name(index) {
+      any volumes.open returned held { volumes.has_no_edits(held) }
+    }
+  }
+
   // The plan takes no piece of any file from a drive that's cleared.
   claim before io.Folder.rename_new(_, _, to, _, _) {
     if to == draft_name(index) {
