@@ -1,10 +1,7 @@
 # Notes
 
 ## Open questions
-- Should `write --reuse` clear a file that I've added inside a retired drive's `spread` folder? By
-  rule 6 it doesn't: it refuses the stick until that's moved.
-- Is one of a retired drive's own files mine once I've edited it there? That can't be told from damage,
-  and a damaged drive is a likely one to retire, so it's cleared with the rest.
+None.
 
 ## Rules that must always hold
 1. Every byte of every file is assigned to exactly one drive.
@@ -15,7 +12,7 @@
 5. Whatever order the drives come in, I get back the tree that was planned, and until then I'm told
    just which drives are still needed.
 6. Nothing of mine is overwritten or removed: not in the source, on a drive or at the destination.
-   That includes anything that I added to a reassembly, or edited in it.
+   That includes anything that I added to a reassembly or a retired drive, or edited there.
 7. A join never changes the permissions of a destination that I made myself.
 8. "Complete" means that every planned file, folder and link is there separately, under its own name.
 9. No new plan puts more in a folder of a FAT32 drive than it can hold.
@@ -101,7 +98,8 @@
 - Nothing is cleared if drive N is kept, retired or unused, or the source folder can't be opened.
 - Nor is it if the source is inside the stick's `spread` folder, or that folder has a file, folder or
   link that the retired drive wasn't written with (rule 6). The message names the first such thing.
-  The drive's own files go by their names, and may be damaged or missing.
+- Nor is it if one of the drive's own files or pieces differs from what was written, even by bytes at
+  its end, or can't be read. Each is named. It may be missing, or have another time or permissions.
 - Free space is judged, and the source's files are read, after the clearing. So a write that fails for
   either leaves the stick with no drive.
 - What an interrupted clearing leaves of the retired drive is in PLAN's `spread-unfinished-SET`.

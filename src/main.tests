@@ -2211,11 +2211,11 @@ test "free space is judged after the clearing" with scenarios {
   })
 }
 
-test "a retired drive is cleared though it's damaged, or has an unfinished write beside it"
+test "a retired drive is cleared though some is missing, or it has an unfinished write beside it"
     with scenarios {
   with_newer_drive(() => {
     match each(1..=3) {
-      1 => damage("d2/spread/drive-2/docs/2026/c.txt")
+      1 => remove_file("d2/spread/drive-2/docs/2026/c.txt")
       2 => remove_tree("d2/spread/drive-2/docs")
       else => write_file("d2/spread-unfinished-{set_of("two.plan").trim_prefix("set ")}/index", "")
     }
@@ -2429,4 +2429,40 @@ test "a retired drive is cleared just if all that's left of it is as written, an
 // Unlike `holdings`, this can read a file whatever its permissions are.
 fn stored_bytes(stick: Str) -> Holdings {
   files_in(stick).map(path => (copy path, read_file_bytes("{stick}/{path}")))
+}
+
+// Returns at how many of a reuse's file operations something that I write to `path` would be lost.
+// The retired drive has the file a, and then a film of this size.
+fn chances_to_lose(path: Str, film_size: Size) -> Int {
+  var lost = 0
+  for operation in 1..=120 {
+    with_source([("a", 10), ("film", film_size)], () => {
+      ship("-d 1MB", 1)
+      remove_file("src/film")
+      expect run_command("replan plan --from src -d 1MB --out two.plan").exit_code == 0
+      (_, was_edited) = sim.pause_at_file_operation(
+        operation,
+        1m,
+        () => run_command("write two.plan 2 --from src --to d1 --reuse"),
+        _ => {
+          is_there = read_file_bytes("d1/spread/drive-1/a") is not none
+          if is_there { write_file(path, "my own draft\n") }
+          is_there
+        },
+      )
+
+      if operation == 120 { expect was_edited != true }  // So no operation was left out.
+      if was_edited == true and read_file(path) != "my own draft\n" { lost += 1 }
+    })
+  }
+
+  lost
+}
+
+test "what I edit or add while a retired drive is being read is kept" with scenarios {
+  set_time_limit(300s)
+  path = "d1/spread/drive-1/" + each("a", "notes")
+
+  // Only the instant after the last look can't be covered, however much there is to read.
+  expect chances_to_lose(path, 300_000) == chances_to_lose(path, 0)
 }

@@ -77,22 +77,49 @@ pub fn stored_folders(index: Index, names: StoredNames, drive: DriveId) -> List<
   paths
 }
 
-// Returns the name of the first thing in the drive's folder that it wasn't written with. `mount` is
-// where the drive was opened.
-pub fn Volume.find_added(self, mount: io.Folder) -> Text? {
+// What the user may have done to a drive. `edited` names each of its files that differs from what
+// was written or can't be read, since an edit can't be told from damage. `added` names the first
+// thing that it wasn't written with.
+pub data Changes { edited: List<Text>, added: Text? }
+
+// Reads all that's in the drive's folder. `mount` is where the drive was opened.
+pub fn Volume.find_changes(self, mount: io.Folder) -> Changes {
+  claim if succeeds and result.edited.is_empty() and result.added is none { has_no_edits(self) }
+
   share = files_name(@drive)
+  pieces = Map.of(@paths.keys(), id => (@path_in_top(id), id))
   var written = Map<Text, system.FileKind>()
   written[index_name] = :file
   written[share] = :folder
-  for _, path in @paths { written["{share}/{path}"] = :file }
+  for path, _ in pieces { written[path] = :file }
   for path in stored_folders(@index, StoredNames(@index.plan.assignment.tree), @drive) {
     written["{share}/{path}"] = :folder
   }
 
   top = mount.subfolder(top_name)
-  found = top.walk("", path => written.get(path) is :folder)
-  added = try found.first_where(entry => written.get(entry.name) != entry.stat.kind)
-  top.name_of(added.name)
+  var intact = Map<Text, io.Stat>()
+  for entry in top.walk("", path => written.get(path) is :folder) {
+    invariant every path, _ in intact { path == index_name or is_checked(self, path) }
+
+    if entry.stat.kind is not :file { continue }
+    if entry.name != index_name {
+      @check_piece(pieces.get(entry.name) else continue) catch _ { continue }
+    }
+
+    intact[entry.name] = entry.stat
+  }
+
+  // Reading a drive takes long enough for the user to change it, so it's listed again.
+  var changes = Changes { edited: [], added: none }
+  for entry in top.walk("", path => written.get(path) is :folder) {
+    if written.get(entry.name) != entry.stat.kind {
+      if changes.added is none { changes.added = top.name_of(entry.name) }
+    } else if entry.stat.kind is :file and intact.get(entry.name) != entry.stat {
+      changes.edited.push(top.name_of(entry.name))
+    }
+  }
+
+  changes
 }
 
 // Every file that the latest listing found, apart from the index, has been read as a piece of the

@@ -8,6 +8,7 @@ import ./drives { DriveId }
 import ./folders
 import ./indexes { Index, PieceId }
 import ./ranges
+import ./refusals
 import ./source
 import ./stored_names { StoredNames }
 import ./volumes { Volume }
@@ -41,7 +42,9 @@ pub fn write_drive(
             and index.descends_from(held.index)
             and index.plan.assignment.fates.get(held.drive) is :retired
         })
-        and any Volume.find_added(_, stick) returned none { stick.name == place.name }
+        and any Volume.find_changes(_, stick) returned changes {
+          stick.name == place.name and changes.added is none
+        }
     }
   }
 
@@ -154,11 +157,16 @@ fn check_reusable(index: Index, held: Volume, mount: io.Folder, may_reuse: Bool)
     else => fail error.other(holds)
   }
 
-  if held.find_added(mount) is some(path) {
-    fail error.other(
-      "{system.unquoted_line(path)} isn't part of drive {held.drive + 1}: move it away"
-    )
+  changes = held.find_changes(mount)
+  var reasons: List<LogLine> = changes.edited.map(path => {
+    "{system.unquoted_line(path)} isn't as it was written: move it away"
+  })
+
+  if changes.added is some(path) {
+    reasons.push("{system.unquoted_line(path)} isn't part of drive {held.drive + 1}: move it away")
   }
+
+  refusals.refuse_for(reasons)
 }
 
 fn check_free_space(mount: io.Folder, load: Int) {

@@ -31,6 +31,12 @@ echo mine > stick/spread/drive-1/40/notes
 if reuse 2> error; then fail "my notes were cleared"; fi
 grep -q '40/notes.*move it away' error || fail "$(cat error)"
 rm stick/spread/drive-1/40/notes
+
+piece=$(echo stick/spread/drive-1/film*.part2)
+echo mine >> "$piece"
+if reuse 2> error; then fail "my edit was cleared"; fi
+grep -q 'film.*part2.*move it away' error || fail "$(cat error)"
+truncate -s -5 "$piece"
 "$PROGRAM" check stick > /dev/null
 
 # Kill it as soon as the retired drive has lost its name. On a busy machine it may finish first.
