@@ -2466,3 +2466,14 @@ test "what I edit or add while a retired drive is being read is kept" with scena
   // Only the instant after the last look can't be covered, however much there is to read.
   expect chances_to_lose(path, 300_000) == chances_to_lose(path, 0)
 }
+
+test "a newer drive whose index is empty or gone isn't passed over" with scenarios {
+  is_removed = each(true, false)
+  with_final_draft(() => {
+    if is_removed { remove_file("d3/spread/index") } else { write_file("d3/spread/index", "") }
+    joined = run_command("join d1 d2 d3 --into out")
+    expect joined.exit_code == 1 and joined.stdout == ""
+    expect joined.stderr.contains("d3/spread/index")
+    expect mode_of("out") is none
+  })
+}
