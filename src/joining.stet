@@ -31,10 +31,26 @@ pub spec fn is_still_needed(drives: [DriveId]) -> Bool {
     and progress.lacks_just(index, drives)
 }
 
+// The drive that's mounted here has been opened, which takes a sound index.
+spec fn is_identified(mount: Path) -> Bool {
+  any io.Folder.open_to_read(path) returned opened {
+    path == mount and any volumes.open(stick) returned _ { stick.name == opened.name }
+  }
+}
+
 // Takes what's still needed from each drive in turn, and stops once the tree is complete.
 pub fn join(mounts: [Path], into: Path) -> Outcome {
   proved require mounts.size > 0
   claim if succeeds { is_still_needed(result.needed) }
+
+  // No drive is taken, and no answer given, until every one that's named has been identified.
+  claim before join_drive(_, _) {
+    every mount in mounts { is_identified(mount) }
+  }
+
+  claim if succeeds {
+    every mount in mounts { is_identified(mount) }
+  }
 
   var outcome = Outcome { needed: [] }
   ordered = newest_first(mounts)

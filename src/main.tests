@@ -2477,3 +2477,46 @@ test "a newer drive whose index is empty or gone isn't passed over" with scenari
     expect mode_of("out") is none
   })
 }
+
+// What keeps a stick from being a known drive of the set.
+type Flaw = missing | blank | no_index | empty_index | short_index | no_share | stranger | sibling
+
+// Gives the stick `odd` this flaw.
+fn make_odd_stick(flaw: Flaw) {
+  plan = match flaw {
+    :missing => return
+    :stranger => "plan src -d 1MB"
+    :sibling => "replan plan --from src --keep 1 -d 1MB"
+    else => "replan plan --from src --keep 1 -d 22kB"
+  }
+
+  write_file("odd/mine", "keep")
+  number = if flaw is :stranger { 1 } else { 3 }
+  expect run_command("{plan} --out odd.plan").exit_code == 0
+  expect run_command("write odd.plan {number} --from src --to odd") == written(number)
+  match flaw {
+    :blank => remove_tree("odd/spread")
+    :no_index => remove_file("odd/spread/index")
+    :empty_index => write_file("odd/spread/index", "")
+    :short_index => write_file("odd/spread/index", (read_file_bytes("odd.plan") else [])[..100])
+    :no_share => remove_tree("odd/spread/drive-3")
+    else => {}
+  }
+}
+
+test "no drive is taken if one is unknown or of another set, wherever it comes" with scenarios {
+  set_time_limit(300s)
+  (flaw, place) = (each(Flaw.all), each(0..=3))
+  earlier = each("", "d2", "d3", "d1 d3")
+  with_final_draft(() => {
+    make_odd_stick(flaw)
+    if earlier != "" { _ = run_command("join {earlier} --into out") }
+    before = if earlier == "" { [] } else { describe("out") }
+
+    var drives: List<Text> = ["d1", "d2", "d3"]
+    drives.insert(place, "odd")
+    joined = run_command("join {drives.join(" ")} --into out")
+    expect joined.exit_code == 1 and joined.stdout == "" and joined.stderr.contains("odd")
+    expect if earlier == "" { mode_of("out") is none } else { describe("out") == before }
+  })
+}
