@@ -20,6 +20,7 @@ None.
     and times, and nothing outdated left over.
 11. A drive that the plan still needs is never cleared.
 12. A stick that's half cleared or half written never passes `check`.
+13. `join` never says "complete" after passing over a drive that it couldn't identify.
 
 ## Other rules
 - A file is too large for a drive if it doesn't fit there with just the index and its own folders, or
@@ -69,6 +70,8 @@ None.
   is private to the user. Permissions are set at the end, or a warning says that the disk refused.
 - The destination gets the time of the source's top, whoever made it, even in a join into the
   finished tree.
+- A drive without exactly one `drive-N` folder can't be identified, so it too keeps `join` from taking
+  any. Of two drives of different sets, the message names both, since either may be the wrong one.
 - A damaged file or piece is named and skipped, the rest of its drive is taken, and the drive stays on
   the list of those needed.
 - During a reassembly, a file that has arrived is recognized without being read if it has its planned
@@ -108,7 +111,7 @@ None.
 - `join` and `status` go by the newest plan that the reassembly has met. Two plans are different sets
   unless one descends from the other.
 - Of the drives in one command, the first with the newest plan is taken first, and judges a
-  finished tree. If a drive has a newer plan's index and it's damaged, none is taken.
+  finished tree.
 - A kept drive gives only what that plan takes from it. A retired one is skipped with a warning.
 - A join that stops at something in the way has still met its plan. One whose tree is refused for its
   names or links hasn't, and leaves the reassembly as it was.

@@ -176,17 +176,13 @@ fn decode(take encoded: List<u8>) -> Index? {
 
 pub fn read(file: io.File) -> Index {
   // This keeps a large file that was named by mistake from being read whole.
-  if file.read_exact(0, first_line.size) != first_line.bytes and not is_newer(file) {
+  line = file.read_exact(0, first_line.size)
+  if line != first_line.bytes and line != newer_first_line.bytes {
     fail error.other("{file.name} isn't an index that this version can read")
   }
 
   decode(file.read_all())
     else fail error.other("the index {file.name} is damaged: any written drive has a copy")
-}
-
-// Returns whether a file begins like the index of a plan that was made from an earlier one.
-pub fn is_newer(file: io.File) -> Bool {
-  file.read_exact(0, newer_first_line.size) == newer_first_line.bytes
 }
 
 fn Index.set_id(self) -> SetId { @encoded.be64(first_line.size) else panic("it has a header") }
@@ -201,11 +197,14 @@ fn name_of(set: SetId) -> Text { codec.hex(set.be_bytes()) }
 
 pub fn is_set_name(text: Str) -> Bool { codec.from_hex(text)?.size == 8 }
 
+// Returns the sets that this plan descends from, oldest first, and then its own.
+pub fn Index.lineage(self) -> List<SetId> { @history.ancestors + [@set_id()] }
+
 // Returns the history of a plan that's made from this one.
 pub fn Index.next_history(self, take origins: List<PieceId>) -> History {
   is_first = @history.ancestors.is_empty()
   History {
-    ancestors: @history.ancestors + [@set_id()],
+    ancestors: @lineage(),
     first_drives: if is_first { @plan.assignment.drives.size } else { @history.first_drives },
     origins,
   }
@@ -213,7 +212,7 @@ pub fn Index.next_history(self, take origins: List<PieceId>) -> History {
 
 // Returns whether this plan was made from the other, however many came between.
 pub fn Index.descends_from(self, other: Index) -> Bool {
-  @history.ancestors.starts_with(other.history.ancestors + [other.set_id()])
+  @history.ancestors.starts_with(other.lineage())
 }
 
 // One piece of a file. A file that isn't cut has only piece 0.

@@ -10,6 +10,7 @@ import ./disks
 import ./drives { DriveId }
 import ./folders
 import ./indexes { Index }
+import ./lineups { Lineup }
 import ./reassemblies
 import ./receiving
 import ./report
@@ -31,13 +32,6 @@ pub spec fn is_still_needed(drives: [DriveId]) -> Bool {
     and progress.lacks_just(index, drives)
 }
 
-// The drive that's mounted here has been opened, which takes a sound index.
-spec fn is_identified(mount: Path) -> Bool {
-  any io.Folder.open_to_read(path) returned opened {
-    path == mount and any volumes.open(stick) returned _ { stick.name == opened.name }
-  }
-}
-
 // Takes what's still needed from each drive in turn, and stops once the tree is complete.
 pub fn join(mounts: [Path], into: Path) -> Outcome {
   proved require mounts.size > 0
@@ -45,59 +39,28 @@ pub fn join(mounts: [Path], into: Path) -> Outcome {
 
   // No drive is taken, and no answer given, until every one that's named has been identified.
   claim before join_drive(_, _) {
-    every mount in mounts { is_identified(mount) }
+    every mount in mounts { lineups.is_identified(mount) }
   }
 
   claim if succeeds {
-    every mount in mounts { is_identified(mount) }
+    every mount in mounts { lineups.is_identified(mount) }
   }
 
-  var outcome = Outcome { needed: [] }
-  ordered = newest_first(mounts)
-  for at, mount in ordered {
-    invariant if at > 0 { is_still_needed(outcome.needed) }
+  Lineup { newest, others } = lineups.identify(mounts)
+  var outcome = join_drive(newest, into)
+  for other in others {
+    invariant is_still_needed(outcome.needed)
 
-    latest = join_drive(volumes.open(io.Folder.open_to_read(mount)), into)
-    if latest.finished is some(index) {
-      warn_of_retired(index, ordered[at + 1..])
-      return latest
+    if outcome.finished is some(index) {
+      warn_if_retired(index, other.drive)
+      continue
     }
 
+    latest = join_drive(volumes.open(io.Folder.open_to_read(other.mount)), into)
     outcome = Outcome { ..latest, has_met_damage: outcome.has_met_damage or latest.has_met_damage }
   }
 
   outcome
-}
-
-// Moves the drive with the newest plan to the front, so that the reassembly meets it before any
-// older drive can add what's outdated, or finish the older tree.
-fn newest_first(mounts: [Path]) -> List<Path> {
-  claim if succeeds { result.size == mounts.size }
-
-  var first = 0, newest: Index? = none
-  for at in 1..mounts.size {
-    if not volumes.is_of_newer_plan(mounts[at]) { continue }
-
-    lead = newest.take() else index_on(mounts[0])
-    index = index_on(mounts[at])
-    (first, newest) = if index.descends_from(lead) { (at, index) } else { (first, lead) }
-  }
-
-  var ordered = copy mounts
-  ordered.insert(0, ordered.remove(first))
-  ordered
-}
-
-fn index_on(mount: Path) -> Index { volumes.open(io.Folder.open_to_read(mount)).index }
-
-// These drives weren't needed, so it doesn't matter if one can't be read.
-fn warn_of_retired(index: Index, mounts: [Path]) {
-  if index.history.ancestors.is_empty() { return }
-
-  for mount in mounts {
-    volume = volumes.open(io.Folder.open_to_read(mount)) catch _ { continue }
-    if index.descends_from(volume.index) { warn_if_retired(index, volume.drive) }
-  }
 }
 
 fn warn_if_retired(index: Index, drive: DriveId) {
@@ -189,7 +152,7 @@ fn join_drive(take own: Volume, into: Path) -> Outcome {
   names = folder.list_names()
   found = reassemblies.find_work(folder, names, own.index)
   if not names.is_empty() and found is none {
-    outcome = confirm_complete(folder, own.index, names)
+    outcome = confirm_complete(folder, own, names)
 
     // A run may have stopped just before this, its last step. The folder is new only if another
     // join filled it before this one got the lock.
@@ -198,7 +161,7 @@ fn join_drive(take own: Volume, into: Path) -> Outcome {
   }
 
   work = found else destinations.work_name(own.index)
-  met = reassemblies.other_plan(own.index, folder, work)
+  met = reassemblies.other_plan(own, folder, work)
   volume = if met is some(newer) and newer.descends_from(own.index) {
     own.under(newer)
   } else {
@@ -282,11 +245,13 @@ fn make_destination(into: Path) -> Bool {
 }
 
 // A folder that has files, and no work folder, is accepted only if it's the finished tree.
-fn confirm_complete(folder: io.Folder, index: Index, names: [Text]) -> Outcome {
+fn confirm_complete(folder: io.Folder, own: Volume, names: [Text]) -> Outcome {
   claim if succeeds { is_still_needed(result.needed) }
 
   // This folder didn't begin empty, so a file's size and time aren't enough.
   claim before destinations.survey(_, _, evidence) { evidence is :checksums }
+
+  index = own.index
 
   // A disk that ignores case may have a name without listing it, which `confirm_names` explains.
   tree = index.plan.assignment.tree
@@ -295,7 +260,7 @@ fn confirm_complete(folder: io.Folder, index: Index, names: [Text]) -> Outcome {
       or not top_names.all(name => folder.exists(name))
       or not destinations.survey(folder, index, :checksums).is_complete() {
     if names.any(name => destinations.is_work_name(name)) {
-      fail reassemblies.another_set(folder, index)
+      fail reassemblies.another_set(folder, own)
     }
 
     fail error.other("{folder.name} isn't empty: name a new folder")

@@ -1737,10 +1737,9 @@ test "a newer drive whose index is damaged doesn't let the older tree be finishe
   with_newer_drive(() => {
     write_file("d3/spread/index", (read_file_bytes("two.plan") else [])[..100])
     expect run_command("join d1 d2 d3 --into out").stderr.contains("d3/spread/index is damaged")
+    expect run_command("join d1 d2 nothing --into out")
+      == refusal(`"nothing": no such file or folder`)
     expect mode_of("out") is none
-
-    // Anything else is looked at only when its turn comes.
-    expect run_command("join d1 d2 nothing --into out") == complete
   })
 }
 
@@ -2518,5 +2517,24 @@ test "no drive is taken if one is unknown or of another set, wherever it comes" 
     joined = run_command("join {drives.join(" ")} --into out")
     expect joined.exit_code == 1 and joined.stdout == "" and joined.stderr.contains("odd")
     expect if earlier == "" { mode_of("out") is none } else { describe("out") == before }
+  })
+}
+
+test "join names every drive that it can't take" with scenarios {
+  with_final_draft(() => {
+    make_odd_stick(:stranger)
+    write_file("d3/spread/index", "")
+    expect run_command("join d1 odd nothing d3 d2 --into out") == CommandResult {
+      exit_code: 1,
+      stderr: """
+        spread: "nothing": no such file or folder
+        spread: "d3/spread/index" isn't an index that this version can read
+        spread: "odd" is from another set than d1
+
+        """,
+    }
+
+    expect run_command("join d1 --into out") == needs("drive 2")
+    expect run_command("join odd --into out").stderr.ends_with("which odd holds\n")
   })
 }

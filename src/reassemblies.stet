@@ -3,6 +3,7 @@ import error
 import io
 import ./destinations
 import ./indexes { Index }
+import ./volumes { Volume }
 
 // Returns the name of the work folder, if the destination has one of this plan or of a relative.
 pub fn find_work(folder: io.Folder, names: [Text], index: Index) -> Text? {
@@ -30,12 +31,13 @@ pub fn older_plan(folder: io.Folder, work: Str) -> Index? {
 
 // Returns the reassembly's newest plan, if it has one other than a drive's own. It fails if they're
 // different sets.
-pub fn other_plan(own: Index, folder: io.Folder, work: Str) -> Index? {
+pub fn other_plan(own: Volume, folder: io.Folder, work: Str) -> Index? {
   claim if succeeds and result is some(met) {
-    destinations.work_name(met) == work and (met.descends_from(own) or own.descends_from(met))
+    destinations.work_name(met) == work
+      and (met.descends_from(own.index) or own.index.descends_from(met))
   }
 
-  if work == destinations.work_name(own) { return none }
+  if work == destinations.work_name(own.index) { return none }
 
   // A join was interrupted before it began, or else as it cleared up after finishing the tree.
   if not folder.exists("{work}/index") {
@@ -44,12 +46,15 @@ pub fn other_plan(own: Index, folder: io.Folder, work: Str) -> Index? {
   }
 
   met = newest_plan(folder, work)
-  is_related = met.descends_from(own) or own.descends_from(met)
+  is_related = met.descends_from(own.index) or own.index.descends_from(met)
   if not is_related or destinations.work_name(met) != work { fail another_set(folder, own) }
 
   met
 }
 
-pub fn another_set(folder: io.Folder, own: Index) -> error.Error {
-  error.other("{folder.name} is being reassembled from another set than {own.set_name()}")
+pub fn another_set(folder: io.Folder, own: Volume) -> error.Error {
+  set = own.index.set_name()
+  error.other(
+    "{folder.name} is being reassembled from another set than {set}, which {own.name} holds"
+  )
 }

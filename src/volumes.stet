@@ -16,8 +16,10 @@ pub const index_name = "index"
 
 pub fn files_name(drive: DriveId) -> Text { "drive-{drive + 1}" }
 
-// `index` is the plan that the drive is read by, and `paths` says where that plan's pieces are.
+// `name` is where the drive is mounted. `index` is the plan that it's read by, and `paths` says
+// where that plan's pieces are.
 pub type Volume {
+  pub readonly name: Text,
   pub readonly index: Index,
   pub readonly drive: DriveId,
   files: io.Folder,
@@ -35,13 +37,7 @@ pub fn open(mount: io.Folder) -> Volume {
 
   names = StoredNames(index.plan.assignment.tree)
   paths = Map.of(index.pieces_on(drive), id => (id, stored_path(index, names, id)))
-  Volume { index, drive, files: top.subfolder(files_name(drive)), paths }
-}
-
-// Returns whether the folder looks like a drive of a plan that was made from an earlier one.
-// Opening it says what's wrong with one that can't be read.
-pub fn is_of_newer_plan(mount: Path) -> Bool {
-  indexes.is_newer(io.Folder.open_to_read(mount).open("{top_name}/{index_name}")) catch _ { false }
+  Volume { name: mount.name, index, drive, files: top.subfolder(files_name(drive)), paths }
 }
 
 // Returns the drive as a newer plan sees it, with only the pieces that are still taken from it.
@@ -52,7 +48,7 @@ pub fn Volume.under(take self, take newer: Index) -> Volume {
       else fail error.other("drive {@drive + 1} lacks what set {newer.set_name()} takes from it")
   }
 
-  Volume { index: newer, drive: @drive, files: take @files, paths }
+  Volume { name: @name, index: newer, drive: @drive, files: take @files, paths }
 }
 
 pub fn stored_path(index: Index, names: StoredNames, id: PieceId) -> Text {
