@@ -2538,3 +2538,31 @@ test "join names every drive that it can't take" with scenarios {
     expect run_command("join odd --into out").stderr.ends_with("which odd holds\n")
   })
 }
+
+// Runs a scene in which drive 1 has a and b. Then b was moved away for one plan, and put back for
+// the next, which has c on drive 4 and b on drive 5.
+fn with_returned_file(scene: fn()) {
+  with_source([("a", 40_000), ("b", 40_000), ("c", 40_000)], () => {
+    ship("-d 100kB -d 60kB", 1)
+    rename("src/b", "b")
+    expect ship_again("plan", "--keep 1 -d 60kB", "p2") == [3]
+    rename("b", "src/b")
+    expect ship_again("p2", "--keep 1 -d 60kB -d 60kB", "p3") == [4, 5]
+    scene()
+  })
+}
+
+test "kept drives don't finish an older tree with a file that had left it and come back"
+    with scenarios {
+  order = each([1, 4, 6], [1, 6, 4], [4, 1, 6], [4, 6, 1], [6, 1, 4], [6, 4, 1])
+  with_returned_file(() => {
+    write_file("src/b", contents("b", 40_000) + copy "edit\n".bytes)
+    expect ship_again("p3", "--keep 1 --keep 4 -d 60kB", "p4") == [6]
+    for number in order[..2] {
+      expect run_command("join d{number} --into out").exit_code == 3
+    }
+
+    expect run_command("join d{order[2]} --into out") == complete
+    expect_source()
+  })
+}
