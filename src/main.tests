@@ -2566,3 +2566,63 @@ test "kept drives don't finish an older tree with a file that had left it and co
     expect_source()
   })
 }
+
+// What has become of the file x when a plan is made. If it's moved, the drive that had its first
+// piece is retired.
+type Turn = gone | original | edited | moved
+
+fn keeping(drives: [Int]) -> Text { drives.map(number => " --keep {number}").join("") }
+
+// Each of these holds one small file, or a piece of a large one.
+const small_drives = " -d 18kB,block=512".repeat(4)
+
+// Plans again after each turn. Returns the drives that the last plan, `plan`, hasn't retired.
+fn ship_turns(size: Size, turns: [Turn]) -> List<Int> {
+  var live = giving_drives()
+  for turn in turns {
+    pieces = edition_of("plan").pieces
+    live.retain(number => number != pieces["z"][0].drive + 1)
+    if turn is :moved and pieces.get("x") is some(held) {
+      live.retain(number => number != held[0].drive + 1)
+    }
+
+    remove_tree("src/x")
+    if turn is not :gone { write_file("src/x", contents("x", size)) }
+    if turn is :edited { damage("src/x") }
+    live.extend(ship_again("plan", keeping(live) + small_drives, "next.plan"))
+    rename("next.plan", "plan")
+  }
+
+  live
+}
+
+// Returns the drives that `plan` takes files from.
+fn giving_drives() -> List<Int> {
+  Set.of(edition_of("plan").pieces.values().flat_map(pieces => numbers_of(pieces))).keys().sorted()
+}
+
+test "whatever a file has been, and whichever drive is retired, the rest give the newest tree"
+    with scenarios {
+  set_time_limit(300s)
+  (size, first_drives): (Size, Int) = each((9000, 2), (25_000, 3))
+  turns = [each(Turn.all), each(Turn.all), each(Turn.all)]
+  with_source([("x", size), ("z", 9000)], () => {
+    ship(small_drives, first_drives)
+    live = ship_turns(size, turns)
+    giving = giving_drives()
+    write_file("src/new", "new")
+    for retired in giving {
+      kept = live.filter(number => number != retired)
+      added = ship_again("plan", "{keeping(kept)} -d 1MB", "newest.plan")
+
+      // An older tree can be finished only before a new drive comes.
+      for order in [kept + added, kept.reversed() + added] {
+        expect order.any(number => run_command("join d{number} --into out").exit_code == 0)
+        expect_source()
+        remove_tree("out")
+      }
+
+      for path in ["newest.plan", "d{added[0]}"] { remove_tree(path) }
+    }
+  })
+}
