@@ -115,8 +115,11 @@ None.
 - A kept drive gives only what that plan takes from it. A retired one is skipped with a warning.
 - A join that stops at something in the way has still met its plan. One whose tree is refused for its
   names or links hasn't, and leaves the reassembly as it was.
-- When a newer plan arrives, files that are right by it stay, wherever they came from. So do waiting
-  pieces that it still takes from kept drives. Other waiting pieces are dropped.
+- When a newer plan arrives, files that are right by it stay, even if they came from a retired drive.
+  So do waiting pieces that it still takes from kept drives. Other waiting pieces are dropped.
+- There's one exception, for rule 10. If the older plan has a file wholly on drives that the newer one
+  keeps, and the newer one takes it from others, it's outdated even if it's right. That happens when a
+  file has changed or gone for a plan in between, and then come back.
 - What it drops or changes is removed only if it's as the older plan had it: a file by its checksums,
   a link by its target, a folder once it's empty. Anything else there stops the join until it's moved.
   For a folder, the message names the first thing that's left in it.

@@ -6,7 +6,7 @@ import sha256
 import sim
 import system { Disk, Fs }
 import unix { FileControl, FileInfo }
-import ./plans { Piece }
+import ./plans { Fate, Piece }
 import server/scenarios {
   CommandResult, check_all_or_nothing, check_concurrent, main_host, read_file, power_loss,
   read_file_bytes, remove_file, run_command, write_file,
@@ -1760,12 +1760,23 @@ test "an edited folder is shipped without writing its first drive again" with sc
 }
 
 // One plan, as a plain model sees it.
-type Edition { files: Map<Text, List<u8>>, pieces: Map<Text, List<Piece>>, description: List<Text> }
+type Edition {
+  files: Map<Text, List<u8>>,
+  pieces: Map<Text, List<Piece>>,
+  fates: List<Fate>,
+  description: List<Text>,
+}
 
 fn edition_of(plan: Str) -> Edition {
   index = main_host().run_function(() => indexes.read(io.open(system.any_path(plan))))
   assignment = index.plan.assignment
-  var edition = Edition { files: Map(), pieces: Map(), description: describe("src") }
+  var edition = Edition {
+    files: Map(),
+    pieces: Map(),
+    fates: assignment.fates,
+    description: describe("src"),
+  }
+
   for id, entry in assignment.tree.entries {
     if entry.kind is not :file(_) { continue }
     path = assignment.tree.path(id)
@@ -1852,12 +1863,22 @@ fn ship_editions(edit rng: random.Rng) -> (List<Edition>, Map<Int, Int>) {
 
 fn numbers_of(pieces: [Piece]) -> List<Int> { pieces.map(piece => piece.drive + 1) }
 
-// What a reassembly has, by the model.
-type Arrived { files: Map<Text, List<u8>> = Map(), waiting: List<(Text, Piece)> = [] }
+// What a reassembly has, by the model. `planned` has the pieces of the last plan that it went by.
+type Arrived {
+  files: Map<Text, List<u8>> = Map(),
+  waiting: List<(Text, Piece)> = [],
+  planned: Map<Text, List<Piece>> = Map(),
+}
 
 // Returns the drives that are still needed.
 fn Arrived.join(edit self, edition: Edition, number: Int) -> List<Int> {
   @files.retain((path, held) => edition.files.get(path) == held)
+  for path, pieces in @planned {
+    is_on_kept_drives = pieces.all(piece => edition.fates.get(piece.drive) is :kept)
+    if is_on_kept_drives and edition.pieces.get(path) != pieces { _ = @files.swap_remove(path) }
+  }
+
+  @planned = edition.pieces
   @waiting.retain(((path, piece)) => edition.pieces.get(path) is some(all) and all.has(piece))
 
   var needed = Set<Int>()
@@ -2624,5 +2645,26 @@ test "whatever a file has been, and whichever drive is retired, the rest give th
 
       for path in ["newest.plan", "d{added[0]}"] { remove_tree(path) }
     }
+  })
+}
+
+test "a file that came back is taken from its new drive" with scenarios {
+  with_returned_file(() => {
+    expect run_command("join d1 --into out") == needs("drive 2")
+    expect run_command("join d4 --into out") == needs("drive 5")
+    expect run_command("status out").stdout.ends_with("has 2 of 3 files\nstill needs drive 5\n")
+    expect run_command("join d5 --into out") == complete
+    expect_source()
+  })
+}
+
+test "my edit of a file that came back isn't removed with the kept drive's copy" with scenarios {
+  with_returned_file(() => {
+    expect run_command("join d1 --into out") == needs("drive 2")
+    damage_in_place("out/b")
+    edited = read_file_bytes("out/b")
+    expect run_command("join d4 --into out")
+      == refusal("out/b isn't what the set has there: move it away")
+    expect read_file_bytes("out/b") == edited
   })
 }

@@ -30,6 +30,7 @@ pub fn Basis.new(take index: Index, keep: [DriveId]) -> Basis {
   })
 
   // The kept drives alone would finish the older tree, and a finished tree is never updated.
+  // Nothing on them can stand in for a retired drive's files: see `upgrading.is_superseded`.
   retires_files = any drive, fate in fates {
     fate is :retired and not index.pieces_on(drive).is_empty()
   }

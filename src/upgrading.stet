@@ -65,8 +65,19 @@ fn is_unchanged(older: Index, id: EntryId, newer: Index, counterpart: EntryId?) 
   was = older.plan.assignment.tree.entries[id]
   now = newer.plan.assignment.tree.entries[other]
   was.kind == now.kind
+    and not is_superseded(older, id, newer, other)
     and (was.kind is not :file(_)
       or (older.checksums[id] == newer.checksums[other] and was.modified == now.modified))
+}
+
+// Returns whether the older plan has a file on drives that are all kept, and the newer one takes it
+// from others. Such a copy is outdated even if the file has since changed back. `replan` retires a
+// drive that the plan needs, and with this copy in its place the kept drives could finish the tree.
+fn is_superseded(older: Index, id: EntryId, newer: Index, other: EntryId) -> Bool {
+  pieces = older.plan.assignment.pieces[id]
+  older.plan.assignment.tree.entries[id].kind is :file(_)
+    and not pieces.any(piece => newer.plan.assignment.is_retired(piece.drive))
+    and pieces != newer.plan.assignment.pieces[other]
 }
 
 // What's at the path of an older plan's entry. It's right if it's what the newer plan has there.
@@ -83,7 +94,11 @@ fn judge(
   // If a link is in the place of a folder above it, that folder's turn or the survey names it.
   path = older.plan.assignment.tree.path(id)
   found = (folder.stat(path) catch io.Error { reason: :link, .. } { none }) else return :absent
-  if counterpart is some(other) and is_right(folder, newer, other) { return :right(other) }
+  if counterpart is some(other)
+      and is_right(folder, newer, other)
+      and not (is_superseded(older, id, newer, other) and is_right(folder, older, id)) {
+    return :right(other)
+  }
 
   if destinations.has_entry(folder, older, id, :checksums) { :outdated(found) } else { :absent }
 }
