@@ -12,6 +12,46 @@ import server/scenarios {
   read_file_bytes, remove_file, run_command, write_file,
 }
 
+// Whether a disk says when a file was created. It may have no such time, or Linux may be too old.
+type Births = known | unknown | unsupported
+
+// The simulated disk has no creation times, and never uses an inode number twice. This adds both.
+shared type Identities { births: Births = :known, reuses_numbers: Bool = false }
+
+Identities is FileInfo {
+  forward stat,
+    open_parent,
+    read_folder,
+    read_names,
+    read_link_in,
+    disk_space,
+    get_attribute,
+    read_attributes,
+    check_access,
+    has_writer_in,
+    real_path_of,
+    take_cause,
+    forget_causes,
+    are_new_files_private
+
+  fn stat_of(self, file: system.OpenFile) -> FileInfo.stat_of {
+    match FileInfo.stat_of(file) {
+      :ok(found) if @reuses_numbers and found.kind is :folder =>
+        :ok(unix.Metadata { ..found, inode: 2 })
+      other => other
+    }
+  }
+
+  fn id_of(self, file: system.OpenFile) -> FileInfo.id_of {
+    match (FileInfo.stat_of(file), @births) {
+      (:failed(reason), _) => :failed(reason)
+      (:ok(found), :known) => :ok(unix.FileIdentity { mount: 1, created: found.inode })
+      (_, :unknown) => :ok(unix.FileIdentity { mount: 1, created: none })
+      (_, :unsupported) => :unsupported
+    }
+  }
+}
+
 // Returns bytes that differ from file to file, and from one part of a file to the next.
 fn contents(path: Str, size: Size) -> List<u8> {
   List.filled_by(size, at => u8((at + at / 251 + path.bytes.sum(byte => Int(byte))) % 256))
@@ -2666,5 +2706,23 @@ test "my edit of a file that came back isn't removed with the kept drive's copy"
     expect run_command("join d4 --into out")
       == refusal("out/b isn't what the set has there: move it away")
     expect read_file_bytes("out/b") == edited
+  })
+}
+
+test "a folder of mine keeps its permissions, whatever its disk says of it"
+    with scenarios,
+      FileInfo = Identities { births: each(Births.all), reuses_numbers: each(true, false) } {
+  (mode, name) = (each(0o700, 0o2770), each("out", "private"))
+  with_top_mode(0o755, () => {
+    expect run_command("join d1 --into out") == needs("drive 2")
+    rename("out", "hold")
+    make_my_folder(system.any_path(name), mode)
+    for entry in main_host().run_function(() => io.list_names("hold")) {
+      rename("hold/{entry}", "{name}/{entry}")
+    }
+
+    remove_tree("hold")
+    expect run_command("join d2 --into {name}") == complete
+    expect mode_of(system.any_path(name)) == mode
   })
 }
