@@ -13,7 +13,8 @@ None.
    just which drives are still needed.
 6. Nothing of mine is overwritten or removed: not in the source, on a drive or at the destination.
    That includes anything that I added to a reassembly or a retired drive, or edited there.
-7. A join never changes the permissions of a destination that I made myself.
+7. A join never changes the permissions of a destination that I made myself, even if I move a
+   reassembly into it.
 8. "Complete" means that every planned file, folder and link is there separately, under its own name.
 9. No new plan puts more in a folder of a FAT32 drive than it can hold.
 10. In any order, the kept and new drives give exactly the newest plan's tree, with its permissions

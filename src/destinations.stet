@@ -3,7 +3,7 @@
 //
 //   .spread-SET/index       the set's index
 //   .spread-SET/next…       a newer plan's index, until what it makes outdated has been removed
-//   .spread-SET/made        the destination's inode number, if it was `join` that made it
+//   .spread-SET/made        the destination's identity, if it was `join` that made it
 //   .spread-SET/trial/      names and a link, while they're tried out on the disk
 //   .spread-SET/incoming/   files that are being copied, which count for nothing
 //   .spread-SET/F.N         piece N of the cut file F, which has passed its checksum
@@ -14,7 +14,7 @@
 import file_details
 import io
 import system { FileTime }
-import unix { FileControl }
+import unix { FileControl, FileInfo }
 import ./drives { DriveId }
 import ./indexes { Index, PieceId }
 import ./ranges
@@ -68,16 +68,26 @@ pub fn joined_path(index: Index, file: EntryId) -> Text { "{work_name(index)}/{f
 fn made_path(work: Str) -> Text { "{work}/made" }
 
 // The record says which folder was made, since the user may move or copy it into one of their own.
+// A removed folder's inode number is soon used again, so without a creation time there's no record.
 // It leaves out the device, whose number can change when a disk is plugged in again.
-fn made_record(folder: io.Folder) -> Text { "{file_details.metadata_of(folder).inode}\n" }
+fn made_record(folder: io.Folder) -> Text? {
+  created = match FileInfo.id_of(folder.handle) {
+    :ok(identity) => try identity.created
+    :unsupported => return none
+    :failed(reason) => fail folder.error("", reason)
+  }
+
+  // Some drivers give 0 for a time that they don't keep.
+  if created == 0 { none } else { "{file_details.metadata_of(folder).inode} {created}\n" }
+}
 
 pub fn record_as_made(folder: io.Folder, work: Str) {
-  folder.save(made_path(work), made_record(folder))
+  if made_record(folder) is some(record) { folder.save(made_path(work), record) }
 }
 
 pub fn is_recorded_as_made(folder: io.Folder, index: Index) -> Bool {
   path = made_path(work_name(index))
-  folder.exists(path) and folder.read(path) == made_record(folder).bytes
+  folder.exists(path) and made_record(folder) is some(record) and folder.read(path) == record.bytes
 }
 
 // `is_present` says which entries are there under their real names.

@@ -38,7 +38,7 @@ pub fn join(mounts: [Path], into: Path) -> Outcome {
   claim if succeeds { is_still_needed(result.needed) }
 
   // No drive is taken, and no answer given, until every one that's named has been identified.
-  claim before join_drive(_, _) {
+  claim before join_drive(_, _, _, _) {
     every mount in mounts { lineups.is_identified(mount) }
   }
 
@@ -46,8 +46,27 @@ pub fn join(mounts: [Path], into: Path) -> Outcome {
     every mount in mounts { lineups.is_identified(mount) }
   }
 
+  // Each drive goes into the folder that was named, which counts as new only if this run made it.
+  claim before join_drive(_, folder, path, is_new) {
+    path == into
+      and (not is_new or file_details.make_folder(into) returned _)
+      and any io.Folder.open_to_edit(named) returned opened {
+        named == into and opened.name == folder.name
+      }
+  }
+
+  claim never uses files except [
+    files.read,
+    file_details.make_folder,
+    io.sync_parent,
+    io.Folder.open_to_edit,
+    join_drive,
+  ]
+
   Lineup { newest, others } = lineups.identify(mounts)
-  var outcome = join_drive(newest, into)
+  is_new = make_destination(into)
+  folder = io.Folder.open_to_edit(into)
+  var outcome = join_drive(newest, folder, into, is_new)
   for other in others {
     invariant is_still_needed(outcome.needed)
 
@@ -56,7 +75,7 @@ pub fn join(mounts: [Path], into: Path) -> Outcome {
       continue
     }
 
-    latest = join_drive(volumes.open(io.Folder.open_to_read(other.mount)), into)
+    latest = join_drive(volumes.open(io.Folder.open_to_read(other.mount)), folder, into, is_new)
     outcome = Outcome { ..latest, has_met_damage: outcome.has_met_damage or latest.has_met_damage }
   }
 
@@ -69,25 +88,21 @@ fn warn_if_retired(index: Index, drive: DriveId) {
   }
 }
 
-fn join_drive(take own: Volume, into: Path) -> Outcome {
+// `folder` is the destination, which was opened at `into`. `is_new` says whether this run made it.
+fn join_drive(take own: Volume, folder: io.Folder, into: Path, is_new: Bool) -> Outcome {
   claim if succeeds { is_still_needed(result.needed) }
   claim before destinations.survey(place, index, _) {
-    is_plan_for(own.index, index) and any io.Folder.open_to_edit(path) returned opened {
-      path == into and opened.name == place.name
-    }
+    is_plan_for(own.index, index) and place.name == folder.name
   }
 
   claim before destinations.survey(_, _, _, outdated) { outdated.is_empty() }
 
   // Permissions are set only on the tree's entries, and on a destination that a join made.
   claim before file_details.set_metadata(_, path, mode, _, _, _, _) {
-    mode is none
-      or path != ""
-      or file_details.make_folder(into) returned _
-      or destinations.is_recorded_as_made returned true
+    mode is none or path != "" or is_new or destinations.is_recorded_as_made returned true
   }
 
-  claim before destinations.record_as_made(_, _) { file_details.make_folder(into) returned _ }
+  claim before destinations.record_as_made(_, _) { is_new }
 
   // Nothing is copied, and no newer plan is taken up, until the disk has been tried out.
   claim before receiving.receive(_, _, _) { disks.try_out returned _ }
@@ -97,12 +112,10 @@ fn join_drive(take own: Volume, into: Path) -> Outcome {
 
   // Nor is anything copied, or the tree finished, while an older plan has yet to be cleared away.
   claim before receiving.receive(_, _, _) { is_up_to_date() }
-  claim before finish(_, _) { is_up_to_date() }
+  claim before finish(_, _, _) { is_up_to_date() }
 
   // The destination itself is removed only if it's empty, and this run made it.
-  claim before io.remove_folder_if_empty(path, _) {
-    path == into and file_details.make_folder(into) returned _
-  }
+  claim before io.remove_folder_if_empty(path, _) { path == into and is_new }
 
   // Files are written and removed only in the work folder, apart from the entries that a newer plan
   // has made outdated. Nothing else that it calls replaces one.
@@ -129,7 +142,6 @@ fn join_drive(take own: Volume, into: Path) -> Outcome {
     io.Folder.remove_folder_if_empty,
     io.Folder.remove_tree,
     io.Folder.rename_new,
-    io.Folder.open_to_edit,
     io.Folder.lock,
     io.Folder.make_folders,
     io.Folder.sync,
@@ -139,15 +151,11 @@ fn join_drive(take own: Volume, into: Path) -> Outcome {
     io.File.resize,
     io.File.sync,
     io.File.close,
-    io.sync_parent,
     io.remove_folder_if_empty,
-    file_details.make_folder,
     file_details.set_metadata,
     FileControl.any_link_in,
   ]
 
-  is_new = make_destination(into)
-  folder = io.Folder.open_to_edit(into)
   _lock = folder.lock()
   names = folder.list_names()
   found = reassemblies.find_work(folder, names, own.index)
@@ -201,7 +209,7 @@ fn join_drive(take own: Volume, into: Path) -> Outcome {
     // Someone may have removed a folder or a link during this run.
     if not after.is_complete() { fail folder.error("", :changed) }
     disks.confirm_names(folder, index.plan.assignment.tree)
-    finish(folder, index)
+    finish(folder, index, is_new)
     return Outcome { needed, finished: index }
   }
 
@@ -318,7 +326,7 @@ fn assemble_ready_files(folder: io.Folder, index: Index) -> Bool {
   has_met_damage
 }
 
-fn finish(folder: io.Folder, index: Index) {
+fn finish(folder: io.Folder, index: Index, is_new: Bool) {
   // Going backward reaches a folder after its contents, which its mode may lock.
   tree = index.plan.assignment.tree
   var refused = 0
@@ -332,7 +340,7 @@ fn finish(folder: io.Folder, index: Index) {
 
   // The record goes with the work folder, so the top's mode is set first, unless it would keep that
   // folder from being removed.
-  was_made = destinations.is_recorded_as_made(folder, index)
+  was_made = is_new or destinations.is_recorded_as_made(folder, index)
   top = tree.entries[0]
   if was_made and (top.mode & 0o700) == 0o700 { _ = restore_metadata(folder, "", top) }
 

@@ -22,7 +22,7 @@ claim never uses files except [
   io.Folder.lock,
   planning.plan_folder,
   writing.write_drive,
-  joining.join_drive,
+  joining.join,
 ]
 
 // A name is given only by the steps whose claims say when it may be.

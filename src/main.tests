@@ -13,7 +13,7 @@ import server/scenarios {
 }
 
 // Whether a disk says when a file was created. It may have no such time, or Linux may be too old.
-type Births = known | unknown | unsupported
+type Births = known | unknown | zero | unsupported
 
 // The simulated disk has no creation times, and never uses an inode number twice. This adds both.
 shared type Identities { births: Births = :known, reuses_numbers: Bool = false }
@@ -47,6 +47,7 @@ Identities is FileInfo {
       (:failed(reason), _) => :failed(reason)
       (:ok(found), :known) => :ok(unix.FileIdentity { mount: 1, created: found.inode })
       (_, :unknown) => :ok(unix.FileIdentity { mount: 1, created: none })
+      (_, :zero) => :ok(unix.FileIdentity { mount: 1, created: 0 })
       (_, :unsupported) => :unsupported
     }
   }
@@ -610,7 +611,7 @@ fn expect_no_wrong_file() {
 // Each drive in turn is the one that's interrupted: the first starts the folder, the second
 // completes the film, and the third completes the tree.
 test "whatever fails in a join, no wrong file has its name, and joining again finishes"
-    with scenarios {
+    with scenarios, FileInfo = Identities {} {
   set_time_limit(300s)
   interrupted = each(0..3)
   with_drives(() => {
@@ -689,7 +690,8 @@ fn mode_of(path: Path) -> Int? {
   main_host().run_function(() => file_details.metadata(path, false)?.mode)
 }
 
-test "a read-only folder is filled from several drives, and only then locked" with scenarios {
+test "a read-only folder is filled from several drives, and only then locked"
+    with scenarios, FileInfo = Identities {} {
   with_source(office, () => {
     main_host().run_function(() => {
       file_details.chmod("src/video/film.mov", 0o440)
@@ -946,7 +948,7 @@ test "the destination has the top's permissions if join made it, and otherwise m
   mine: FullMode?,
   earlier_runs: [Bool; 2],
   later: FullMode,
-) with scenarios {
+) with scenarios, FileInfo = Identities {} {
   set_time_limit(300s)
   with_source(uncut, () => {
     // A folder can be planned only if it can be read, and joined into only if it can be written.
@@ -982,7 +984,8 @@ fn work_folder() -> Text {
   "out/.spread-{run_command("show plan").stdout.lines()[0].trim_prefix("set ")}"
 }
 
-test "whatever fails in a join, my folder keeps its permissions" with scenarios {
+test "whatever fails in a join, my folder keeps its permissions"
+    with scenarios, FileInfo = Identities {} {
   set_time_limit(300s)
   with_top_mode(0o777, () => {
     make_my_folder("out", 0o3750)
@@ -995,7 +998,7 @@ test "whatever fails in a join, my folder keeps its permissions" with scenarios 
 }
 
 test "a folder that join made gets the top's permissions, wherever a later run is killed"
-    with scenarios {
+    with scenarios, FileInfo = Identities {} {
   set_time_limit(300s)
   with_top_mode(0o751, () => {
     expect run_command("join d2 --into out") == needs("drive 1")
@@ -1008,7 +1011,7 @@ test "a folder that join made gets the top's permissions, wherever a later run i
 }
 
 test "a folder that one join made gets the top's permissions, even if another fills it"
-    with scenarios {
+    with scenarios, FileInfo = Identities {} {
   set_time_limit(300s)
   with_top_mode(0o751, () => {
     operation = each(1..=60)
@@ -1034,11 +1037,15 @@ test "a folder that one join made gets the top's permissions, even if another fi
 }
 
 test "a reassembly that an older version began is finished, and its folder keeps what it has"
-    with scenarios {
+    with scenarios, FileInfo = Identities {} {
   mode = each(0o700, 0o2770)
   with_top_mode(0o777, () => {
     make_my_folder("out", mode)
     write_file("{work_folder()}/index", read_file_bytes("plan") else [])
+
+    // One version had no record of who made the folder, and the next had just an inode number.
+    inode = main_host().run_function(() => io.stat("out")?.inode) else panic("it was just made")
+    if each(true, false) { write_file("{work_folder()}/made", "{inode}\n") }
     write_file("out/b/3", contents("b/3", 20_000))
     expect run_command("join d1 --into out") == complete
     expect_tree(uncut)
@@ -1046,7 +1053,8 @@ test "a reassembly that an older version began is finished, and its folder keeps
   })
 }
 
-test "a folder of mine keeps its permissions if I move a reassembly into it" with scenarios {
+test "a folder of mine keeps its permissions if I move a reassembly into it"
+    with scenarios, FileInfo = Identities {} {
   with_top_mode(0o777, () => {
     expect run_command("join d1 --into first") == needs("drive 2")
     make_my_folder("out", 0o700)
@@ -1569,7 +1577,7 @@ test "replan refuses a tree that would pass for a reassembly of its own line" wi
 }
 
 test "a newer plan that arrives partway keeps what's right, and replaces what's outdated"
-    with scenarios {
+    with scenarios, FileInfo = Identities {} {
   with_newer_drive(() => {
     if each(true, false) {
       expect run_command("join d1 --into out") == needs("drive 2")
@@ -2724,5 +2732,18 @@ test "a folder of mine keeps its permissions, whatever its disk says of it"
     remove_tree("hold")
     expect run_command("join d2 --into {name}") == complete
     expect mode_of(system.any_path(name)) == mode
+  })
+}
+
+test "a later run knows join's folder only by its creation time, and the run that made it always does"
+    with scenarios, FileInfo = Identities { births: each(Births.all) } {
+  with_top_mode(0o751, () => {
+    expect run_command("join d1 d2 --into together") == complete
+    expect mode_of("together") == 0o751
+
+    expect run_command("join d1 --into first") == needs("drive 2")
+    rename("first", "out")
+    expect run_command("join d2 --into out") == complete
+    expect mode_of("out") == if FileInfo.births is :known { 0o751 } else { 0o700 }
   })
 }
