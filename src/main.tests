@@ -2747,3 +2747,17 @@ test "a later run knows join's folder only by its creation time, and the run tha
     expect mode_of("out") == if FileInfo.births is :known { 0o751 } else { 0o700 }
   })
 }
+
+const finished_advice = "join a drive of the newest plan, or name a new folder"
+
+fn finished_refusal(path: Str) -> CommandResult {
+  refusal("{path} isn't what this drive's plan has there: {finished_advice}")
+}
+
+test "a kept drive that's joined again doesn't tell me to break the finished tree" with scenarios {
+  with_final_draft(() => {
+    expect run_command("join d3 d1 --into out") == complete
+    expect run_without_changing("out", "join d1 --into out") == finished_refusal("out/docs/b.txt")
+    expect run_command("join d3 --into out") == complete
+  })
+}
