@@ -5,7 +5,7 @@ import io
 import system
 import unix { FileControl }
 import ./cut_files
-import ./destinations { Progress }
+import ./destinations { InTheWay, Progress }
 import ./disks
 import ./drives { DriveId }
 import ./folders
@@ -255,6 +255,9 @@ fn make_destination(into: Path) -> Bool {
 // A folder that has files, and no work folder, is accepted only if it's the finished tree.
 fn confirm_complete(folder: io.Folder, own: Volume, names: [Text]) -> Outcome {
   claim if succeeds { is_still_needed(result.needed) }
+
+  // Nothing would take the place of what's moved out of it.
+  claim never fails InTheWay
 
   // This folder didn't begin empty, so a file's size and time aren't enough.
   claim before destinations.survey(_, _, evidence) { evidence is :checksums }

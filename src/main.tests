@@ -1609,14 +1609,7 @@ fn with_changed_entry(was: Kind, now: Kind?, scene: fn()) {
     expect run_command("join d1 --into out") == needs("drive 2")
     expect listing("out").any(entry => entry.0 == "x")
 
-    remove_tree("src/x")
-    match now {
-      some(:file) => write_file("src/x", "sane")
-      some(:link) => main_host().run_function(() => file_details.make_symlink("/here/d2", "src/x"))
-      some(kind) => add_entry("src/x", kind)
-      none => {}
-    }
-
+    if now is some(kind) { replace_entry("src/x", kind) } else { remove_tree("src/x") }
     expect ship_again("plan", "--keep 1 -d 1MB", "two.plan") == [3]
     scene()
   })
@@ -2760,4 +2753,56 @@ test "a kept drive that's joined again doesn't tell me to break the finished tre
     expect run_without_changing("out", "join d1 --into out") == finished_refusal("out/docs/b.txt")
     expect run_command("join d3 --into out") == complete
   })
+}
+
+// Runs a scene in which out is the finished tree of a newer plan, and drive 1 is kept. The older
+// plan had docs/x as this kind of entry, until `change` was made to the source.
+fn with_finished_newer_tree(was: Kind, change: fn(), scene: fn()) {
+  with_source([("a", 18_000), ("b", 35_000), ("docs/stays", 0)], () => {
+    add_entry("src/docs/x", was)
+    ship("-d 27kB,block=512 -d 50kB,block=512", 2)
+    change()
+    expect ship_again("plan", "--keep 1 -d 1MB", "two.plan") == [3]
+    expect run_command("join d3 d1 --into out") == complete
+    scene()
+  })
+}
+
+test "whatever a newer plan has changed, an older drive names it and advises no move"
+    with scenarios {
+  (was, now, drive) = (each(Kind.all), each(Kind.file, :empty_folder, :link), each("d1", "d2"))
+  if now == Kind.empty_folder and was is :empty_folder | :full_folder { return }
+
+  with_finished_newer_tree(
+    was,
+    () => replace_entry("src/docs/x", now),
+    () => {
+      expect run_without_changing("out", "join {drive} --into out")
+        == finished_refusal("out/docs/x")
+    },
+  )
+}
+
+// Puts something there that differs from what `add_entry` makes.
+fn replace_entry(path: Str, kind: Kind) {
+  remove_tree(path)
+  match kind {
+    :file => write_file(path, "sane")
+    :link =>
+      main_host().run_function(() => file_details.make_symlink("/here/d2", system.any_path(path)))
+    else => add_entry(path, kind)
+  }
+}
+
+test "an older drive doesn't advise renaming what a newer plan has spelled another way"
+    with scenarios {
+  with_finished_newer_tree(
+    each(Kind.all),
+    () => rename("src/docs/x", "src/docs/X"),
+    () => {
+      ignore_case()
+      expect run_without_changing("out", "join d1 --into out")
+        == refusal("docs/x is spelled another way in out: {finished_advice}")
+    },
+  )
 }
