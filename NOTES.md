@@ -63,6 +63,9 @@ None.
   were planned, if they pass their checksum. Both ignore files on the drive that aren't the set's.
 - A killed `write` leaves `spread-unfinished-SET`, which the next write of that set removes.
 - The destination has to be new, empty, part of the way through this set, or the finished tree.
+- `join` advises moving or renaming something only in a destination that has its work folder. In any
+  other, it names an entry that differs from the drive's plan, and advises a drive of the newest plan
+  or a new folder. If the top has other names, or an entry is just missing, it says "isn't empty".
 - A disk is also said to ignore case if it takes two encodings of an accent for the same name. The
   refusal names the first clash, or else the first link. It leaves a reassembly that was under way as
   it is, and otherwise removes the work folder, and the destination too if that run made it.

@@ -105,7 +105,8 @@ fn ignores_case(folder: io.Folder, tree: Tree, first: EntryId, second: EntryId) 
 fn shown(tree: Tree, id: EntryId) -> LogLine { system.unquoted_line(tree.path(id)) }
 
 // Fails unless each folder lists each of its entries, by its very name. This changes nothing.
-pub fn confirm_names(folder: io.Folder, tree: Tree) {
+// `advice` says what to do about an entry that's spelled another way.
+pub fn confirm_names(folder: io.Folder, tree: Tree, advice: LogLine) {
   claim if succeeds { destinations.has_own_names(folder, tree) }
 
   var listed = Set<Text>()
@@ -119,11 +120,17 @@ pub fn confirm_names(folder: io.Folder, tree: Tree) {
       listed = Set.of(folder.list_names(tree.path(entry.parent)))
     }
 
-    if not listed.has(entry.name) { fail why_unlisted(folder, tree, id, listed) }
+    if not listed.has(entry.name) { fail why_unlisted(folder, tree, id, listed, advice) }
   }
 }
 
-fn why_unlisted(folder: io.Folder, tree: Tree, id: EntryId, listed: Set<Text>) -> error.Error {
+fn why_unlisted(
+  folder: io.Folder,
+  tree: Tree,
+  id: EntryId,
+  listed: Set<Text>,
+  advice: LogLine,
+) -> error.Error {
   path = tree.path(id)
   found = folder.stat(path) else fail folder.error(path, :changed)
   for other, entry in tree.entries {
@@ -133,7 +140,5 @@ fn why_unlisted(folder: io.Folder, tree: Tree, id: EntryId, listed: Set<Text>) -
     }
   }
 
-  error.other(
-    "{shown(tree, id)} is spelled another way in {folder.name}: rename it, or join onto another disk"
-  )
+  error.other("{shown(tree, id)} is spelled another way in {folder.name}: {advice}")
 }

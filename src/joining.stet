@@ -208,7 +208,7 @@ fn join_drive(take own: Volume, folder: io.Folder, into: Path, is_new: Bool) -> 
   if needed.is_empty() {
     // Someone may have removed a folder or a link during this run.
     if not after.is_complete() { fail folder.error("", :changed) }
-    disks.confirm_names(folder, index.plan.assignment.tree)
+    disks.confirm_names(folder, index.plan.assignment.tree, "rename it, or join onto another disk")
     finish(folder, index, is_new)
     return Outcome { needed, finished: index }
   }
@@ -252,24 +252,30 @@ fn make_destination(into: Path) -> Bool {
   true
 }
 
-// A folder that has files, and no work folder, is accepted only if it's the finished tree.
-fn confirm_complete(folder: io.Folder, own: Volume, names: [Text]) -> Outcome {
+// A folder that has files, and no work folder, is accepted only if it's the finished tree. This
+// can't fail with `InTheWay`, since nothing would take the place of what the user then moved.
+fn confirm_complete(folder: io.Folder, own: Volume, names: [Text]) -> Outcome
+    fails io.Error | error.Error {
   claim if succeeds { is_still_needed(result.needed) }
-
-  // Nothing would take the place of what's moved out of it.
-  claim never fails InTheWay
 
   // This folder didn't begin empty, so a file's size and time aren't enough.
   claim before destinations.survey(_, _, evidence) { evidence is :checksums }
 
-  index = own.index
+  // What differs from this drive's plan may be right by a newer one.
+  advice: LogLine = "join a drive of the newest plan, or name a new folder"
 
   // A disk that ignores case may have a name without listing it, which `confirm_names` explains.
+  index = own.index
   tree = index.plan.assignment.tree
   top_names = Set.of(tree.top_names())
-  if not names.all(name => top_names.has(name))
-      or not top_names.all(name => folder.exists(name))
-      or not destinations.survey(folder, index, :checksums).is_complete() {
+  is_finished = (names.all(name => top_names.has(name))
+      and top_names.all(name => folder.exists(name))
+      and destinations.survey(folder, index, :checksums).is_complete()) catch InTheWay(entry) {
+    path = system.unquoted_line(entry.path)
+    fail error.other("{path} isn't what this drive's plan has there: {advice}")
+  }
+
+  if not is_finished {
     if names.any(name => destinations.is_work_name(name)) {
       fail reassemblies.another_set(folder, own)
     }
@@ -277,7 +283,7 @@ fn confirm_complete(folder: io.Folder, own: Volume, names: [Text]) -> Outcome {
     fail error.other("{folder.name} isn't empty: name a new folder")
   }
 
-  disks.confirm_names(folder, tree)
+  disks.confirm_names(folder, tree, advice)
   Outcome { needed: [], finished: index }
 }
 

@@ -513,13 +513,12 @@ test "a finished tree that has lost or changed anything isn't complete" with sce
     expect run_command("join d1 d2 d3 --into out") == complete
 
     if is_removed { remove_file(path) } else { damage_in_place(path) }
-    expect run_command("join d1 --into out") == refusal(
-      if is_removed {
-        `"out" isn't empty: name a new folder`
+    expect run_command("join d1 --into out")
+      == if is_removed {
+        refusal(`"out" isn't empty: name a new folder`)
       } else {
-        "{path} isn't what the set has there: move it away"
+        finished_refusal(path)
       }
-    )
   })
 }
 
