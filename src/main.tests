@@ -2805,3 +2805,33 @@ test "an older drive doesn't advise renaming what a newer plan has spelled anoth
     },
   )
 }
+
+test "a folder that I added to a reassembly isn't opened up by a newer plan that has its name" (
+  mine: FullMode,
+  planned: Mode,
+  is_deep: Bool,
+  was_file: Bool,
+) with scenarios {
+  set_time_limit(300s)
+  name = if is_deep { "a/x" } else { "x" }
+  (own, from, to) = (mine | 0o700, system.any_path("src/{name}"), system.any_path("out/{name}"))
+  with_source(uncut, () => {
+    if was_file { write_file("src/{name}", "same") }
+    ship(three_drives, 2)
+    expect run_command("join d1 --into out") == needs("drive 2")
+    for top in ["src", "out"] { remove_tree("{top}/{name}") }
+    make_my_folder(to, own)
+    make_my_folder(from, planned | 0o500)
+    expect ship_again("plan", "--keep 1 -d 1MB", "two.plan") == [4]
+
+    if (planned & ~own) != 0 {
+      expect run_command("join d4 --into out")
+        == refusal("out/{name} isn't what the set has there: move it away")
+      expect mode_of(to) == own
+      rename("out/{name}", "aside")
+    }
+
+    expect run_command("join d4 --into out") == complete
+    expect_source()
+  })
+}
