@@ -1,7 +1,9 @@
 # Notes
 
 ## Open questions
-None.
+- Should "no folder that I made is opened up" cover one that I put in the place of a folder that `join`
+  had already made inside the tree? It can't be told from a copy of the reassembly, whose folders need
+  their planned permissions by rule 10, so it gets those.
 
 ## Rules that must always hold
 1. Every byte of every file is assigned to exactly one drive.
@@ -127,6 +129,8 @@ None.
 - What it drops or changes is removed only if it's as the older plan had it: a file by its checksums,
   a link by its target, a folder once it's empty. Anything else there stops the join until it's moved.
   For a folder, the message names the first thing that's left in it.
+- A folder that I added stops the join too, if the newer plan brings one of that name with a
+  permission that mine lacks.
 - A newer plan's work folder is `.spread-FIRST-SET`, where FIRST is the set that its line began with.
 - A join that's interrupted as it removes its work folder leaves a finished tree. Only a drive that
   was written from that very plan clears up the rest. One that's interrupted before it has saved its

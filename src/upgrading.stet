@@ -49,6 +49,8 @@ pub fn clear_outdated(folder: io.Folder, older: Index, newer: Index) {
     }
   }
 
+  check_new_folders(folder, older, newer)
+
   still_wanted = Set.of(waiting_names(newer))
   for name in waiting_names(older) {
     if still_wanted.has(name) { continue }
@@ -56,6 +58,24 @@ pub fn clear_outdated(folder: io.Folder, older: Index, newer: Index) {
   }
 
   folder.sync_tree()
+}
+
+// No join has yet made a folder that only the newer plan has, so one that's there is the user's.
+// It's in the way if its planned permissions would open it up.
+fn check_new_folders(folder: io.Folder, older: Index, newer: Index) {
+  (tree, older_tree) = (newer.plan.assignment.tree, older.plan.assignment.tree)
+  for id, counterpart in tree.counterparts(older_tree) {
+    entry = tree.entries[id]
+    was_folder = counterpart is some(other) and older_tree.entries[other].kind is :folder
+    if entry.kind is not :folder or was_folder { continue }
+
+    // If a link is in a folder's place, the survey will name it.
+    path = tree.path(id)
+    found = file_details.metadata_in(folder, path) catch io.Error { reason: :link, .. } { none }
+    if found is some(metadata) and (entry.mode & ~metadata.mode) != 0 {
+      fail InTheWay { path: folder.name_of(path) }
+    }
+  }
 }
 
 // Returns whether the two indexes alone show that an entry needs nothing done. They can't for a
