@@ -2835,3 +2835,19 @@ test "a folder that I added to a reassembly isn't opened up by a newer plan that
     expect_source()
   })
 }
+
+test "a damaged drive, an edited stick and a newer tree are each refused in turn" with scenarios {
+  with_final_draft(() => {
+    write_file("d3/spread/index", "")
+    expect run_command("join d1 d2 d3 --into out")
+      == refusal(`"d3/spread/index" isn't an index that this version can read`)
+    expect run_command("join d2 --into out") == needs("drive 1")
+
+    write_file("d2/spread/drive-2/docs/b.txt", "draft\nmy note\n")
+    expect run_command(reuse_command).stderr == edit_warning("d2/spread/drive-2/docs/b.txt")
+
+    write_file("finished/a.txt", "stays\n")
+    write_file("finished/docs/b.txt", "final\n")
+    expect run_command("join d1 --into finished") == finished_refusal("finished/docs/b.txt")
+  })
+}
