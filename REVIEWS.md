@@ -1,7 +1,7 @@
 # Reviews
 
 ## 2027-01-07, at 52864e6
-Three bugs, each seen in the built program.
+It found three bugs, which have been fixed. Gaps that have since been closed are left out here too.
 
 **Tried, and found right:**
 - About 12,000 random runs of plan, write, check, up to three replans, `write --reuse` and join, with
@@ -15,74 +15,10 @@ Three bugs, each seen in the built program.
 
 Not tried: a real FAT or exFAT drive, a full disk, a power cut, or a user other than root.
 
-### Bugs
-**1. The kept drives alone can finish an older tree, with an outdated file in it.** Here a file is
-moved out of the source, put back, and later edited.
-
-    mkdir src usb1 usb4 usb6
-    for f in a b c; do yes $f | head -c 40000 > src/$f; done
-    spread plan src -d 100kB -d 60kB --out p1
-    spread write p1 1 --from src --to usb1
-    mv src/b .
-    spread replan p1 --from src --keep 1 -d 60kB --out p2
-    mv b src
-    spread replan p2 --from src --keep 1 -d 60kB -d 60kB --out p3
-    spread write p3 4 --from src --to usb4
-    echo edit >> src/b
-    spread replan p3 --from src --keep 1 --keep 4 -d 60kB --out p4
-    spread write p4 6 --from src --to usb6
-    spread join usb1 --into out
-    spread join usb4 --into out
-    spread join usb6 --into out
-
-- Right: `out` ends up equal to `src`, or the last `replan` refuses to keep those drives. These are
-  just p4's kept and new drives, which by rule 10 in NOTES.md give its tree in any order.
-- Seen: the join of `usb4` prints "complete" and exits 0, with no warning, and `out/b` lacks the edit.
-  The join of `usb6` then exits 1, saying to move `out/b` away. Once it's moved, it says that `out`
-  "isn't empty".
-
-Bugs 2 and 3 each start from this:
-
-    mkdir -p src/docs usb1 usb2 usb3; chmod 755 src
-    echo stays > src/a.txt; echo draft > src/docs/b.txt
-    spread plan src -d 18kB -d 22kB --out one.plan
-    spread write one.plan 1 --from src --to usb1
-    spread write one.plan 2 --from src --to usb2
-
-**2. If a newer drive's index is damaged at its start, `join` gives the older tree without a word.**
-
-    echo final > src/docs/b.txt
-    spread replan one.plan --from src --keep 1 -d 22kB --out two.plan
-    spread write two.plan 3 --from src --to usb3
-    truncate -s 0 usb3/spread/index
-    spread join usb1 usb2 usb3 --into out
-
-- Right: exit 1, naming the index, with no drive taken. NOTES.md says "If a drive has a newer plan's
-  index and it's damaged, none is taken", and that's what happens if it's cut to 100 bytes instead.
-- Seen: "complete", exit 0, nothing on stderr, and `out/docs/b.txt` says "draft". It's the same if the
-  index's first byte or first sector is zeroed, or the index is missing.
-
-**3. `join` can open up a private folder that I made myself.** Seen each time on ext4.
-
-    spread join usb1 --into out
-    mkdir hold; mv out/* out/.spread-* hold; rmdir out
-    mkdir -m 700 private; mv hold/* hold/.spread-* private
-    spread join usb2 --into private
-
-- Right: `private` stays 700, by rule 7.
-- Seen: "complete", and `private` is 755, so everyone can read it. A team's folder went from 2770 to
-  755. It also happens when a reassembly is copied away, removed, and copied back into a new folder.
-  In the runs where I looked, the new folder had been given the removed one's inode number.
-
 ### For the owner to decide
 These look deliberate, but could hurt a user. I tried each.
-- **An edit made on a retired stick is lost.** Text added to `usb2/spread/drive-2/docs/b.txt` was
-  cleared by `write --reuse` with no warning. NOTES.md asks about this too.
 - **A retired drive that's sent anyway can finish the older tree.** Joined one at a time, drives 1 and
-  2 print "complete". Drive 3 then says to move a file away, though only a new folder will help.
-- **Drives that are named after the one that finishes the tree are ignored in silence,** even one of
-  another set or of a sibling plan, or a path that doesn't exist. The answer is "complete" and exit 0,
-  so a user could wipe a stick that was never joined.
+  2 print "complete". The newer tree then needs a new folder.
 - **An interrupted write's leftovers outlive a `replan`.** After Ctrl-C in `write --reuse`, a `replan`
   and a write of the newer plan, 68 MB stayed in `spread-unfinished-SET`. No command mentions it, and
   it takes room that the next plan counts on.
@@ -95,7 +31,7 @@ These look deliberate, but could hurt a user. I tried each.
 
 ## 2027-01-07, at ebb14f2
 A second review of the same code, which looked where the first didn't. Two small bugs, each seen in the
-built program. Neither loses data. The three above are still open.
+built program. Neither loses data.
 
 **Tried, and found right:**
 - About 13,000 runs with a kill, "no space" or an I/O error injected by `strace` at each file call of
@@ -113,7 +49,7 @@ built program. Neither loses data. The three above are still open.
 Not tried: a real FAT or exFAT drive, a really full disk, a power cut, or a user other than root.
 
 ### Bugs
-Both bugs, and the first three gaps below, start from this:
+Both bugs, and the first two gaps below, start from this:
 
     mkdir -p src/docs usb1 usb2 usb3
     echo stays > src/a.txt; echo draft > src/docs/b.txt
@@ -145,7 +81,7 @@ line kills it just before it removes its emptied work folder.
   up to a drive of the newer plan, it asks for one of those. Joining `usb3` does finish it.
 - Seen: exit 1 each time, with `"out" isn't empty: join the drive that was interrupted again`, though
   that's the drive that was given. `status` says that no reassembly is under way, so nothing points to
-  `usb3`. A kill a moment later leads to the second gap below instead.
+  `usb3`.
 
 ### For the owner to decide
 These look deliberate, but could hurt a user. I tried each.
@@ -153,9 +89,6 @@ These look deliberate, but could hurt a user. I tried each.
   `rm src/docs/b.txt; chmod 600 src/a.txt`, replan with `--keep 1`, and join drives 1 and 3 into it. The
   answer is "complete" and exit 0, with no warning. But `docs/b.txt` is still there, and `a.txt` is
   still 644. So a file that was withdrawn or made private stays with whoever got the tree.
-- **Joining a kept drive once more tells me to break a finished tree.** Without the kill in bug 2, the
-  first join of `usb1` says "complete", and the second says to move `out/docs/b.txt` away, which is the
-  right, newest file. Once it's moved, even `usb3` says that `out` "isn't empty: name a new folder".
 - **`replan` takes the wrong folder for `--from` without a warning,** such as an empty mount point. The
   only sign is the zeros in its table. Joining its drive then removes every file that had arrived, and
   says "complete".
