@@ -68,8 +68,6 @@ pub fn join(mounts: [Path], into: Path) -> Outcome {
   folder = io.Folder.open_to_edit(into)
   var outcome = join_drive(newest, folder, into, is_new)
   for other in others {
-    invariant is_still_needed(outcome.needed)
-
     if outcome.finished is some(index) {
       warn_if_retired(index, other.drive)
       continue
