@@ -111,7 +111,8 @@
   its end, or can't be read. Each is named. It may be missing, or have another time or permissions.
 - Free space is judged, and the source's files are read, after the clearing. So a write that fails for
   either leaves the stick with no drive.
-- What an interrupted clearing leaves of the retired drive is in PLAN's `spread-unfinished-SET`.
+- What an interrupted clearing leaves of the retired drive is in PLAN's `spread-unfinished-SET`. That
+  has been searched already, and the next write removes it without looking again.
 
 ### Joining after a newer plan
 - `join` and `status` go by the newest plan that the reassembly has met. Two plans are different sets
