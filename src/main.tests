@@ -2851,3 +2851,17 @@ test "a damaged drive, an edited stick and a newer tree are each refused in turn
     expect run_command("join d1 --into finished") == finished_refusal("finished/docs/b.txt")
   })
 }
+
+test "the destination may be named by a dot, or from a folder inside it" with scenarios {
+  with_final_draft(() => {
+    expect run_command("join d1 --into out") == needs("drive 2")
+    expect run_command("join d3 --into out/.") == complete
+    expect run_command("join d3 --into out/docs/..") == complete
+    expect_source()
+
+    expect run_without_changing("/here", "join d1 d3 --into .")
+      == refusal(`"." isn't empty: name a new folder`)
+    expect run_without_changing("/here", "join d1 d3 --into nosuch/.")
+      == refusal(`"nosuch/.": no such file or folder`)
+  })
+}
