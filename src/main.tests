@@ -2865,3 +2865,101 @@ test "the destination may be named by a dot, or from a folder inside it" with sc
       == refusal(`"nosuch/.": no such file or folder`)
   })
 }
+
+// Returns names for spelled/out. Each starts as one, and takes up to two detours that lead back.
+fn spellings() -> List<Text> {
+  detours = ["", "/", "/.", "/../out", "/docs/..", "/../../shortcut"]
+  var names = List<Text>()
+  for start in ["spelled/out", "./spelled/out", "/here/spelled/out", "./shortcut"] {
+    for first in detours {
+      for second in detours { names.push_unique("{start}{first}{second}") }
+    }
+  }
+
+  names
+}
+
+// A name can go through docs only once that's there.
+fn usable(name: Str) -> Text {
+  if mode_of("spelled/out/docs") is none { name.replace("/docs/..", "/.") } else { name }
+}
+
+fn make_shortcut() {
+  main_host().run_function(() => {
+    io.make_folders("spelled")
+    file_details.make_symlink("spelled/out", "shortcut")
+  })
+}
+
+// Leaves out the words of a message that are paths.
+fn without_paths(result: CommandResult) -> CommandResult {
+  words = result.stderr.words().filter(word => not word.has('/'))
+  CommandResult { ..result, stderr: words.join(" ") }
+}
+
+// Returns the mode of everything below a folder.
+fn modes(top: Path) -> List<Int?> {
+  listing(top).map(((path, _)) => mode_of(top.inside(path) else panic("it was listed")))
+}
+
+type Destination = empty | cluttered | begun | finished
+
+test "a join does the same by any names for its destination as by the plain one"
+    with scenarios, FileInfo = Identities {} {
+  set_time_limit(300s)
+
+  // An older drive comes first, then the newer plan, and the last two meet a finished tree.
+  drives = [2, 3, 1, 1, 3]
+  (destination, all_names) = (each(Destination.all), spellings())
+  names = each(all_names.chunks(drives.size).list())
+  with_final_draft(() => {
+    make_shortcut()
+    main_host().run_function(() => io.make_folders("plain"))
+    for out in ["plain/out", "spelled/out"] {
+      match destination {
+        :empty => make_my_folder(system.any_path(out), 0o2770)
+        :cluttered => write_file("{out}/docs/mine", "keep")
+        :begun => expect run_command("join d2 --into {out}") == needs("drive 1")
+        :finished => expect run_command("join d1 d3 --into {out}") == complete
+      }
+    }
+
+    for turn, name in names {
+      (command, before) = ("join d{drives[turn]} --into", describe("spelled"))
+      expected = run_command("{command} plain/out")
+      expect without_paths(run_command("{command} {usable(name)}")) == without_paths(expected)
+      expect listing("spelled") == listing("plain") and modes("spelled") == modes("plain")
+      if expected.exit_code == 0 { expect describe("spelled") == describe("plain") }
+      if expected.exit_code == 1 { expect describe("spelled") == before }
+    }
+  })
+}
+
+test "my folder stays, with its permissions, by any name that a join is refused under"
+    with scenarios {
+  with_source([("Docs/a", 10), ("docs/b", 10)], () => {
+    ship("-d 1MB", 1)
+    make_shortcut()
+    make_my_folder("spelled/out", 0o2770)
+    ignore_case()
+    expected = without_paths(run_command("join d1 --into spelled/out"))
+    expect expected.stderr.contains("ignores case")
+    for name in spellings() {
+      expect without_paths(run_command("join d1 --into {usable(name)}")) == expected
+      expect listing("spelled/out").is_empty() and mode_of("spelled/out") == 0o2770
+    }
+  })
+}
+
+test "a finished join survives a power cut, by any name for a folder that I've just made"
+    with scenarios {
+  set_time_limit(300s)
+  name = each(spellings())
+  with_final_draft(() => {
+    make_shortcut()
+    main_host().run_function(() => file_details.make_folder("spelled/out", 0o700, durable: false))
+    expect run_command("join d1 d3 --into {usable(name)}") == complete
+    power_loss()
+    expect describe("spelled/out") == describe("src")
+  })
+}
