@@ -2,7 +2,7 @@
 import error
 import file_details
 import io
-import system
+import system { Disk }
 import unix { FileControl }
 import ./cut_files
 import ./destinations { InTheWay, Progress }
@@ -66,6 +66,8 @@ pub fn join(mounts: [Path], into: Path) -> Outcome {
   Lineup { newest, others } = lineups.identify(mounts)
   is_new = make_destination(into)
   folder = io.Folder.open_to_edit(into)
+  if not is_new { sync_name(into) }
+
   var outcome = join_drive(newest, folder, into, is_new)
   for other in others {
     if outcome.finished is some(index) {
@@ -240,14 +242,25 @@ fn adopt_plan(folder: io.Folder, index: Index) {
   folder.remove(destinations.next_path(work, work), durable: false)
 }
 
-// Returns false if it was there already.
+// Returns whether it made the folder.
 fn make_destination(into: Path) -> Bool {
-  file_details.make_folder(into, 0o700) catch io.Error { reason: :exists, .. } {
-    io.sync_parent(into)
-    return false
-  }
+  // A path that ends in . or .. has no name to give a new folder.
+  if into.name() is none { return false }
 
+  file_details.make_folder(into, 0o700) catch io.Error { reason: :exists, .. } { return false }
   true
+}
+
+// Makes a folder's own name durable, since whoever made it may not have. `sync_parent` goes by the
+// end of the path, which may be a dot or a link, so it's given the real one.
+fn sync_name(folder: Path) {
+  match Disk.real_path(folder) {
+    :ok(real) => io.sync_parent(system.any_path(real))
+
+    // The real path is too long for Linux.
+    :failed(:invalid) => if folder.name() is not none { io.sync_parent(folder) }
+    :failed(reason) => fail io.error(folder, reason)
+  }
 }
 
 // A folder that has files, and no work folder, is accepted only if it's the finished tree. This
