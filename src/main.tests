@@ -2963,3 +2963,14 @@ test "a finished join survives a power cut, by any name for a folder that I've j
     expect describe("spelled/out") == describe("src")
   })
 }
+
+test "a name that leads to no folder fails, and makes nothing" with scenarios {
+  name =
+    "{each("nosuch", "shortcut", "plan")}/{each(".", "..", "../out", "x/.")}{each("", "/", "/.")}"
+  with_uncut_drives(() => {
+    make_shortcut()
+    result = run_without_changing("/here", "join d1 d2 --into {name}")
+    reason = if name.starts_with("plan") { "it isn't a folder" } else { "no such file or folder" }
+    expect without_paths(result) == without_paths(refusal("{name}: {reason}"))
+  })
+}
