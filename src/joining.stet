@@ -32,8 +32,9 @@ pub spec fn is_still_needed(drives: [DriveId]) -> Bool {
     and progress.lacks_just(index, drives)
 }
 
-// Takes what's still needed from each drive in turn, and stops once the tree is complete.
-pub fn join(mounts: [Path], into: Path) -> Outcome {
+// Takes what's still needed from each drive in turn, and stops once the tree is complete. It makes
+// the destination if that's missing and `may_make` is true.
+pub fn join(mounts: [Path], into: Path, may_make: Bool) -> Outcome {
   proved require mounts.size > 0
   claim if succeeds { is_still_needed(result.needed) }
 
@@ -64,7 +65,7 @@ pub fn join(mounts: [Path], into: Path) -> Outcome {
   ]
 
   Lineup { newest, others } = lineups.identify(mounts)
-  is_new = make_destination(into)
+  is_new = may_make and make_destination(into)
   folder = io.Folder.open_to_edit(into)
   if not is_new { sync_name(into) }
 
@@ -242,11 +243,8 @@ fn adopt_plan(folder: io.Folder, index: Index) {
   folder.remove(destinations.next_path(work, work), durable: false)
 }
 
-// Returns whether it made the folder.
+// Returns false if it was there already.
 fn make_destination(into: Path) -> Bool {
-  // A path that ends in . or .. has no name to give a new folder.
-  if into.name() is none { return false }
-
   file_details.make_folder(into, 0o700) catch io.Error { reason: :exists, .. } { return false }
   true
 }

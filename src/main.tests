@@ -1246,7 +1246,7 @@ test "a disk can't hold links, whichever way its driver says so"
   writing.write_drive(indexes.read(io.open("plan")), 0, "src", "d1")
 
   FileControl.any_link_in.answer_next(:failed(each(:unsupported, :denied, :other)))
-  _ = joining.join(["d1"], "out") catch e {
+  _ = joining.join(["d1"], "out", may_make: true) catch e {
     expect "{e}".contains("can't hold links")
     return
   }
@@ -2972,5 +2972,24 @@ test "a name that leads to no folder fails, and makes nothing" with scenarios {
     result = run_without_changing("/here", "join d1 d2 --into {name}")
     reason = if name.starts_with("plan") { "it isn't a folder" } else { "no such file or folder" }
     expect without_paths(result) == without_paths(refusal("{name}: {reason}"))
+  })
+}
+
+test "a new folder is made, and removed on a refusal, whatever dots and slashes its name has"
+    with scenarios {
+  name = each("new/", "new//", "./new", "src/../new", "new.", "new..", "...", ".new")
+  path = system.any_path(name)
+  with_source([("a", 10)], () => {
+    make_link("src/latest")
+    set_mode("src", 0o751)
+    ship("-d 1MB", 1)
+
+    main_host().edit_disk((edit disk) => disk.supports_links = false)
+    expect run_command("join d1 --into {name}").stderr.contains("can't hold links")
+    expect mode_of(path) is none
+
+    main_host().edit_disk((edit disk) => disk.supports_links = true)
+    expect run_command("join d1 --into {name}") == complete
+    expect describe(path) == describe("src") and mode_of(path) == 0o751
   })
 }
