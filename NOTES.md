@@ -1,9 +1,7 @@
 # Notes
 
 ## Open questions
-- Should "no folder that I made is opened up" cover one that I put in the place of a folder that `join`
-  had already made inside the tree? It can't be told from a copy of the reassembly, whose folders need
-  their planned permissions by rule 10, so it gets those.
+None.
 
 ## Rules that must always hold
 1. Every byte of every file is assigned to exactly one drive.

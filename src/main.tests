@@ -2993,3 +2993,14 @@ test "a new folder is made, and removed on a refusal, whatever dots and slashes 
     expect describe(path) == describe("src") and mode_of(path) == 0o751
   })
 }
+
+test "a folder that I put in the place of one of the tree's gets its planned permissions"
+    with scenarios {
+  with_final_draft(() => {
+    expect run_command("join d1 --into out") == needs("drive 2")
+    remove_tree("out/docs")
+    make_my_folder("out/docs", 0o700)
+    expect run_command("join d2 --into out") == complete
+    expect mode_of("out/docs") == 0o755
+  })
+}
