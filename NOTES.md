@@ -1,7 +1,10 @@
 # Notes
 
 ## Open questions
-None.
+- Is rule 14 worth looser limits in package.stet? They deny a name for the destination that goes
+  through a link inside that very folder, such as `out/latest/..`, or through `/proc/self/cwd`. Such a
+  join changes nothing. `may edit args` would allow the first, and only `may edit anything` the second,
+  but the limits would then no longer protect the source or the drives (rule 6), so they stay.
 
 ## Rules that must always hold
 1. Every byte of every file is assigned to exactly one drive.
@@ -14,7 +17,7 @@ None.
 6. Nothing of mine is overwritten or removed: not in the source, on a drive or at the destination.
    That includes anything that I added to a reassembly or a retired drive, or edited there.
 7. A join never changes the permissions of a destination that I made myself, even if I move a
-   reassembly into it.
+   reassembly into it. Nor does it remove one. That holds by whatever name I give it.
 8. "Complete" means that every planned file, folder and link is there separately, under its own name.
 9. No new plan puts more in a folder of a FAT32 drive than it can hold.
 10. In any order, the kept and new drives give exactly the newest plan's tree, with its permissions
@@ -22,6 +25,7 @@ None.
 11. A drive that the plan still needs is never cleared.
 12. A stick that's half cleared or half written never passes `check`.
 13. `join` never says "complete" after passing over a drive that it couldn't identify.
+14. How I spell the destination's name never changes what a join does.
 
 ## Other rules
 - A file is too large for a drive if it doesn't fit there with just the index and its own folders, or
@@ -63,6 +67,8 @@ None.
   were planned, if they pass their checksum. Both ignore files on the drive that aren't the set's.
 - A killed `write` leaves `spread-unfinished-SET`, which the next write of that set removes.
 - The destination has to be new, empty, part of the way through this set, or the finished tree.
+- `join` makes only the last folder in the destination's name, and none if that name ends in `.` or
+  `..`, with or without a slash. Messages show the name much as it was typed.
 - `join` advises moving or renaming something only in a destination that has its work folder. In any
   other, it names an entry that differs from the drive's plan, and advises a drive of the newest plan
   or a new folder. If the top has other names, or an entry is just missing, it says "isn't empty".

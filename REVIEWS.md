@@ -30,12 +30,12 @@ These look deliberate, but could hurt a user. I tried each.
 - **A file that I put in `.spread-SET` is removed** when the join finishes, despite rule 6.
 
 ## 2027-01-07, at ebb14f2
-A second review of the same code, which looked where the first didn't. Two small bugs, each seen in the
-built program. Neither loses data.
+A second review of the same code, which looked where the first didn't. It found two small bugs, and one
+has been fixed. The other was seen in the built program, and loses no data.
 
 **Tried, and found right:**
 - About 13,000 runs with a kill, "no space" or an I/O error injected by `strace` at each file call of
-  `join`, `write --reuse` and `replan`. Running the command again finished the job, apart from bug 2.
+  `join`, `write --reuse` and `replan`. Running the command again finished the job, apart from the bug below.
 - About 11,000 random lines of up to four plans, with cut files, into a reassembly that was under way
   as each plan arrived. Joins were killed, arrived files removed and waiting pieces damaged. Each plan
   was met by one of its new drives first. Every tree came back, and `status` agreed with `join`.
@@ -48,8 +48,8 @@ built program. Neither loses data.
 
 Not tried: a real FAT or exFAT drive, a really full disk, a power cut, or a user other than root.
 
-### Bugs
-Both bugs, and the first two gaps below, start from this:
+### The bug
+It and the first two gaps below start from this:
 
     mkdir -p src/docs usb1 usb2 usb3
     echo stays > src/a.txt; echo draft > src/docs/b.txt
@@ -57,17 +57,7 @@ Both bugs, and the first two gaps below, start from this:
     spread write one.plan 1 --from src --to usb1
     spread write one.plan 2 --from src --to usb2
 
-**1. `join` can't reassemble into the current folder by the name `.`.**
-
-    mkdir here; cd here
-    spread join ../usb1 ../usb2 --into .
-
-- Right: "complete". The destination is empty, which NOTES.md allows. `--into ../here` works, and so
-  does `.` as the folder of `plan`, `replan`, `write`, `check` and `status`, or as a drive of `join`.
-- Seen: exit 1 with `".": the path or the operation is invalid`, and nothing is joined. It's the same
-  for `./`, `..` and `../here/.`, and in a reassembly that's under way, where `status .` works.
-
-**2. A kept drive's join that's interrupted at its end asks for itself again, for ever.** The `strace`
+**A kept drive's join that's interrupted at its end asks for itself again, for ever.** The `strace`
 line kills it just before it removes its emptied work folder.
 
     echo final > src/docs/b.txt
