@@ -38,3 +38,12 @@ expect_join 3 "still needs drive 2" usb1 --into out
 (cd out && expect_join 3 "still needs drive 2" ../usb1 --into .)
 (cd out/docs && expect_join 0 complete ../../usb2 --into ..)
 expect_source out 751
+
+# Linux can't give the real path of this destination, which has over 4,096 bytes.
+top=$(pwd -P) step=$(printf '%0100d' 0) name=$(printf '%0250d' 0)
+cd "$top"
+while [ ${#PWD} -lt 3900 ]; do mkdir "$step" && cd "$step"; done
+mkdir "$name"
+expect_join 3 "still needs drive 2" "$top/usb1" --into "$name"
+expect_join 0 complete "$top/usb2" --into "$name/."
+cd "$top" && rm -r "$step"
