@@ -35,7 +35,8 @@ has been fixed. The other was seen in the built program, and loses no data.
 
 **Tried, and found right:**
 - About 13,000 runs with a kill, "no space" or an I/O error injected by `strace` at each file call of
-  `join`, `write --reuse` and `replan`. Running the command again finished the job, apart from the bug below.
+  `join`, `write --reuse` and `replan`. Running the command again finished the job, apart from the
+  bug below.
 - About 11,000 random lines of up to four plans, with cut files, into a reassembly that was under way
   as each plan arrived. Joins were killed, arrived files removed and waiting pieces damaged. Each plan
   was met by one of its new drives first. Every tree came back, and `status` agreed with `join`.
