@@ -185,22 +185,33 @@ test "a damaged plan, or another kind of file, is refused" with scenarios {
 
 fn write_command(number: Int) -> Text { "write plan {number} --from src --to d{number}" }
 
-// Runs a scene with the office planned, and three drives that have only a file of the user's.
+// Mounts an empty stick as dN, apart from a file of the user's.
+fn add_stick(number: Int) { write_file("d{number}/mine", "keep") }
+
+fn write_to_new_stick(plan: Str, number: Int) {
+  add_stick(number)
+  expect run_command("write {plan} {number} --from src --to d{number}") == written(number)
+}
+
+// Plans src for these drives, and writes the first `count` of them.
+fn ship(drives: Str, count: Int) {
+  expect run_command("plan src {drives} --out plan").exit_code == 0
+  for number in 1..=count { write_to_new_stick("plan", number) }
+}
+
+// Runs a scene with the office planned, and three sticks that haven't been written.
 fn with_plan(scene: fn()) {
   with_source(office, () => {
-    expect run_command("plan src {three_drives} --out plan").exit_code == 0
-    for number in 1..=3 { write_file("d{number}/mine", "keep") }
+    ship(three_drives, 0)
+    for number in 1..=3 { add_stick(number) }
     scene()
   })
 }
 
+// Runs a scene with the office on three drives.
 fn with_drives(scene: fn()) {
-  with_plan(() => {
-    for number in 1..=3 {
-      expect run_command(write_command(number))
-        == CommandResult { stdout: "drive {number} is written\n" }
-    }
-
+  with_source(office, () => {
+    ship(three_drives, 3)
     scene()
   })
 }
@@ -364,12 +375,7 @@ const uncut: List<(Text, Size)> = [("a/1", 15_000), ("a/2", 9000), ("b/3", 20_00
 
 fn with_uncut_drives(scene: fn()) {
   with_source(uncut, () => {
-    expect run_command("plan src {three_drives} --out plan").exit_code == 0
-    for number in 1..=2 {
-      write_file("d{number}/mine", "keep")
-      expect run_command(write_command(number)).exit_code == 0
-    }
-
+    ship(three_drives, 2)
     scene()
   })
 }
@@ -589,7 +595,7 @@ test "a joined file that grew while it waited is named without the extra bytes" 
 test "status says what's needed, with no drive at hand" with scenarios {
   with_drives(() => {
     _ = run_command("join d3 d1 --into out")
-    heading = run_command("show d1/spread/index").stdout.lines()[0]
+    heading = set_of("d1/spread/index")
     expect run_command("status out") == CommandResult {
       exit_code: 3,
       stdout: "{heading}\nhas 4 of 5 files\nstill needs drive 2\n",
@@ -670,8 +676,7 @@ test "any tree comes back the same, from its drives in any order" (
     var waiting = List<Int>()
     for number, line in loads.stdout.lines() {
       if number == 0 or line.ends_with("unused") { continue }
-      write_file("d{number}/mine", "keep")
-      expect run_command(write_command(number)).exit_code == 0
+      write_to_new_stick("plan", number)
       waiting.push(number)
     }
 
@@ -698,12 +703,7 @@ test "a read-only folder is filled from several drives, and only then locked"
       file_details.chmod("src", 0o555)
     })
 
-    _ = run_command("plan src {three_drives} --out plan")
-    for number in 1..=3 {
-      write_file("d{number}/mine", "keep")
-      _ = run_command(write_command(number))
-    }
-
+    ship(three_drives, 3)
     _ = run_command("join d2 --into out")
     expect mode_of("out") == 0o700
 
@@ -742,33 +742,21 @@ fn with_modes(folder_mode: Int, file_mode: Int, scene: fn()) {
       file_details.chmod("src/b", folder_mode)
     })
 
-    write_file("d1/mine", "keep")
-    expect run_command("plan src -d 1MB --out plan").exit_code == 0
-    expect run_command(write_command(1)).exit_code == 0
+    ship("-d 1MB", 1)
     main_host().edit_disk((edit disk) => disk.ignores_modes = false)
     scene()
   })
 }
 
-// Returns whether the join was killed, and left a reassembly under way.
-fn kill_join_at(operation: Int) -> Bool {
-  _ = sim.pause_at_file_operation(
-    operation,
-    1m,
-    () => run_command("join d1 --into out"),
-    process => sim.kill(process),
-  )
-
-  files_in("out").any(path => path.starts_with(".spread-"))
-}
+fn is_under_way() -> Bool { files_in("out").any(path => path.starts_with(".spread-")) }
 
 test "a join that's killed after locking a folder carries on" with scenarios {
   set_time_limit(300s)
   with_modes(0o000, 0o644, () => {
     operation = each(1..=300)
-    is_under_way = kill_join_at(operation)
-    if operation == 300 { expect not is_under_way }  // So no operation was left out.
-    if is_under_way { expect run_command("join d1 --into out") == complete }
+    _ = kill_at(operation, "join d1 --into out")
+    if operation == 300 { expect not is_under_way() }  // So no operation was left out.
+    if is_under_way() { expect run_command("join d1 --into out") == complete }
   })
 }
 
@@ -784,7 +772,7 @@ test "no permissions that a join has set can keep it from finishing" (
 
     // With its work folder back, it's as if the join had stopped just after setting every mode.
     main_host().edit_disk((edit disk) => disk.ignores_modes = true)
-    write_file("{work_folder()}/index", read_file_bytes("plan") else [])
+    add_work_folder()
     if is_file_lost { remove_file("out/b/c") }
     main_host().edit_disk((edit disk) => disk.ignores_modes = false)
     expect run_command("join d1 --into out") == complete
@@ -798,13 +786,8 @@ test "no permissions that a join has set can keep it from finishing" (
 test "on a disk that ignores case, a file doesn't pass for its twin" with scenarios {
   with_source([("Report", 20_000), ("report", 20_000)], () => {
     for path in ["src/Report", "src/report"] { set_time(path, system.FileTime.from_seconds(1)) }
-    expect run_command("plan src {three_drives} --out plan").exit_code == 0
-    for number in 1..=2 {
-      write_file("d{number}/mine", "keep")
-      expect run_command(write_command(number)).exit_code == 0
-    }
-
-    main_host().edit_disk((edit disk) => disk.ignores_case = true)
+    ship(three_drives, 2)
+    ignore_case()
     expect run_command("join d1 d2 --into out") == case_refusal("Report", "report")
   })
 }
@@ -827,7 +810,7 @@ test "a file that's damaged after it arrived keeps the tree from being complete"
 // Ships the office with whatever else is in src, and asks for the status after each drive.
 fn expect_status_to_agree_with_join() {
   expect run_command("plan src {three_drives} --out outer.plan").exit_code == 0
-  heading = run_command("show outer.plan").stdout.lines()[0]
+  heading = set_of("outer.plan")
   for number in 1..=3 {
     expect run_command("write outer.plan {number} --from src --to d{number}").exit_code == 0
     joined = run_command("join d{number} --into out{number}")
@@ -903,15 +886,6 @@ fn make_my_folder(path: Path, mode: Int) {
   set_mode(path, mode)
 }
 
-// Plans src for these drives, and writes the first `count` of them.
-fn ship(drives: Str, count: Int) {
-  expect run_command("plan src {drives} --out plan").exit_code == 0
-  for number in 1..=count {
-    write_file("d{number}/mine", "keep")
-    expect run_command(write_command(number)).exit_code == 0
-  }
-}
-
 // Runs a scene with a tree on two drives, whose top has this mode.
 fn with_top_mode(mode: Int, scene: fn()) {
   with_source(uncut, () => {
@@ -979,8 +953,11 @@ fn time_of(path: Path) -> system.FileTime {
   main_host().run_function(() => io.stat(path)?.modified) else panic("there's no such file")
 }
 
-fn work_folder() -> Text {
-  "out/.spread-{run_command("show plan").stdout.lines()[0].trim_prefix("set ")}"
+fn work_folder() -> Text { "out/.spread-{set_name("plan")}" }
+
+// Makes out look like a reassembly that's under way.
+fn add_work_folder() {
+  write_file("{work_folder()}/index", read_file_bytes("plan") else [])
 }
 
 test "whatever fails in a join, my folder keeps its permissions"
@@ -1002,8 +979,8 @@ test "a folder that join made gets the top's permissions, wherever a later run i
   with_top_mode(0o751, () => {
     expect run_command("join d2 --into out") == needs("drive 1")
     operation = each(1..=400)
-    is_under_way = kill_join_at(operation)
-    if operation == 400 { expect not is_under_way }  // So no operation was left out.
+    _ = kill_at(operation, "join d1 --into out")
+    if operation == 400 { expect not is_under_way() }  // So no operation was left out.
     expect run_command("join d1 --into out") == complete
     expect mode_of("out") == 0o751
   })
@@ -1040,7 +1017,7 @@ test "a reassembly that an older version began is finished, and its folder keeps
   mode = each(0o700, 0o2770)
   with_top_mode(0o777, () => {
     make_my_folder("out", mode)
-    write_file("{work_folder()}/index", read_file_bytes("plan") else [])
+    add_work_folder()
 
     // One version had no record of who made the folder, and the next had just an inode number.
     inode = main_host().run_function(() => io.stat("out")?.inode) else panic("it was just made")
@@ -1179,10 +1156,7 @@ test "folders that an older version has merged aren't called complete" with scen
     ship("-d 1MB", 1)
     write_file("out/{above}Docs/x", contents("{above}Docs/x", 10))
     write_file("out/{above}Docs/y", contents("{above}docs/y", 10))
-    if not is_finished {
-      write_file("{work_folder()}/index", read_file_bytes("plan") else [])
-    }
-
+    if not is_finished { add_work_folder() }
     ignore_case()
 
     before = listing("out")
@@ -1470,15 +1444,14 @@ fn ship_again(older: Str, options: Str, newer: Str) -> List<Int> {
   loads = run_command("replan {older} --from src {options} --out {newer}")
   expect loads.exit_code == 0
 
-  var written = List<Int>()
+  var numbers = List<Int>()
   for number, line in loads.stdout.lines() {
     if number == 0 or ["kept", "retired", "unused"].any(word => line.contains(word)) { continue }
-    write_file("d{number}/mine", "keep")
-    expect run_command("write {newer} {number} --from src --to d{number}").exit_code == 0
-    written.push(number)
+    write_to_new_stick(newer, number)
+    numbers.push(number)
   }
 
-  written
+  numbers
 }
 
 // Drive 1 is kept for a.txt, drive 2 is retired, and drive 3 has the rest.
@@ -1740,7 +1713,7 @@ test "status goes by a newer plan from the moment that it's met" with scenarios 
 
     rename("out/a/2", "aside")
     before = describe("out")
-    heading = run_command("show two.plan").stdout.lines()[0]
+    heading = set_of("two.plan")
     expect run_command("status out").stdout
       == "{heading}\nhas 0 of 3 files\nstill needs drives 2, 4\n"
     expect describe("out") == before
@@ -1866,8 +1839,7 @@ fn ship_editions(edit rng: random.Rng) -> (List<Edition>, Map<Int, Int>) {
   var editions: List<Edition> = [edition_of("0.plan")], written = Map<Int, Int>()
   var live = Set.of(editions[0].pieces.values().flat_map(pieces => numbers_of(pieces))).keys()
   for number in live {
-    write_file("d{number}/mine", "keep")
-    expect run_command("write 0.plan {number} --from src --to d{number}").exit_code == 0
+    write_to_new_stick("0.plan", number)
     written[number] = 0
   }
 
@@ -2056,7 +2028,7 @@ test "permissions that an interrupted join has set don't keep outdated files in 
   with_modes(0o500, 0o000, () => {
     expect run_command("join d1 --into out") == complete
     main_host().edit_disk((edit disk) => disk.ignores_modes = true)
-    write_file("{work_folder()}/index", read_file_bytes("plan") else [])
+    add_work_folder()
     remove_tree("src/b")
     expect ship_again("plan", "-d 1MB", "two.plan") == [2]
     main_host().edit_disk((edit disk) => disk.ignores_modes = false)
@@ -2100,7 +2072,10 @@ test "an outdated file that I edit while it's being read is kept" with scenarios
 
 fn written(number: Int) -> CommandResult { CommandResult { stdout: "drive {number} is written\n" } }
 
+// Returns the words that the program has for a plan's set, such as "set 0123456789abcdef".
 fn set_of(plan: Str) -> Text { run_command("show {plan}").stdout.lines()[0] }
+
+fn set_name(plan: Str) -> Text { set_of(plan).trim_prefix("set ") }
 
 test "an edited folder is shipped on the same two sticks" with scenarios {
   with_source([], () => {
@@ -2277,7 +2252,7 @@ test "a retired drive is cleared though some is missing, or it has an unfinished
     match each(1..=3) {
       1 => remove_file("d2/spread/drive-2/docs/2026/c.txt")
       2 => remove_tree("d2/spread/drive-2/docs")
-      else => write_file("d2/spread-unfinished-{set_of("two.plan").trim_prefix("set ")}/index", "")
+      else => write_file("d2/spread-unfinished-{set_name("two.plan")}/index", "")
     }
 
     expect run_command(reuse_command) == written(3)
@@ -2385,7 +2360,7 @@ test "a reuse that's killed as it puts the drive aside can lose power when it's 
     before = holdings("d2")
 
     // This is the rename, without the sync that would have followed it.
-    draft = "spread-unfinished-{set_of("two.plan").trim_prefix("set ")}"
+    draft = "spread-unfinished-{set_name("two.plan")}"
     main_host().run_function(() => io.rename("d2/spread", "d2/{draft}", durable: false))
     simulate(() => { _ = run_command(reuse_command) })
     expect_whole_or_refused(before)
