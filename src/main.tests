@@ -1304,7 +1304,7 @@ const table_heading = "drive  capacity     load  files  pieces\n"
 
 // Runs a scene in which drive 1 has a.txt and b.txt, and drive 2 has docs/2026/c.txt. Since then
 // b.txt has been edited, without changing its size or its time, and d.txt has been added.
-fn with_edited_draft(scene: fn()) {
+fn with_source_edited_since_plan(scene: fn()) {
   with_source([], () => {
     write_file("src/a.txt", "stays\n")
     write_file("src/b.txt", "draft\n")
@@ -1321,7 +1321,7 @@ fn with_edited_draft(scene: fn()) {
 
 test "replan keeps what's unchanged on a kept drive, and puts the rest on new ones" with scenarios {
   older = each("plan", "d2/spread/index")
-  with_edited_draft(() => {
+  with_source_edited_since_plan(() => {
     expect run_command("show plan").stdout.contains(
       "{table_heading}    1   22.0 kB  21.9 kB      2       0\n    2   27.0 kB  26.2 kB      1       0\n"
     )
@@ -1346,7 +1346,7 @@ test "replan keeps what's unchanged on a kept drive, and puts the rest on new on
 }
 
 test "replan refuses to keep a drive that it can't, or all of them" with scenarios {
-  with_edited_draft(() => {
+  with_source_edited_since_plan(() => {
     _ = run_command("replan plan --from src --keep 1 -d 1MB -d 1kB --out two.plan")
     for (keep, message) in [
       ("2", "can't keep drive 2, which is retired"),
@@ -1415,7 +1415,7 @@ test "replan counts only what the new drives have to hold, and names them by the
 }
 
 test "write refuses a kept or a retired drive, and says which it is" with scenarios {
-  with_edited_draft(() => {
+  with_source_edited_since_plan(() => {
     _ = run_command("replan plan --from src --keep 1 -d 1MB --out two.plan")
     expect run_command("write two.plan 1 --from src --to d1")
       == refusal("drive 1 is kept from an earlier plan, and stays as it is")
@@ -1454,9 +1454,10 @@ fn ship_again(older: Str, options: Str, newer: Str) -> List<Int> {
   numbers
 }
 
-// Drive 1 is kept for a.txt, drive 2 is retired, and drive 3 has the rest.
-fn with_newer_drive(scene: fn()) {
-  with_edited_draft(() => {
+// Runs a scene in which drive 1 is kept for a.txt, and also has the draft of b.txt. Drive 2 is
+// retired, though its file hasn't changed. Drive 3 has the final b.txt, and the rest.
+fn with_old_copy_on_kept_drive(scene: fn()) {
+  with_source_edited_since_plan(() => {
     expect ship_again("plan", "--keep 1 -d 1MB", "two.plan") == [3]
     scene()
   })
@@ -1487,7 +1488,7 @@ fn retired_warning(number: Int) -> Text {
 
 test "after a newer drive, a kept one gives what's still right, and a retired one nothing"
     with scenarios {
-  with_newer_drive(() => {
+  with_old_copy_on_kept_drive(() => {
     damage("d1/spread/drive-1/b.txt")
     expect run_command("check d1").exit_code == 1 and run_command("check d3").exit_code == 0
 
@@ -1513,7 +1514,7 @@ test "a kept drive is read by the names that it was written with" with scenarios
 }
 
 test "a finished tree is judged by the drive's own plan, and never updated" with scenarios {
-  with_newer_drive(() => {
+  with_old_copy_on_kept_drive(() => {
     expect run_command("join d1 d2 --into older") == complete
     expect run_command("join d3 d1 --into out") == complete
     before = describe("older")
@@ -1526,7 +1527,7 @@ test "a finished tree is judged by the drive's own plan, and never updated" with
 }
 
 test "two plans that were made from one are different sets" with scenarios {
-  with_newer_drive(() => {
+  with_old_copy_on_kept_drive(() => {
     rename("d3", "sibling")
     _ = ship_again("plan", "--keep 1 -d 2MB", "other.plan")
     expect run_command("join d3 --into out") == needs("drive 1")
@@ -1536,7 +1537,7 @@ test "two plans that were made from one are different sets" with scenarios {
 }
 
 test "replan refuses a tree that would pass for a reassembly of its own line" with scenarios {
-  with_edited_draft(() => {
+  with_source_edited_since_plan(() => {
     name = work_folder().trim_prefix("out/") + each("", "-0123456789abcdef")
     write_file("src/{name} copy/index", "mine")
     write_file("src/docs/{name}/index", "mine")
@@ -1550,7 +1551,7 @@ test "replan refuses a tree that would pass for a reassembly of its own line" wi
 
 test "a newer plan that arrives partway keeps what's right, and replaces what's outdated"
     with scenarios, FileInfo = Identities {} {
-  with_newer_drive(() => {
+  with_old_copy_on_kept_drive(() => {
     if each(true, false) {
       expect run_command("join d1 --into out") == needs("drive 2")
       expect run_command("join d3 --into out") == complete
@@ -1635,7 +1636,7 @@ test "a link of mine in an outdated folder's place isn't followed or removed" wi
 
 test "a newer tree that the disk can't hold leaves the reassembly as it was" with scenarios {
   is_link = each(true, false)
-  with_edited_draft(() => {
+  with_source_edited_since_plan(() => {
     if is_link { make_link("src/link") } else { write_file("src/D.txt", "twin") }
     _ = ship_again("plan", "--keep 1 -d 1MB", "two.plan")
     _ = run_command("join d1 --into out")
@@ -1736,7 +1737,7 @@ test "a still newer plan takes over from one that was stopped" with scenarios {
 
 test "of the drives in one command the newest counts, wherever it comes" with scenarios {
   drives = each("d1 d2 d3", "d1 d3 d2", "d2 d1 d3", "d2 d3 d1", "d3 d1 d2", "d3 d2 d1")
-  with_newer_drive(() => {
+  with_old_copy_on_kept_drive(() => {
     damage("d1/spread/drive-1/b.txt")
     for _ in 0..2 {
       expect run_command("join {drives} --into out")
@@ -1747,7 +1748,7 @@ test "of the drives in one command the newest counts, wherever it comes" with sc
 }
 
 test "a newer drive whose index is damaged doesn't let the older tree be finished" with scenarios {
-  with_newer_drive(() => {
+  with_old_copy_on_kept_drive(() => {
     write_file("d3/spread/index", (read_file_bytes("two.plan") else [])[..100])
     expect run_command("join d1 d2 d3 --into out").stderr.contains("d3/spread/index is damaged")
     expect run_command("join d1 d2 nothing --into out")
@@ -2002,7 +2003,7 @@ test "a first join that's killed anywhere carries on with a drive of the other p
   set_time_limit(300s)
   (first, next) = each(("d1", "d3"), ("d3", "d1"))
   operation = each(1..=300)
-  with_newer_drive(() => {
+  with_old_copy_on_kept_drive(() => {
     was_running = kill_at(operation, "join {first} --into out")
     if operation == 300 { expect not was_running }  // So no operation was left out.
     expect run_command("join {next} --into out").stderr == ""
@@ -2012,7 +2013,7 @@ test "a first join that's killed anywhere carries on with a drive of the other p
 }
 
 test "a tree that's finished but for its empty work folder isn't updated" with scenarios {
-  with_newer_drive(() => {
+  with_old_copy_on_kept_drive(() => {
     expect run_command("join d1 d2 --into out") == complete
     before = describe("out")
     add_entry(work_folder(), :empty_folder)
@@ -2048,7 +2049,7 @@ test "an outdated file that I edit while it's being read is kept" with scenarios
   set_time_limit(300s)
   var lost = List<Int>()
   for operation in 1..=150 {
-    with_newer_drive(() => {
+    with_old_copy_on_kept_drive(() => {
       _ = run_command("join d1 --into out")
       (_, was_edited) = sim.pause_at_file_operation(
         operation,
@@ -2149,7 +2150,7 @@ test "of all the drives of four plans, a plan clears just those that it has reti
     ("three.plan", 4, ["d1"], ["d2", "d3"]),
   )
   option = each("", " --reuse")
-  with_edited_draft(() => {
+  with_source_edited_since_plan(() => {
     expect ship_again("plan", "--keep 2 -d 1MB", "sibling.plan") == [3]
     rename("d3", "sibling3")
     expect ship_again("plan", "--keep 1 -d 1MB", "two.plan") == [3]
@@ -2187,7 +2188,7 @@ test "of all the drives of four plans, a plan clears just those that it has reti
 
 test "a drive from outside the plan's line isn't cleared, though its number is retired"
     with scenarios {
-  with_newer_drive(() => {
+  with_old_copy_on_kept_drive(() => {
     // This plan retires drives 1 to 3 of its own line, which shares only the first two.
     _ = run_command("replan plan --from src --keep 2 -d 1MB --out sibling.plan")
     _ = run_command("replan sibling.plan --from src -d 1MB --out niece.plan")
@@ -2202,7 +2203,7 @@ test "a drive from outside the plan's line isn't cleared, though its number is r
 }
 
 test "a retired drive isn't cleared if its index can't be read" with scenarios {
-  with_newer_drive(() => {
+  with_old_copy_on_kept_drive(() => {
     write_file("d2/spread/index", (read_file_bytes("plan") else [])[..100])
     expect run_without_changing("d2", reuse_command)
       == refusal("the index d2/spread/index is damaged: any written drive has a copy")
@@ -2214,7 +2215,7 @@ test "a retired drive isn't cleared if its index can't be read" with scenarios {
 }
 
 test "nothing is cleared for a drive that can't be written" with scenarios {
-  with_edited_draft(() => {
+  with_source_edited_since_plan(() => {
     _ = run_command("replan plan --from src --keep 1 -d 1MB -d 1kB --out two.plan")
     for (arguments, message) in [
       ("1 --from src", "drive 1 is kept from an earlier plan, and stays as it is"),
@@ -2248,7 +2249,7 @@ test "free space is judged after the clearing" with scenarios {
 
 test "a retired drive is cleared though some is missing, or it has an unfinished write beside it"
     with scenarios {
-  with_newer_drive(() => {
+  with_old_copy_on_kept_drive(() => {
     match each(1..=3) {
       1 => remove_file("d2/spread/drive-2/docs/2026/c.txt")
       2 => remove_tree("d2/spread/drive-2/docs")
@@ -2264,7 +2265,7 @@ test "nothing of mine is cleared with a retired drive, and the write goes on onc
     with scenarios {
   path = "d2/spread/" + each("notes", "drive-1", "drive-2/a.txt", "drive-2/docs/2026/notes")
   kind = each(Kind.all)
-  with_newer_drive(() => {
+  with_old_copy_on_kept_drive(() => {
     add_entry(path, kind)
     expect run_without_changing("d2", reuse_command).exit_code == 1
 
@@ -2292,7 +2293,7 @@ test "something of mine isn't cleared because it has taken the name of another k
     ("docs/2026/c.txt", :link),
   )
   path = "d2/spread/drive-2/{below}"
-  with_newer_drive(() => {
+  with_old_copy_on_kept_drive(() => {
     remove_tree(path)
     add_entry(path, kind)
     expect run_without_changing("d2", reuse_command)
@@ -2301,7 +2302,7 @@ test "something of mine isn't cleared because it has taken the name of another k
 }
 
 test "a source that's inside the retired drive isn't cleared with it" with scenarios {
-  with_newer_drive(() => {
+  with_old_copy_on_kept_drive(() => {
     for from in ["d2/spread", "d2/spread/drive-2", "d1/../d2/spread/drive-2/docs"] {
       expect run_without_changing("d2", "write two.plan 3 --from {from} --to d2 --reuse")
         == refusal("the source can't be inside the drive that's to be cleared")
@@ -2345,7 +2346,7 @@ fn expect_reuse_to_finish() {
 test "whatever fails in a reuse, no half drive passes check, and running it again finishes"
     with scenarios {
   set_time_limit(300s)
-  with_newer_drive(() => {
+  with_old_copy_on_kept_drive(() => {
     before = holdings("d2")
     simulate(() => { _ = run_command(reuse_command) })
     expect_whole_or_refused(before)
@@ -2356,7 +2357,7 @@ test "whatever fails in a reuse, no half drive passes check, and running it agai
 test "a reuse that's killed as it puts the drive aside can lose power when it's run again"
     with scenarios {
   set_time_limit(300s)
-  with_newer_drive(() => {
+  with_old_copy_on_kept_drive(() => {
     before = holdings("d2")
 
     // This is the rename, without the sync that would have followed it.
@@ -2370,7 +2371,7 @@ test "a reuse that's killed as it puts the drive aside can lose power when it's 
 
 test "of two reuses of one stick, the second doesn't clear what the first wrote" with scenarios {
   set_time_limit(300s)
-  with_edited_draft(() => {
+  with_source_edited_since_plan(() => {
     _ = run_command("replan plan --from src --keep 1 -d 22kB -d 27kB --out two.plan")
     check_concurrent(
       reuse_command,
@@ -2382,7 +2383,7 @@ test "of two reuses of one stick, the second doesn't clear what the first wrote"
 
 // Runs a scene in which drive 1 is kept for a.txt. Drive 2 is retired, and has a draft of
 // docs/b.txt. Drive 3 has the final one.
-fn with_final_draft(scene: fn()) {
+fn with_old_copy_on_retired_drive(scene: fn()) {
   with_source([], () => {
     write_file("src/a.txt", "stays\n")
     write_file("src/docs/b.txt", "draft\n")
@@ -2399,7 +2400,7 @@ fn edit_warning(path: Str) -> Text { "spread: {path} isn't as it was written: mo
 test "my edit on a retired drive isn't cleared, and the write goes on once it's moved"
     with scenarios {
   path = "d2/spread/drive-2/docs/b.txt"
-  with_final_draft(() => {
+  with_old_copy_on_retired_drive(() => {
     write_file(path, "draft\nmy note\n")
     expect run_without_changing("d2", reuse_command)
       == CommandResult { exit_code: 1, stderr: edit_warning(path) }
@@ -2504,7 +2505,7 @@ test "what I edit or add while a retired drive is being read is kept" with scena
 
 test "a newer drive whose index is empty or gone isn't passed over" with scenarios {
   is_removed = each(true, false)
-  with_final_draft(() => {
+  with_old_copy_on_retired_drive(() => {
     if is_removed { remove_file("d3/spread/index") } else { write_file("d3/spread/index", "") }
     joined = run_command("join d1 d2 d3 --into out")
     expect joined.exit_code == 1 and joined.stdout == ""
@@ -2543,7 +2544,7 @@ test "no drive is taken if one is unknown or of another set, wherever it comes" 
   set_time_limit(300s)
   (flaw, place) = (each(Flaw.all), each(0..=3))
   earlier = each("", "d2", "d3", "d1 d3")
-  with_final_draft(() => {
+  with_old_copy_on_retired_drive(() => {
     make_odd_stick(flaw)
     if earlier != "" { _ = run_command("join {earlier} --into out") }
     before = if earlier == "" { [] } else { describe("out") }
@@ -2557,7 +2558,7 @@ test "no drive is taken if one is unknown or of another set, wherever it comes" 
 }
 
 test "join names every drive that it can't take" with scenarios {
-  with_final_draft(() => {
+  with_old_copy_on_retired_drive(() => {
     make_odd_stick(:stranger)
     write_file("d3/spread/index", "")
     expect run_command("join d1 odd nothing d3 d2 --into out") == CommandResult {
@@ -2722,7 +2723,7 @@ fn finished_refusal(path: Str) -> CommandResult {
 }
 
 test "a kept drive that's joined again doesn't tell me to break the finished tree" with scenarios {
-  with_final_draft(() => {
+  with_old_copy_on_retired_drive(() => {
     expect run_command("join d3 d1 --into out") == complete
     expect run_without_changing("out", "join d1 --into out") == finished_refusal("out/docs/b.txt")
     expect run_command("join d3 --into out") == complete
@@ -2812,7 +2813,7 @@ test "a folder that I added to a reassembly isn't opened up by a newer plan that
 }
 
 test "a damaged drive, an edited stick and a newer tree are each refused in turn" with scenarios {
-  with_final_draft(() => {
+  with_old_copy_on_retired_drive(() => {
     write_file("d3/spread/index", "")
     expect run_command("join d1 d2 d3 --into out")
       == refusal(`"d3/spread/index" isn't an index that this version can read`)
@@ -2828,7 +2829,7 @@ test "a damaged drive, an edited stick and a newer tree are each refused in turn
 }
 
 test "the destination may be named by a dot, or from a folder inside it" with scenarios {
-  with_final_draft(() => {
+  with_old_copy_on_retired_drive(() => {
     expect run_command("join d1 --into out") == needs("drive 2")
     expect run_command("join d3 --into out/.") == complete
     expect run_command("join d3 --into out/docs/..") == complete
@@ -2887,7 +2888,7 @@ test "a join does the same by any names for its destination as by the plain one"
   drives = [2, 3, 1, 1, 3]
   (destination, all_names) = (each(Destination.all), spellings())
   names = each(all_names.chunks(drives.size).list())
-  with_final_draft(() => {
+  with_old_copy_on_retired_drive(() => {
     make_shortcut()
     main_host().run_function(() => io.make_folders("plain"))
     for out in ["plain/out", "spelled/out"] {
@@ -2930,7 +2931,7 @@ test "a finished join survives a power cut, by any name for a folder that I've j
     with scenarios {
   set_time_limit(300s)
   name = each(spellings())
-  with_final_draft(() => {
+  with_old_copy_on_retired_drive(() => {
     make_shortcut()
     main_host().run_function(() => file_details.make_folder("spelled/out", 0o700, durable: false))
     expect run_command("join d1 d3 --into {usable(name)}") == complete
@@ -2971,7 +2972,7 @@ test "a new folder is made, and removed on a refusal, whatever dots and slashes 
 
 test "a folder that I put in the place of one of the tree's gets its planned permissions"
     with scenarios {
-  with_final_draft(() => {
+  with_old_copy_on_retired_drive(() => {
     expect run_command("join d1 --into out") == needs("drive 2")
     remove_tree("out/docs")
     make_my_folder("out/docs", 0o700)
