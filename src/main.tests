@@ -1,84 +1,37 @@
 // These tests run the real main on a simulated machine.
-import codec
 import file_details
 import random
-import sha256
 import sim
 import system { Disk, Fs }
 import unix { FileControl, FileInfo }
-import ./plans { Fate, Piece }
 import server/scenarios {
-  CommandResult, check_all_or_nothing, check_concurrent, main_host, read_file, power_loss,
+  CommandResult, check_all_or_nothing, check_concurrent, main_host, power_loss, read_file,
   read_file_bytes, remove_file, run_command, write_file,
 }
-
-// Whether a disk says when a file was created. It may have no such time, or Linux may be too old.
-type Births = known | unknown | zero | unsupported
-
-// The simulated disk has no creation times, and never uses an inode number twice. This adds both.
-shared type Identities { births: Births = :known, reuses_numbers: Bool = false }
-
-Identities is FileInfo {
-  forward stat,
-    open_parent,
-    read_folder,
-    read_names,
-    read_link_in,
-    disk_space,
-    get_attribute,
-    read_attributes,
-    check_access,
-    has_writer_in,
-    real_path_of,
-    take_cause,
-    forget_causes,
-    are_new_files_private
-
-  fn stat_of(self, file: system.OpenFile) -> FileInfo.stat_of {
-    match FileInfo.stat_of(file) {
-      :ok(found) if @reuses_numbers and found.kind is :folder =>
-        :ok(unix.Metadata { ..found, inode: 2 })
-      other => other
-    }
-  }
-
-  fn id_of(self, file: system.OpenFile) -> FileInfo.id_of {
-    match (FileInfo.stat_of(file), @births) {
-      (:failed(reason), _) => :failed(reason)
-      (:ok(found), :known) => :ok(unix.FileIdentity { mount: 1, created: found.inode })
-      (_, :unknown) => :ok(unix.FileIdentity { mount: 1, created: none })
-      (_, :zero) => :ok(unix.FileIdentity { mount: 1, created: 0 })
-      (_, :unsupported) => :unsupported
-    }
-  }
+import ./plans { Fate, Piece }
+import ./scenes/helpers/answers {
+  complete, edit_refusal, edit_warning, finished_advice, finished_refusal, needs, needs_all,
+  refusal, retired_warning, set_name, set_of, table_heading, written,
 }
-
-// Returns bytes that differ from file to file, and from one part of a file to the next.
-fn contents(path: Str, size: Size) -> List<u8> {
-  List.filled_by(size, at => u8((at + at / 251 + path.bytes.sum(byte => Int(byte))) % 256))
+import ./scenes/helpers/machine {
+  Births, Identities, Kind, Mode, add_entry, contents, damage, damage_in_place, describe, files_in,
+  ignore_case, kill_at, listing, long_ago, make_link, make_my_folder, mode_of, remove_tree, rename,
+  replace_entry, run_without_changing, set_mode, set_time, time_of,
 }
-
-// On three drives of 40 kB, the film has to be cut.
-const office: List<(Text, Size)> = [
-  ("accounts/2026/q1.csv", 9000),
-  ("accounts/2026/q2.csv", 7000),
-  ("accounts/empty", 0),
-  ("letters/ann.txt", 12_000),
-  ("video/film.mov", 60_000),
-]
-
-const three_drives = "-d 40kB,block=512 -d 40kB,block=512 -d 40kB,block=512"
+import ./scenes/helpers/shipments {
+  add_work_folder, expect_source, expect_tree, first_piece, is_under_way, letter_path, office,
+  reuse_command, second_piece, ship, ship_again, three_drives, uncut, with_drives,
+  with_half_joined_film, with_old_copy_on_kept_drive, with_old_copy_on_retired_drive, with_plan,
+  with_source_edited_since_plan, with_stopped_upgrade, with_uncut_drives, work_folder,
+  write_command, write_to_new_stick,
+}
 
 // Runs a scene on a machine that has these files in src.
-fn with_source(files: [(Text, Size)], scene: fn()) {
+pub fn with_source(files: [(Text, Size)], scene: fn()) {
   scenarios.run(main, autostart: false, () => {
     for (path, size) in files { write_file("src/{path}", contents(path, size)) }
     scene()
   })
-}
-
-fn refusal(message: Str) -> CommandResult {
-  CommandResult { exit_code: 1, stderr: "spread: {message}\n" }
 }
 
 test "plan prints each drive's load" with scenarios {
@@ -183,67 +136,6 @@ test "a damaged plan, or another kind of file, is refused" with scenarios {
   })
 }
 
-fn write_command(number: Int) -> Text { "write plan {number} --from src --to d{number}" }
-
-// Mounts an empty stick as dN, apart from a file of the user's.
-fn add_stick(number: Int) { write_file("d{number}/mine", "keep") }
-
-fn write_to_new_stick(plan: Str, number: Int) {
-  add_stick(number)
-  expect run_command("write {plan} {number} --from src --to d{number}") == written(number)
-}
-
-// Plans src for these drives, and writes the first `count` of them.
-fn ship(drives: Str, count: Int) {
-  expect run_command("plan src {drives} --out plan").exit_code == 0
-  for number in 1..=count { write_to_new_stick("plan", number) }
-}
-
-// Runs a scene with the office planned, and three sticks that haven't been written.
-fn with_plan(scene: fn()) {
-  with_source(office, () => {
-    ship(three_drives, 0)
-    for number in 1..=3 { add_stick(number) }
-    scene()
-  })
-}
-
-// Runs a scene with the office on three drives.
-fn with_drives(scene: fn()) {
-  with_source(office, () => {
-    ship(three_drives, 3)
-    scene()
-  })
-}
-
-// Returns the paths of the files below a folder, in order.
-fn files_in(folder: Str) -> List<Text> {
-  paths = main_host().edit_disk((edit disk) => disk.files.keys())
-  paths.filter_map(path => path.strip_prefix("{folder}/").map(below => Text(below))).sorted()
-}
-
-fn damage(path: Str) {
-  var bytes = read_file_bytes(path) else panic("there's no such file")
-  bytes[5] ^= 1
-  write_file(path, bytes)
-}
-
-fn set_time(path: Str, modified: system.FileTime?) {
-  main_host().run_function(() => {
-    file_details.set_metadata(io.open_to_write(system.any_path(path)), modified: modified)
-  })
-}
-
-// The file keeps its size and its time.
-fn damage_in_place(path: Str) {
-  modified = main_host().run_function(() => io.stat(system.any_path(path))?.modified)
-  damage(path)
-  set_time(path, modified)
-}
-
-const first_piece = "d2/spread/drive-2/video/film.mov~7.part1"
-const second_piece = "d3/spread/drive-3/video/film.mov~7.part2"
-
 test "each drive gets its share and the whole index" with scenarios {
   with_drives(() => {
     expect files_in("d1") == [
@@ -347,36 +239,6 @@ test "of two writes to one drive, one wins" with scenarios {
   set_time_limit(300s)
   with_plan(() => {
     check_concurrent(write_command(1), "write plan 2 --from src --to d1", reads: ["check d1"])
-  })
-}
-
-const complete = CommandResult { stdout: "complete\n" }
-
-fn needs(drives: Str) -> CommandResult {
-  CommandResult { exit_code: 3, stdout: "still needs {drives}\n" }
-}
-
-fn needs_all(drives: [Int]) -> CommandResult {
-  numbers = drives.sorted().map(number => "{number}").join(", ")
-  match drives.size {
-    0 => complete
-    1 => needs("drive {numbers}")
-    else => needs("drives {numbers}")
-  }
-}
-
-fn expect_tree(files: [(Text, Size)]) {
-  expect files_in("out") == files.map(((path, _)) => copy path).sorted()
-  for (path, size) in files { expect read_file_bytes("out/{path}") == contents(path, size) }
-}
-
-// This takes two drives, and nothing is cut. Drive 1 has a, and drive 2 has b.
-const uncut: List<(Text, Size)> = [("a/1", 15_000), ("a/2", 9000), ("b/3", 20_000)]
-
-fn with_uncut_drives(scene: fn()) {
-  with_source(uncut, () => {
-    ship(three_drives, 2)
-    scene()
   })
 }
 
@@ -537,7 +399,9 @@ table Part  | drive: Int | path: Str              | stored: Str {
 }
 
 type Number = Int where 1 <= it <= 3
+
 type Step = join(Number) | join_damaged(Part) | remove(Part)
+
 type Steps = List<Step> where it.size <= 8
 
 test "join asks for just the drives that a plain model says are needed" (steps: Steps)
@@ -690,10 +554,6 @@ test "any tree comes back the same, from its drives in any order" (
   })
 }
 
-fn mode_of(path: Path) -> Int? {
-  main_host().run_function(() => file_details.metadata(path, false)?.mode)
-}
-
 test "a read-only folder is filled from several drives, and only then locked"
     with scenarios, FileInfo = Identities {} {
   with_source(office, () => {
@@ -748,8 +608,6 @@ fn with_modes(folder_mode: Int, file_mode: Int, scene: fn()) {
   })
 }
 
-fn is_under_way() -> Bool { files_in("out").any(path => path.starts_with(".spread-")) }
-
 test "a join that's killed after locking a folder carries on" with scenarios {
   set_time_limit(300s)
   with_modes(0o000, 0o644, () => {
@@ -759,8 +617,6 @@ test "a join that's killed after locking a folder carries on" with scenarios {
     if is_under_way() { expect run_command("join d1 --into out") == complete }
   })
 }
-
-type Mode = Int where 0 <= it <= 0o777
 
 test "no permissions that a join has set can keep it from finishing" (
   folder_mode: Mode,
@@ -877,15 +733,6 @@ test "drives can be written and joined on a disk that can do as little as FAT" w
   })
 }
 
-fn set_mode(path: Path, mode: Int) {
-  main_host().run_function(() => file_details.chmod(path, mode))
-}
-
-fn make_my_folder(path: Path, mode: Int) {
-  main_host().run_function(() => file_details.make_folder(path, 0o700))
-  set_mode(path, mode)
-}
-
 // Runs a scene with a tree on two drives, whose top has this mode.
 fn with_top_mode(mode: Int, scene: fn()) {
   with_source(uncut, () => {
@@ -945,19 +792,6 @@ test "the destination has the top's permissions if join made it, and otherwise m
     expect run_command("join d1 --into out") == complete
     expect mode_of("out") == (later | 0o500) and time_of("out") == time_of("src")
   })
-}
-
-const long_ago = system.FileTime.from_seconds(1)
-
-fn time_of(path: Path) -> system.FileTime {
-  main_host().run_function(() => io.stat(path)?.modified) else panic("there's no such file")
-}
-
-fn work_folder() -> Text { "out/.spread-{set_name("plan")}" }
-
-// Makes out look like a reassembly that's under way.
-fn add_work_folder() {
-  write_file("{work_folder()}/index", read_file_bytes("plan") else [])
 }
 
 test "whatever fails in a join, my folder keeps its permissions"
@@ -1053,14 +887,6 @@ fn link_refusal(path: Str) -> CommandResult {
   refusal("\"out\" can't hold links, and {path} is one: join onto another disk")
 }
 
-fn ignore_case() {
-  main_host().edit_disk((edit disk) => disk.ignores_case = true)
-}
-
-fn make_link(path: Str) {
-  main_host().run_function(() => file_details.make_symlink("/here/d1", system.any_path(path)))
-}
-
 test "a disk that would merge two folders is refused" with scenarios {
   with_source([("Docs/a", 10), ("docs/b", 10)], () => {
     ship("-d 1MB", 1)
@@ -1080,17 +906,7 @@ test "a disk that can't hold a link is refused" with scenarios {
   })
 }
 
-type Kind = file | empty_folder | full_folder | link
-
-// Two entries of one kind have the same contents, so that nothing but its name tells them apart.
-fn add_entry(path: Str, kind: Kind) {
-  match kind {
-    :file => write_file(path, "same")
-    :empty_folder => main_host().run_function(() => io.make_folders(system.any_path(path)))
-    :full_folder => write_file("{path}/inner", "same")
-    :link => make_link(path)
-  }
-}
+type Depth = Int where 1 <= it <= 3
 
 // Each pair is in the order of a listing.
 table Names | first: Str | second: Str | are_twins: Bool {
@@ -1104,7 +920,7 @@ table Names | first: Str | second: Str | are_twins: Bool {
 test "join refuses just the disks that can't hold the tree, and leaves them as they were" (
   names: Names,
   kinds: [Kind; 2],
-  depth: Number,
+  depth: Depth,
   ignores_case: Bool,
   supports_links: Bool,
   is_mine: Bool,
@@ -1143,13 +959,6 @@ test "join refuses just the disks that can't hold the tree, and leaves them as t
   })
 }
 
-// Returns the path and the kind of everything below a folder.
-fn listing(folder: Path) -> List<(Text, system.FileKind)> {
-  main_host().run_function(() => {
-    io.walk(folder, _ => true).map(entry => (copy entry.name, entry.stat.kind))
-  })
-}
-
 test "folders that an older version has merged aren't called complete" with scenarios {
   (above, is_finished) = (each("", "a/b/"), each(true, false))
   with_source([("{above}Docs/x", 10), ("{above}docs/y", 10)], () => {
@@ -1179,10 +988,6 @@ test "an entry whose name has changed its case isn't there under its own name" w
     rename("aside", "out/{path}")
     expect run_command("join d2 --into out") == complete
   })
-}
-
-fn rename(from: Str, to: Str) {
-  main_host().run_function(() => io.rename(system.any_path(from), system.any_path(to)))
 }
 
 test "whatever fails, twins and links still join on an ordinary disk" with scenarios {
@@ -1227,8 +1032,6 @@ test "a disk can't hold links, whichever way its driver says so"
 
   panic("the join wasn't refused")
 }
-
-const letter_path = "letters/ann.txt"
 
 // Runs a scene in which the letter has arrived, and has a time other than the planned one.
 fn with_retimed_letter(planned: system.FileTime, found: system.FileTime, scene: fn()) {
@@ -1297,25 +1100,6 @@ test "twins go through a FAT32 drive, and come back apart on an ordinary disk" w
     expect run_command("join usb --into taken") == refusal(`"taken" isn't empty: name a new folder`)
     expect run_command("plan src -d 1MB,fat32 --out src.plan")
       == refusal("--out names something that already exists: remove it, or use a new name")
-  })
-}
-
-const table_heading = "drive  capacity     load  files  pieces\n"
-
-// Runs a scene in which drive 1 has a.txt and b.txt, and drive 2 has docs/2026/c.txt. Since then
-// b.txt has been edited, without changing its size or its time, and d.txt has been added.
-fn with_source_edited_since_plan(scene: fn()) {
-  with_source([], () => {
-    write_file("src/a.txt", "stays\n")
-    write_file("src/b.txt", "draft\n")
-    write_file("src/docs/2026/c.txt", "report\n")
-    ship("-d 22kB -d 27kB", 2)
-
-    modified = time_of("src/b.txt")
-    write_file("src/b.txt", "final\n")
-    set_time("src/b.txt", modified)
-    write_file("src/d.txt", "new\n")
-    scene()
   })
 }
 
@@ -1439,53 +1223,6 @@ test "write advises replan when a file has changed or gone, or has become someth
   })
 }
 
-// Makes a newer plan, and writes each new drive that it uses. Returns their numbers.
-fn ship_again(older: Str, options: Str, newer: Str) -> List<Int> {
-  loads = run_command("replan {older} --from src {options} --out {newer}")
-  expect loads.exit_code == 0
-
-  var numbers = List<Int>()
-  for number, line in loads.stdout.lines() {
-    if number == 0 or ["kept", "retired", "unused"].any(word => line.contains(word)) { continue }
-    write_to_new_stick(newer, number)
-    numbers.push(number)
-  }
-
-  numbers
-}
-
-// Runs a scene in which drive 1 is kept for a.txt, and also has the draft of b.txt. Drive 2 is
-// retired, though its file hasn't changed. Drive 3 has the final b.txt, and the rest.
-fn with_old_copy_on_kept_drive(scene: fn()) {
-  with_source_edited_since_plan(() => {
-    expect ship_again("plan", "--keep 1 -d 1MB", "two.plan") == [3]
-    scene()
-  })
-}
-
-// Returns a line for everything below a folder, with its mode, its time and what it holds.
-fn describe(top: Path) -> List<Text> {
-  main_host().run_function(() => {
-    folder = io.Folder.open_to_read(top)
-    folder.walk("", _ => true).map(entry => {
-      held = match entry.stat.kind {
-        :file => folder.read(entry.name)
-        :link => file_details.link_target_in(folder, entry.name)
-        else => []
-      }
-
-      mode = file_details.metadata_in(folder, entry.name)?.mode else 0
-      "{entry.name} {entry.stat.kind} {mode} {entry.stat.modified} {codec.hex(sha256.sha256(held))}"
-    })
-  })
-}
-
-fn expect_source() { expect describe("out") == describe("src") }
-
-fn retired_warning(number: Int) -> Text {
-  "spread: skipped drive {number}, which a newer plan has retired\n"
-}
-
 test "after a newer drive, a kept one gives what's still right, and a retired one nothing"
     with scenarios {
   with_old_copy_on_kept_drive(() => {
@@ -1567,10 +1304,6 @@ test "a newer plan that arrives partway keeps what's right, and replaces what's 
     expect_source()
     expect mode_of("out") == mode_of("src")
   })
-}
-
-fn remove_tree(path: Str) {
-  main_host().run_function(() => io.remove_tree(system.any_path(path)))
 }
 
 // Runs a scene in which x has arrived as one kind of entry, and drive 3's newer plan has another
@@ -1667,24 +1400,6 @@ test "a waiting piece stays only if its drive is kept and its file is unchanged"
   })
 }
 
-// Runs a scene in which the film's pieces from drives 1 and 2 have been put together, and the one
-// from drive 3 was found damaged. A newer plan keeps drives 2 and 3, and drive 1's piece is on the
-// new drives 4 and 5.
-fn with_half_joined_film(scene: fn()) {
-  with_source([("film", 90_000)], () => {
-    ship(three_drives, 3)
-    expect run_command("join d2 d3 --into out") == needs("drive 1")
-    damage("{work_folder()}/1.2")
-    expect run_command("join d1 --into out").stdout == "still needs drive 3\n"
-    expect read_file_bytes("{work_folder()}/1.joined") is not none
-
-    write_file("src/a", "new")
-    drives = "-d 30kB,block=512 -d 30kB,block=512"
-    expect ship_again("plan", "--keep 2 --keep 3 {drives}", "two.plan") == [4, 5]
-    scene()
-  })
-}
-
 test "of a file that's partly put together, just the kept pieces still count" with scenarios {
   with_half_joined_film(() => {
     expect run_command("join d5 --into out") == needs("drives 3, 4")
@@ -1692,21 +1407,6 @@ test "of a file that's partly put together, just the kept pieces still count" wi
     expect_source()
   })
 }
-
-// Runs a scene in which an edit of mine has stopped the move to drive 4's plan, which changes both
-// a/1 and a/2. The outdated a/1 is still there, and has the size and the time of the newer one.
-fn with_stopped_upgrade(scene: fn()) {
-  with_uncut_drives(() => {
-    expect run_command("join d1 --into out") == needs("drive 2")
-    for path in ["src/a/1", "src/a/2"] { damage_in_place(path) }
-    expect ship_again("plan", "--keep 2 -d 1MB", "two.plan") == [4]
-    write_file("out/a/2", "mine")
-    expect run_command("join d4 --into out") == edit_refusal
-    scene()
-  })
-}
-
-const edit_refusal = refusal("out/a/2 isn't what the set has there: move it away")
 
 test "status goes by a newer plan from the moment that it's met" with scenarios {
   with_stopped_upgrade(() => {
@@ -1988,16 +1688,6 @@ test "whatever fails as a half-joined file is taken apart, its kept piece still 
   })
 }
 
-// Returns whether the join was still running at that operation.
-fn kill_at(operation: Int, command: Str) -> Bool {
-  sim.pause_at_file_operation(
-    operation,
-    1m,
-    () => run_command(command),
-    process => sim.kill(process),
-  ).1 is not none
-}
-
 test "a first join that's killed anywhere carries on with a drive of the other plan"
     with scenarios {
   set_time_limit(300s)
@@ -2071,13 +1761,6 @@ test "an outdated file that I edit while it's being read is kept" with scenarios
   expect lost.size == 1
 }
 
-fn written(number: Int) -> CommandResult { CommandResult { stdout: "drive {number} is written\n" } }
-
-// Returns the words that the program has for a plan's set, such as "set 0123456789abcdef".
-fn set_of(plan: Str) -> Text { run_command("show {plan}").stdout.lines()[0] }
-
-fn set_name(plan: Str) -> Text { set_of(plan).trim_prefix("set ") }
-
 test "an edited folder is shipped on the same two sticks" with scenarios {
   with_source([], () => {
     write_file("src/a.txt", "stays\n")
@@ -2114,8 +1797,6 @@ test "an edited folder is shipped on the same two sticks" with scenarios {
   })
 }
 
-const reuse_command = "write two.plan 3 --from src --to d2 --reuse"
-
 // The path of everything on a stick, with a file's contents.
 type Holdings = List<(Text, List<u8>?)>
 
@@ -2130,14 +1811,6 @@ fn holdings(stick: Path) -> Holdings {
 
 // The stick d2 has what d3 has, which was empty when drive 3 was written to it.
 fn expect_reused() { expect holdings("d2") == holdings("d3") }
-
-// Returns what the command printed, having checked that it left the stick as it was.
-fn run_without_changing(stick: Path, command: Str) -> CommandResult {
-  before = describe(stick)
-  result = run_command(command)
-  expect describe(stick) == before
-  result
-}
 
 // Each stick is named for the drive that it holds.
 test "of all the drives of four plans, a plan clears just those that it has retired"
@@ -2380,22 +2053,6 @@ test "of two reuses of one stick, the second doesn't clear what the first wrote"
     )
   })
 }
-
-// Runs a scene in which drive 1 is kept for a.txt. Drive 2 is retired, and has a draft of
-// docs/b.txt. Drive 3 has the final one.
-fn with_old_copy_on_retired_drive(scene: fn()) {
-  with_source([], () => {
-    write_file("src/a.txt", "stays\n")
-    write_file("src/docs/b.txt", "draft\n")
-    set_mode("src", 0o755)
-    ship("-d 18kB -d 22kB", 2)
-    write_file("src/docs/b.txt", "final\n")
-    expect ship_again("plan", "--keep 1 -d 22kB", "two.plan") == [3]
-    scene()
-  })
-}
-
-fn edit_warning(path: Str) -> Text { "spread: {path} isn't as it was written: move it away\n" }
 
 test "my edit on a retired drive isn't cleared, and the write goes on once it's moved"
     with scenarios {
@@ -2716,12 +2373,6 @@ test "a later run knows join's folder only by its creation time, and the run tha
   })
 }
 
-const finished_advice = "join a drive of the newest plan, or name a new folder"
-
-fn finished_refusal(path: Str) -> CommandResult {
-  refusal("{path} isn't what this drive's plan has there: {finished_advice}")
-}
-
 test "a kept drive that's joined again doesn't tell me to break the finished tree" with scenarios {
   with_old_copy_on_retired_drive(() => {
     expect run_command("join d3 d1 --into out") == complete
@@ -2756,17 +2407,6 @@ test "whatever a newer plan has changed, an older drive names it and advises no 
         == finished_refusal("out/docs/x")
     },
   )
-}
-
-// Puts something there that differs from what `add_entry` makes.
-fn replace_entry(path: Str, kind: Kind) {
-  remove_tree(path)
-  match kind {
-    :file => write_file(path, "sane")
-    :link =>
-      main_host().run_function(() => file_details.make_symlink("/here/d2", system.any_path(path)))
-    else => add_entry(path, kind)
-  }
 }
 
 test "an older drive doesn't advise renaming what a newer plan has spelled another way"
