@@ -1,12 +1,13 @@
-// These tests run the real main on a simulated machine.
+// These tests run the real main on a simulated machine. Those of one subject are in a file of their
+// own in scenes/, with that subject's helpers at the top. Shared helpers are in scenes/helpers/.
 import file_details
 import random
 import sim
 import system { Disk, Fs }
 import unix { FileControl, FileInfo }
 import server/scenarios {
-  CommandResult, check_all_or_nothing, check_concurrent, main_host, power_loss, read_file,
-  read_file_bytes, remove_file, run_command, write_file,
+  CommandResult, check_concurrent, main_host, power_loss, read_file, read_file_bytes, remove_file,
+  run_command, write_file,
 }
 import ./plans { Fate, Piece }
 import ./scenes/helpers/answers {
@@ -34,211 +35,9 @@ pub fn with_source(files: [(Text, Size)], scene: fn()) {
   })
 }
 
-test "plan prints each drive's load" with scenarios {
-  with_source(office, () => {
-    expect run_command("plan src {three_drives} -d 1kB") == CommandResult {
-      stdout: """
-        drive  capacity     load  files  pieces
-            1   40.0 kB  35.6 kB      4       0
-            2   40.0 kB  39.8 kB      0       1
-            3   40.0 kB  29.6 kB      0       1
-            4    1.0 kB   unused
-
-        """,
-    }
-  })
-}
-
-test "plan says why a tree doesn't fit" with scenarios {
-  with_source(office, () => {
-    expect run_command("plan src -d 80kB")
-      == refusal("the files alone need 8000 more bytes than the drives have")
-    expect run_command("plan src -d 50kB -d 50kB")
-      == refusal("found no room for video/film.mov: add a drive, or use a larger one")
-    expect run_command("plan nothing -d 1GB") == refusal(`"nothing": no such file or folder`)
-  })
-}
-
 test "a mistake on the command line exits with 2" with scenarios {
   with_source(office, () => {
     expect run_command(each("", "plan src", "plan -d 1GB", "plan src -d big")).exit_code == 2
-  })
-}
-
-test "show lists each drive's whole branches and pieces" with scenarios {
-  with_source(office, () => {
-    loads = run_command("plan src {three_drives} --out plan").stdout
-    (heading, rest) = run_command("show plan").stdout.cut('\n')
-    expect heading.starts_with("set ")
-    expect rest == loads + """
-
-      drive 1:
-        accounts/
-        letters/
-
-      drive 2:
-        video/film.mov (piece 1 of 2)
-
-      drive 3:
-        video/film.mov (piece 2 of 2)
-
-      """
-
-    _ = run_command("plan src -d 1GB --out other.plan")
-    expect run_command("show other.plan").stdout.ends_with("drive 1:\n  everything\n")
-  })
-}
-
-test "a plan overwrites nothing, in the source, on a drive or anywhere else" with scenarios {
-  path = each("src/letters/ann.txt", "d1/mine", "d1/spread/index", "plan")
-  with_drives(() => {
-    before = read_file_bytes(path)
-    expect run_command("plan src -d 1GB --out {path}")
-      == refusal("--out names something that already exists: remove it, or use a new name")
-    expect read_file_bytes(path) == before
-  })
-}
-
-test "of two plans with one name, the first to be saved is kept" with scenarios {
-  set_time_limit(300s)
-  with_source([("a", 10)], () => {
-    operation = each(1..=30)
-    (first, second) = sim.pause_at_file_operation(
-      operation,
-      1m,
-      () => run_command("plan src -d 1GB --out plan"),
-      _ => run_command("plan src -d 2GB --out plan"),
-    )
-
-    if operation == 30 { expect second is none }  // So no operation was left out.
-
-    [saved] = [first, second else refusal("")].filter(run => run.exit_code == 0)[..]
-      else panic("just one of them should succeed")
-    expect run_command("show plan").stdout.contains(saved.stdout)
-  })
-}
-
-test "whatever fails, a plan is either saved or not" with scenarios {
-  set_time_limit(300s)
-  with_source([("a", 10)], () => {
-    check_all_or_nothing("plan src -d 1GB --out plan", reads: ["show plan"])
-  })
-}
-
-test "a damaged plan, or another kind of file, is refused" with scenarios {
-  with_source(office, () => {
-    _ = run_command("plan src -d 1GB --out plan")
-    write_file("plan", (read_file_bytes("plan") else [])[..100])
-    expect run_command("show plan")
-      == refusal("the index plan is damaged: any written drive has a copy")
-    expect run_command("show src/accounts/empty")
-      == refusal(`"src/accounts/empty" isn't an index that this version can read`)
-  })
-}
-
-test "each drive gets its share and the whole index" with scenarios {
-  with_drives(() => {
-    expect files_in("d1") == [
-      "mine",
-      "spread/drive-1/accounts/2026/q1.csv",
-      "spread/drive-1/accounts/2026/q2.csv",
-      "spread/drive-1/accounts/empty",
-      "spread/drive-1/letters/ann.txt",
-      "spread/index",
-    ]
-    expect (read_file_bytes(first_piece) else []) + (read_file_bytes(second_piece) else [])
-      == contents("video/film.mov", 60_000)
-    for number in 1..=3 {
-      expect read_file_bytes("d{number}/spread/index") == read_file_bytes("plan")
-    }
-  })
-}
-
-test "a written drive isn't overwritten" with scenarios {
-  with_drives(() => {
-    expect run_command(write_command(1)).exit_code == 0
-    expect run_command("write plan 2 --from src --to d1").stderr.contains("already holds drive 1")
-
-    _ = run_command("plan src -d 1GB --out other.plan")
-    expect run_command("write other.plan 1 --from src --to d1").stderr
-      .contains("already holds drive 1")
-    expect run_command("check d1").exit_code == 0
-  })
-}
-
-test "a file that changed after planning stops the write, which leaves nothing" with scenarios {
-  with_plan(() => {
-    letter = contents("letters/ann.txt", 12_000)
-    write_file("src/letters/ann.txt", each(letter + [0], letter[1..] + [0], letter[..5] + []))
-    expect run_command(write_command(1)).stderr.contains("has changed since the plan was made")
-    expect files_in("d1") == ["mine"]
-  })
-}
-
-test "write refuses a drive that's unplanned, too full or inside the source" with scenarios {
-  with_plan(() => {
-    expect run_command(write_command(4)) == refusal("the plan puts nothing on drive 4")
-    expect run_command("write plan 1 --from src --to src/video")
-      == refusal("the drive can't be inside the source")
-
-    main_host().edit_disk((edit disk) => disk.free_bytes = 30_000)
-    expect run_command(write_command(1)).stderr.contains("has 30000 bytes free")
-  })
-}
-
-test "check names what's damaged or missing" with scenarios {
-  with_drives(() => {
-    expect run_command("check d1").stdout.ends_with(" is intact\n")
-    expect run_command("check src") == refusal(`"src" isn't a drive of a set`)
-
-    damage("d1/spread/drive-1/letters/ann.txt")
-    remove_file("d1/spread/drive-1/accounts/empty")
-    expect run_command("check d1") == CommandResult {
-      exit_code: 1,
-      stderr: """
-        spread: drive 1: accounts/empty: "d1/spread/drive-1/accounts/empty": no such file or folder
-        spread: drive 1: letters/ann.txt: its checksum is wrong
-        spread: drive 1 is damaged: remove its spread folder, and write it again
-
-        """,
-    }
-  })
-}
-
-test "a file that has grown isn't intact, though join can still take its planned bytes"
-    with scenarios {
-  (number, path, label) = each(
-    (1, "d1/spread/drive-1/letters/ann.txt", "letters/ann.txt"),
-    (1, "d1/spread/drive-1/accounts/empty", "accounts/empty"),
-    (2, first_piece, "video/film.mov (piece 1 of 2)"),
-  )
-  with_drives(() => {
-    write_file(path, (read_file_bytes(path) else panic("there's no such file")) + [0])
-    for command in ["check d{number}", write_command(number)] {
-      expect run_command(command) == CommandResult {
-        exit_code: 1,
-        stderr: """
-          spread: drive {number}: {label}: bytes have been added to its end
-          spread: drive {number} is damaged: remove its spread folder, and write it again
-
-          """,
-      }
-    }
-
-    expect run_command("join d1 d2 d3 --into out") == complete
-    expect_tree(office)
-  })
-}
-
-test "whatever fails, a drive is either written or not" with scenarios {
-  set_time_limit(300s)
-  with_plan(() => check_all_or_nothing(write_command(1), reads: ["check d1"]))
-}
-
-test "of two writes to one drive, one wins" with scenarios {
-  set_time_limit(300s)
-  with_plan(() => {
-    check_concurrent(write_command(1), "write plan 2 --from src --to d1", reads: ["check d1"])
   })
 }
 
@@ -710,13 +509,6 @@ test "nothing in the tree passes for the work folder" with scenarios {
   })
 }
 
-test "plan refuses a drive whose limit for one file is too small for the index" with scenarios {
-  with_source(office, () => {
-    planned = run_command("plan src -d 1kB -d 1MB,block=512,max-file=512")
-    expect planned.exit_code == 1 and planned.stderr.contains("over drive 2's limit for one file")
-  })
-}
-
 test "drives can be written and joined on a disk that can do as little as FAT" with scenarios {
   with_plan(() => {
     main_host().edit_disk((edit disk) => {
@@ -1103,126 +895,6 @@ test "twins go through a FAT32 drive, and come back apart on an ordinary disk" w
   })
 }
 
-test "replan keeps what's unchanged on a kept drive, and puts the rest on new ones" with scenarios {
-  older = each("plan", "d2/spread/index")
-  with_source_edited_since_plan(() => {
-    expect run_command("show plan").stdout.contains(
-      "{table_heading}    1   22.0 kB  21.9 kB      2       0\n    2   27.0 kB  26.2 kB      1       0\n"
-    )
-
-    set_mode("src/a.txt", 0o400)
-    loads = table_heading + """
-          1   22.0 kB     kept      1       0
-          2   27.0 kB  retired
-          3    1.0 MB  35.0 kB      3       0
-
-      """
-    for out in ["", " --out two.plan"] {
-      expect run_command("replan {older} --from src --keep 1 -d 1MB{out}")
-        == CommandResult { stdout: loads }
-    }
-
-    expect run_command("show two.plan").stdout
-      .ends_with("{loads}\ndrive 1:\n  a.txt\n\ndrive 3:\n  b.txt\n  d.txt\n  docs/\n")
-    expect run_command("replan plan --from src -d 1MB --out two.plan")
-      == refusal("--out names something that already exists: remove it, or use a new name")
-  })
-}
-
-test "replan refuses to keep a drive that it can't, or all of them" with scenarios {
-  with_source_edited_since_plan(() => {
-    _ = run_command("replan plan --from src --keep 1 -d 1MB -d 1kB --out two.plan")
-    for (keep, message) in [
-      ("2", "can't keep drive 2, which is retired"),
-      ("4", "can't keep drive 4, which is unused"),
-      ("1 --keep 5", "can't keep drive 5, which isn't in the plan"),
-      ("1 --keep 3", "that keeps every drive that the plan takes files from: retire at least one"),
-    ] {
-      expect run_command("replan two.plan --from src --keep {keep} -d 1MB") == refusal(message)
-    }
-
-    expect run_command("replan two.plan --from src --keep 3 --keep 3 -d 1MB").stdout
-      == table_heading + """
-            1   22.0 kB  retired
-            2   27.0 kB  retired
-            3    1.0 MB     kept      3       0
-            4    1.0 kB  retired
-            5    1.0 MB  17.5 kB      1       0
-
-        """
-  })
-}
-
-test "a tree with no files can be planned again, but not on the drive that would finish it"
-    with scenarios {
-  with_source([], () => {
-    add_entry("src/empty", :empty_folder)
-    ship("-d 1MB", 1)
-    expect run_command("replan plan --from src -d 1MB").exit_code == 0
-    expect run_command("replan plan --from src --keep 1 -d 1MB").stderr
-      .contains("retire at least one")
-  })
-}
-
-test "a cut file keeps its pieces only if all of it is unchanged" with scenarios {
-  with_drives(() => {
-    command = "replan plan --from src --keep 1 --keep 2 -d 1MB"
-    expect run_command(command).stdout == table_heading + """
-          1   40.0 kB     kept      4       0
-          2   40.0 kB     kept      0       1
-          3   40.0 kB  retired
-          4    1.0 MB  42.4 kB      0       1
-
-      """
-
-    // The change is in the piece that's retired.
-    write_file("src/video/film.mov", contents("video/film.mov", 59_999) + [0])
-    expect run_command(command).stdout == table_heading + """
-          1   40.0 kB     kept      4       0
-          2   40.0 kB     kept      0       0
-          3   40.0 kB  retired
-          4    1.0 MB  79.2 kB      1       0
-
-      """
-  })
-}
-
-test "replan counts only what the new drives have to hold, and names them by their numbers"
-    with scenarios {
-  with_drives(() => {
-    command = "replan plan --from src --keep 2 --keep 3"
-    expect run_command("{command} -d 20kB")
-      == refusal("the files alone need 8000 more bytes than the drives have")
-    expect run_command("{command} -d 1MB -d 1MB,block=512,max-file=512").stderr
-      .contains("over drive 5's limit for one file")
-  })
-}
-
-test "write refuses a kept or a retired drive, and says which it is" with scenarios {
-  with_source_edited_since_plan(() => {
-    _ = run_command("replan plan --from src --keep 1 -d 1MB --out two.plan")
-    expect run_command("write two.plan 1 --from src --to d1")
-      == refusal("drive 1 is kept from an earlier plan, and stays as it is")
-    expect run_command("write two.plan 2 --from src --to d2")
-      == refusal("drive 2 is retired, and is no longer needed")
-  })
-}
-
-test "write advises replan when a file has changed or gone, or has become something else"
-    with scenarios {
-  path = each("src/letters", "src/letters/ann.txt")
-  replacement: Kind? = each(none, :file, :empty_folder, :link)
-  with_plan(() => {
-    rename(path, "aside")
-    if replacement is some(kind) { add_entry(path, kind) }
-    what = if path.ends_with(".txt") and replacement == :file { "changed" } else { "gone" }
-    expect run_command(write_command(1)) == refusal(
-      "\"src/letters/ann.txt\" has {what} since the plan was made: use replan, which can keep written drives"
-    )
-    expect files_in("d1") == ["mine"]
-  })
-}
-
 test "after a newer drive, a kept one gives what's still right, and a retired one nothing"
     with scenarios {
   with_old_copy_on_kept_drive(() => {
@@ -1270,19 +942,6 @@ test "two plans that were made from one are different sets" with scenarios {
     expect run_command("join d3 --into out") == needs("drive 1")
     expect run_command("join sibling --into out").stderr.contains("from another set")
     expect run_command("join d1 --into out") == complete
-  })
-}
-
-test "replan refuses a tree that would pass for a reassembly of its own line" with scenarios {
-  with_source_edited_since_plan(() => {
-    name = work_folder().trim_prefix("out/") + each("", "-0123456789abcdef")
-    write_file("src/{name} copy/index", "mine")
-    write_file("src/docs/{name}/index", "mine")
-    expect run_command("replan plan --from src -d 1MB").exit_code == 0
-
-    write_file("src/{name}/index", "mine")
-    expect run_command("replan plan --from src -d 1MB")
-      == refusal("join would take src/{name} for its own work folder: move it away")
   })
 }
 
