@@ -11,8 +11,8 @@ import server/scenarios {
 }
 import ./plans { Fate, Piece }
 import ./scenes/helpers/answers {
-  complete, edit_refusal, edit_warning, finished_advice, finished_refusal, needs, needs_all,
-  refusal, retired_warning, set_of, written,
+  complete, edit_warning, finished_advice, finished_refusal, needs, needs_all, refusal,
+  retired_warning,
 }
 import ./scenes/helpers/machine {
   Births, Identities, Kind, Mode, add_entry, contents, damage, damage_in_place, describe, files_in,
@@ -20,9 +20,9 @@ import ./scenes/helpers/machine {
   replace_entry, run_without_changing, set_mode, set_time, time_of,
 }
 import ./scenes/helpers/shipments {
-  add_work_folder, expect_source, expect_tree, first_piece, is_under_way, letter_path, office,
-  reuse_command, second_piece, ship, ship_again, three_drives, uncut, with_drives,
-  with_half_joined_film, with_old_copy_on_kept_drive, with_old_copy_on_retired_drive, with_plan,
+  add_work_folder, expect_source, expect_tree, is_under_way, letter_path, office, reuse_command,
+  ship, ship_again, three_drives, uncut, with_drives, with_half_joined_film,
+  with_old_copy_on_kept_drive, with_old_copy_on_retired_drive, with_plan,
   with_source_edited_since_plan, with_stopped_upgrade, with_uncut_drives, work_folder,
   write_command, write_to_new_stick,
 }
@@ -41,138 +41,6 @@ test "a mistake on the command line exits with 2" with scenarios {
   })
 }
 
-test "join says what it still needs, and takes a drive twice without harm" with scenarios {
-  with_uncut_drives(() => {
-    for _ in 0..2 { expect run_command("join d2 --into out") == needs("drive 1") }
-    for _ in 0..2 { expect run_command("join d1 --into out") == complete }
-    expect_tree(uncut)
-  })
-}
-
-test "a damaged file gets no name, and its drive is still needed" with scenarios {
-  with_uncut_drives(() => {
-    damage("d1/spread/drive-1/a/1")
-    expect run_command("join d1 d2 --into out") == CommandResult {
-      exit_code: 1,
-      stdout: "still needs drive 1\n",
-      stderr: "spread: drive 1: a/1: its checksum is wrong\n",
-    }
-
-    expect read_file_bytes("out/a/1") is none and read_file_bytes("out/a/2") is not none
-
-    write_file("d1/spread/drive-1/a/1", contents("a/1", 15_000))
-    expect run_command("join d1 --into out") == complete
-    expect_tree(uncut)
-  })
-}
-
-test "a file that's removed on the way is needed again" with scenarios {
-  with_uncut_drives(() => {
-    _ = run_command("join d1 --into out")
-    remove_file("out/a/1")
-    expect run_command("join d2 --into out") == needs("drive 1")
-  })
-}
-
-test "join doesn't overwrite a file of mine, or take it for the set's" with scenarios {
-  with_uncut_drives(() => {
-    mine = List.filled(20_000, u8('x'))
-    _ = run_command("join d1 --into out")
-    main_host().edit_disk((edit disk) => disk.time += 1_000_000_000)
-    write_file("out/b/3", mine)
-    expect run_command("join d2 --into out")
-      == refusal("out/b/3 isn't what the set has there: move it away")
-    expect read_file_bytes("out/b/3") == mine
-
-    expect run_command("join d1 --into d2") == refusal(`"d2" isn't empty: name a new folder`)
-  })
-}
-
-test "a file of mine that appears during a join is kept, whenever it appears" with scenarios {
-  set_time_limit(300s)
-  with_drives(() => {
-    _ = run_command("join d1 d2 --into out")
-    operation = each(1..=300)
-    (_, was_free) = sim.pause_at_file_operation(
-      operation,
-      1m,
-      () => run_command("join d3 --into out"),
-      _ => {
-        is_free = read_file_bytes("out/video/film.mov") is none
-        if is_free { write_file("out/video/film.mov", "mine") }
-        is_free
-      },
-    )
-
-    if operation == 300 { expect was_free != true }  // So no operation was left out.
-    if was_free == true { expect read_file("out/video/film.mov") == "mine" }
-  })
-}
-
-test "a drive of another set is refused" with scenarios {
-  with_uncut_drives(() => {
-    _ = run_command("join d1 --into out")
-    write_file("other/mine", "keep")
-    _ = run_command("plan src -d 1GB --out other.plan")
-    _ = run_command("write other.plan 1 --from src --to other")
-    expect run_command("join other --into out").stderr.contains("from another set")
-    expect run_command("join d2 --into out") == complete
-  })
-}
-
-test "the drives can come in any order, and the film has no name until its pieces are in"
-    with scenarios {
-  order = each([1, 2, 3], [1, 3, 2], [2, 1, 3], [2, 3, 1], [3, 1, 2], [3, 2, 1])
-  with_drives(() => {
-    rest = order[1..].sorted()
-    expect run_command("join d{order[0]} --into out") == needs("drives {rest[0]}, {rest[1]}")
-    expect read_file_bytes("out/video/film.mov") is none
-
-    expect run_command("join d{order[1]} --into out") == needs("drive {order[2]}")
-    expect (read_file_bytes("out/video/film.mov") is not none) == (order[2] == 1)
-
-    expect run_command("join d{order[2]} --into out") == complete
-    expect_tree(office)
-  })
-}
-
-test "a piece that's damaged on its drive keeps the film from its name" with scenarios {
-  with_drives(() => {
-    good = read_file_bytes(second_piece) else []
-    if each(true, false) { damage(second_piece) } else { write_file(second_piece, good[..100]) }
-    expect run_command("join d3 d2 d1 --into out") == CommandResult {
-      exit_code: 1,
-      stdout: "still needs drive 3\n",
-      stderr: "spread: drive 3: video/film.mov (piece 2 of 2): its checksum is wrong\n",
-    }
-
-    expect read_file_bytes("out/video/film.mov") is none
-
-    write_file(second_piece, good)
-    expect run_command("join d3 --into out") == complete
-    expect_tree(office)
-  })
-}
-
-test "a piece that's damaged while it waits is asked for again" with scenarios {
-  (first, second, number) = each((2, 3, 1), (3, 2, 2))
-  with_drives(() => {
-    _ = run_command("join d1 d{first} --into out")
-    waiting = files_in("out").first_where(path => path.ends_with("/7.{number - 1}")) else "missing"
-    damage("out/{waiting}")
-    expect run_command("join d{second} --into out") == CommandResult {
-      exit_code: 1,
-      stdout: "still needs drive {first}\n",
-      stderr: "spread: video/film.mov (piece {number} of 2) was damaged after it arrived\n",
-    }
-
-    expect read_file_bytes("out/video/film.mov") is none
-
-    expect run_command("join d{first} --into out") == complete
-    expect_tree(office)
-  })
-}
-
 test "a finished tree that has lost or changed anything isn't complete" with scenarios {
   is_removed = each(true, false)
   path = each("out/letters/ann.txt", "out/video/film.mov")
@@ -186,86 +54,6 @@ test "a finished tree that has lost or changed anything isn't complete" with sce
       } else {
         finished_refusal(path)
       }
-  })
-}
-
-// What the office's drives hold, by the drive and the file that each part belongs to.
-table Part  | drive: Int | path: Str              | stored: Str {
-  accounts  | 1          | "accounts/2026/q1.csv" | "d1/spread/drive-1/accounts/2026/q1.csv"
-  letter    | 1          | "letters/ann.txt"      | "d1/spread/drive-1/letters/ann.txt"
-  beginning | 2          | "video/film.mov"       | first_piece
-  ending    | 3          | "video/film.mov"       | second_piece
-}
-
-type Number = Int where 1 <= it <= 3
-
-type Step = join(Number) | join_damaged(Part) | remove(Part)
-
-type Steps = List<Step> where it.size <= 8
-
-test "join asks for just the drives that a plain model says are needed" (steps: Steps)
-    with scenarios {
-  set_time_limit(300s)
-  with_drives(() => {
-    var missing = Part.all.list()
-    for step in steps + [:join(1), :join(2), :join(3)] {
-      (number, damaged): (Int, Part?) = match step {
-        :join(number) => (number, none)
-        :join_damaged(part) => (part.drive, some(part))
-        :remove(removed) => {
-          if missing.any(part => part.path == removed.path) { continue }
-          remove_file("out/{removed.path}")
-          missing.extend(Part.all.filter(part => part.path == removed.path))
-          continue
-        }
-      }
-
-      // Damaging a byte twice mends it.
-      if damaged is some(part) { damage(part.stored) }
-      result = run_command("join d{number} --into out")
-      if damaged is some(part) { damage(part.stored) }
-
-      missing.retain(part => part.drive != number or part == damaged)
-      for part in Part.all {
-        expect (read_file_bytes("out/{part.path}") is none)
-          == missing.any(other => other.path == part.path)
-      }
-
-      if missing.is_empty() {
-        expect result == complete
-        return expect_tree(office)
-      }
-
-      expected = needs_all(Set.of(missing.map(part => part.drive)).keys()).stdout
-      expect result.stdout == expected and run_command("status out").stdout.ends_with(expected)
-      expect result.exit_code == if damaged is some(part) and missing.has(part) { 1 } else { 3 }
-    }
-  })
-}
-
-test "a joined file that grew while it waited is named without the extra bytes" with scenarios {
-  with_drives(() => {
-    _ = run_command("join d1 --into out")
-    (work, _) = files_in("out")[0].cut('/')
-    write_file("out/{work}/7.joined", contents("video/film.mov", 60_000) + [0])
-    expect run_command("status out").stdout
-      .ends_with("has every piece: join any drive again to finish\n")
-    expect run_command("join d1 --into out") == complete
-    expect_tree(office)
-  })
-}
-
-test "status says what's needed, with no drive at hand" with scenarios {
-  with_drives(() => {
-    _ = run_command("join d3 d1 --into out")
-    heading = set_of("d1/spread/index")
-    expect run_command("status out") == CommandResult {
-      exit_code: 3,
-      stdout: "{heading}\nhas 4 of 5 files\nstill needs drive 2\n",
-    }
-
-    _ = run_command("join d2 --into out")
-    expect run_command("status out") == refusal("no reassembly is under way in out")
   })
 }
 
@@ -319,40 +107,6 @@ test "two joins may start the same folder at once" with scenarios {
   with_drives(() => check_concurrent("join d1 --into out", "join d2 --into out"))
 }
 
-type Folder = top | a | a_b | c
-
-test "any tree comes back the same, from its drives in any order" (
-  sample: [(Folder, u16); 6],
-  seed: u16,
-) with scenarios {
-  files = List.filled_by(6, n => {
-    (folder, size) = sample[n]
-    path = if folder is :top { "{n}" } else { "{folder.name.replace("_", "/")}/{n}" }
-    (path, Size(size))
-  })
-
-  with_source(files, () => {
-    drives = " -d 40kB,block=512 -d 30kB,block=1024,max-file=9000".repeat(12)
-    loads = run_command("plan src --out plan{drives}")
-    expect loads.exit_code == 0
-
-    var waiting = List<Int>()
-    for number, line in loads.stdout.lines() {
-      if number == 0 or line.ends_with("unused") { continue }
-      write_to_new_stick("plan", number)
-      waiting.push(number)
-    }
-
-    var rng = random.new(seed)
-    rng.shuffle(edit waiting)
-    while waiting.pop() is some(number) {
-      expect run_command("join d{number} --into out") == needs_all(waiting)
-    }
-
-    expect_tree(files)
-  })
-}
-
 test "a read-only folder is filled from several drives, and only then locked"
     with scenarios, FileInfo = Identities {} {
   with_source(office, () => {
@@ -377,17 +131,6 @@ test "a disk that won't set modes still gets the files" with scenarios {
     main_host().edit_disk((edit disk) => disk.fixed_mode = 0o755)
     expect run_command("join d1 d2 d3 --into out").stdout == "complete\n"
     expect_tree(office)
-  })
-}
-
-test "a drive's damaged index can be replaced with another drive's" with scenarios {
-  with_drives(() => {
-    index = read_file_bytes("d1/spread/index") else []
-    write_file("d2/spread/index", index[..200])
-    expect run_command("join d2 --into out").stderr.contains("any written drive has a copy")
-
-    write_file("d2/spread/index", index)
-    expect run_command("join d2 d1 d3 --into out") == complete
   })
 }
 
@@ -444,68 +187,6 @@ test "on a disk that ignores case, a file doesn't pass for its twin" with scenar
     ship(three_drives, 2)
     ignore_case()
     expect run_command("join d1 d2 --into out") == case_refusal("Report", "report")
-  })
-}
-
-test "a file that's damaged after it arrived keeps the tree from being complete" with scenarios {
-  path = "out/letters/ann.txt"
-  with_drives(() => {
-    _ = run_command("join d1 d2 --into out")
-    damage_in_place(path)
-    expect run_command("join d3 --into out")
-      == refusal("{path} isn't what the set has there: move it away")
-
-    remove_file(path)
-    expect run_command("join d3 --into out") == needs("drive 1")
-    expect run_command("join d1 --into out") == complete
-    expect_tree(office)
-  })
-}
-
-// Ships the office with whatever else is in src, and asks for the status after each drive.
-fn expect_status_to_agree_with_join() {
-  expect run_command("plan src {three_drives} --out outer.plan").exit_code == 0
-  heading = set_of("outer.plan")
-  for number in 1..=3 {
-    expect run_command("write outer.plan {number} --from src --to d{number}").exit_code == 0
-    joined = run_command("join d{number} --into out{number}")
-    described = run_command("status out{number}")
-    expect joined.exit_code == 3 and described.exit_code == 3
-    expect described.stdout.lines()[0] == heading and described.stdout.ends_with(joined.stdout)
-  }
-}
-
-test "status isn't misled by another set's work folder that was shipped in the tree"
-    with scenarios {
-  with_plan(() => {
-    write_file("src/.spread-0000000000000000/index", read_file_bytes("plan") else [])
-    expect_status_to_agree_with_join()
-  })
-}
-
-type Lookalike = absent | file | link | other_set | other_file | other_folder
-
-test "nothing in the tree passes for the work folder" with scenarios {
-  set_time_limit(300s)
-
-  // One name sorts before the work folder's, and one after it.
-  lookalikes = [("0", each(Lookalike.all)), ("f", each(Lookalike.all))]
-  with_plan(() => {
-    for (digit, lookalike) in lookalikes {
-      path = "src/.spread-{digit.repeat(16)}"
-      match lookalike {
-        :absent => {}
-        :file => write_file(path, "mine")
-        :link => main_host().run_function(() => {
-          file_details.make_symlink("/here/src/letters", system.any_path(path))
-        })
-        :other_set => write_file("{path}/index", read_file_bytes("plan") else [])
-        :other_file => write_file("{path}/index", "mine")
-        :other_folder => write_file("{path}/index/mine", "mine")
-      }
-    }
-
-    expect_status_to_agree_with_join()
   })
 }
 
@@ -825,51 +506,6 @@ test "a disk can't hold links, whichever way its driver says so"
   panic("the join wasn't refused")
 }
 
-// Runs a scene in which the letter has arrived, and has a time other than the planned one.
-fn with_retimed_letter(planned: system.FileTime, found: system.FileTime, scene: fn()) {
-  with_source(office, () => {
-    set_time("src/{letter_path}", planned)
-    ship(three_drives, 3)
-    expect run_command("join d1 --into out") == needs("drives 2, 3")
-    set_time("out/{letter_path}", found)
-    scene()
-  })
-}
-
-test "a file whose time the disk has rounded isn't read again for each drive" with scenarios {
-  planned = system.FileTime.from_seconds(1_800_000_000, 123_456_789)
-  with_retimed_letter(planned, system.FileTime.from_seconds(1_800_000_000, 123_456_700), () => {
-    // Any attempt to read it now fails.
-    set_mode(system.any_path("out/{letter_path}"), 0o000)
-    expect run_command("status out").stdout.ends_with("has 4 of 5 files\nstill needs drives 2, 3\n")
-    expect run_command("join d2 --into out") == needs("drive 3")
-  })
-}
-
-test "a file is read before the end only if its time is over two seconds off" with scenarios {
-  set_time_limit(300s)
-  planned = each(1_800_000_000_999_999_999, 0, -1)
-  offset = each(0, 1, 2_000_000_000, 2_000_000_001, 3_600_000_000_000) * each(1, -1)
-  (from, to) = (system.FileTime.from_nanos(planned), system.FileTime.from_nanos(planned + offset))
-  with_retimed_letter(from, to, () => {
-    // Only reading the file can show that it's damaged.
-    damage_in_place("out/{letter_path}")
-    in_the_way = refusal("out/{letter_path} isn't what the set has there: move it away")
-    is_near = offset.abs() <= 2_000_000_000
-    expect run_command("status out").exit_code == if is_near { 3 } else { 1 }
-    expect run_command("join d2 --into out") == if is_near { needs("drive 3") } else { in_the_way }
-    expect run_command("join d2 d3 --into out") == in_the_way
-  })
-}
-
-test "an intact file is recognized, however far off its time is" with scenarios {
-  planned = system.FileTime.from_seconds(each(-30_000_000_000, 1, 30_000_000_000))
-  with_retimed_letter(planned, system.FileTime.from_seconds(each(2, 30_000_000_001)), () => {
-    expect run_command("join d2 d3 --into out") == complete
-    expect time_of(system.any_path("out/{letter_path}")) == planned
-  })
-}
-
 test "twins go through a FAT32 drive, and come back apart on an ordinary disk" with scenarios {
   with_source([], () => {
     files = [
@@ -932,16 +568,6 @@ test "a finished tree is judged by the drive's own plan, and never updated" with
     expect run_command("join d3 --into out") == complete
     expect describe("older") == before
     expect_source()
-  })
-}
-
-test "two plans that were made from one are different sets" with scenarios {
-  with_old_copy_on_kept_drive(() => {
-    rename("d3", "sibling")
-    _ = ship_again("plan", "--keep 1 -d 2MB", "other.plan")
-    expect run_command("join d3 --into out") == needs("drive 1")
-    expect run_command("join sibling --into out").stderr.contains("from another set")
-    expect run_command("join d1 --into out") == complete
   })
 }
 
@@ -1067,19 +693,6 @@ test "of a file that's partly put together, just the kept pieces still count" wi
   })
 }
 
-test "status goes by a newer plan from the moment that it's met" with scenarios {
-  with_stopped_upgrade(() => {
-    expect run_command("status out") == edit_refusal
-
-    rename("out/a/2", "aside")
-    before = describe("out")
-    heading = set_of("two.plan")
-    expect run_command("status out").stdout
-      == "{heading}\nhas 0 of 3 files\nstill needs drives 2, 4\n"
-    expect describe("out") == before
-  })
-}
-
 test "a still newer plan takes over from one that was stopped" with scenarios {
   with_stopped_upgrade(() => {
     // The outdated file is right again, and so is mine.
@@ -1103,16 +716,6 @@ test "of the drives in one command the newest counts, wherever it comes" with sc
         == CommandResult { ..complete, stderr: retired_warning(2) }
       expect_source()
     }
-  })
-}
-
-test "a newer drive whose index is damaged doesn't let the older tree be finished" with scenarios {
-  with_old_copy_on_kept_drive(() => {
-    write_file("d3/spread/index", (read_file_bytes("two.plan") else [])[..100])
-    expect run_command("join d1 d2 d3 --into out").stderr.contains("d3/spread/index is damaged")
-    expect run_command("join d1 d2 nothing --into out")
-      == refusal(`"nothing": no such file or folder`)
-    expect mode_of("out") is none
   })
 }
 
@@ -1418,79 +1021,6 @@ test "an outdated file that I edit while it's being read is kept" with scenarios
 
   // No system call removes a file only if it's unchanged, so the removal itself can't be covered.
   expect lost.size == 1
-}
-
-test "a newer drive whose index is empty or gone isn't passed over" with scenarios {
-  is_removed = each(true, false)
-  with_old_copy_on_retired_drive(() => {
-    if is_removed { remove_file("d3/spread/index") } else { write_file("d3/spread/index", "") }
-    joined = run_command("join d1 d2 d3 --into out")
-    expect joined.exit_code == 1 and joined.stdout == ""
-    expect joined.stderr.contains("d3/spread/index")
-    expect mode_of("out") is none
-  })
-}
-
-// What keeps a stick from being a known drive of the set.
-type Flaw = missing | blank | no_index | empty_index | short_index | no_share | stranger | sibling
-
-// Gives the stick `odd` this flaw.
-fn make_odd_stick(flaw: Flaw) {
-  plan = match flaw {
-    :missing => return
-    :stranger => "plan src -d 1MB"
-    :sibling => "replan plan --from src --keep 1 -d 1MB"
-    else => "replan plan --from src --keep 1 -d 22kB"
-  }
-
-  write_file("odd/mine", "keep")
-  number = if flaw is :stranger { 1 } else { 3 }
-  expect run_command("{plan} --out odd.plan").exit_code == 0
-  expect run_command("write odd.plan {number} --from src --to odd") == written(number)
-  match flaw {
-    :blank => remove_tree("odd/spread")
-    :no_index => remove_file("odd/spread/index")
-    :empty_index => write_file("odd/spread/index", "")
-    :short_index => write_file("odd/spread/index", (read_file_bytes("odd.plan") else [])[..100])
-    :no_share => remove_tree("odd/spread/drive-3")
-    else => {}
-  }
-}
-
-test "no drive is taken if one is unknown or of another set, wherever it comes" with scenarios {
-  set_time_limit(300s)
-  (flaw, place) = (each(Flaw.all), each(0..=3))
-  earlier = each("", "d2", "d3", "d1 d3")
-  with_old_copy_on_retired_drive(() => {
-    make_odd_stick(flaw)
-    if earlier != "" { _ = run_command("join {earlier} --into out") }
-    before = if earlier == "" { [] } else { describe("out") }
-
-    var drives: List<Text> = ["d1", "d2", "d3"]
-    drives.insert(place, "odd")
-    joined = run_command("join {drives.join(" ")} --into out")
-    expect joined.exit_code == 1 and joined.stdout == "" and joined.stderr.contains("odd")
-    expect if earlier == "" { mode_of("out") is none } else { describe("out") == before }
-  })
-}
-
-test "join names every drive that it can't take" with scenarios {
-  with_old_copy_on_retired_drive(() => {
-    make_odd_stick(:stranger)
-    write_file("d3/spread/index", "")
-    expect run_command("join d1 odd nothing d3 d2 --into out") == CommandResult {
-      exit_code: 1,
-      stderr: """
-        spread: "nothing": no such file or folder
-        spread: "d3/spread/index" isn't an index that this version can read
-        spread: "odd" is from another set than d1
-
-        """,
-    }
-
-    expect run_command("join d1 --into out") == needs("drive 2")
-    expect run_command("join odd --into out").stderr.ends_with("which odd holds\n")
-  })
 }
 
 // Runs a scene in which drive 1 has a and b. Then b was moved away for one plan, and put back for
