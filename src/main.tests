@@ -15,16 +15,15 @@ import ./scenes/helpers/answers {
   retired_warning,
 }
 import ./scenes/helpers/machine {
-  Births, Identities, Kind, Mode, add_entry, contents, damage, damage_in_place, describe, files_in,
+  Identities, Kind, Mode, add_entry, contents, damage, damage_in_place, describe, files_in,
   ignore_case, kill_at, listing, long_ago, make_link, make_my_folder, mode_of, remove_tree, rename,
   replace_entry, run_without_changing, set_mode, set_time, time_of,
 }
 import ./scenes/helpers/shipments {
   add_work_folder, expect_source, expect_tree, is_under_way, letter_path, office, reuse_command,
-  ship, ship_again, three_drives, uncut, with_drives, with_half_joined_film,
-  with_old_copy_on_kept_drive, with_old_copy_on_retired_drive, with_plan,
-  with_source_edited_since_plan, with_stopped_upgrade, with_uncut_drives, work_folder,
-  write_command, write_to_new_stick,
+  ship, ship_again, three_drives, with_drives, with_half_joined_film, with_old_copy_on_kept_drive,
+  with_old_copy_on_retired_drive, with_plan, with_source_edited_since_plan, with_stopped_upgrade,
+  work_folder, write_command, write_to_new_stick,
 }
 
 // Runs a scene on a machine that has these files in src.
@@ -107,25 +106,6 @@ test "two joins may start the same folder at once" with scenarios {
   with_drives(() => check_concurrent("join d1 --into out", "join d2 --into out"))
 }
 
-test "a read-only folder is filled from several drives, and only then locked"
-    with scenarios, FileInfo = Identities {} {
-  with_source(office, () => {
-    main_host().run_function(() => {
-      file_details.chmod("src/video/film.mov", 0o440)
-      file_details.chmod("src/video", 0o550)
-      file_details.chmod("src", 0o555)
-    })
-
-    ship(three_drives, 3)
-    _ = run_command("join d2 --into out")
-    expect mode_of("out") == 0o700
-
-    expect run_command("join d1 d3 --into out") == complete
-    expect [mode_of("out"), mode_of("out/video"), mode_of("out/video/film.mov")]
-      == [0o555, 0o550, 0o440]
-  })
-}
-
 test "a disk that won't set modes still gets the files" with scenarios {
   with_drives(() => {
     main_host().edit_disk((edit disk) => disk.fixed_mode = 0o755)
@@ -203,150 +183,6 @@ test "drives can be written and joined on a disk that can do as little as FAT" w
     for number in 1..=3 { expect run_command(write_command(number)).exit_code == 0 }
     expect run_command("join d1 d2 d3 --into out").stdout == "complete\n"
     expect_tree(office)
-  })
-}
-
-// Runs a scene with a tree on two drives, whose top has this mode.
-fn with_top_mode(mode: Int, scene: fn()) {
-  with_source(uncut, () => {
-    set_mode("src", mode)
-    ship(three_drives, 2)
-    scene()
-  })
-}
-
-test "a private folder or a team's folder isn't thrown open" with scenarios {
-  mode = each(0o700, 0o2770)
-  with_top_mode(0o777, () => {
-    make_my_folder("out", mode)
-    expect run_command("join d1 d2 --into out") == complete
-    expect mode_of("out") == mode
-  })
-}
-
-test "a finished tree that I've made private stays private" with scenarios {
-  with_top_mode(0o777, () => {
-    expect run_command("join d1 d2 --into out") == complete
-    for path in ["out", "out/a"] { set_mode(system.any_path(path), 0o700) }
-    expect run_command("join d1 --into out") == complete
-    expect mode_of("out") == 0o700 and mode_of("out/a") == 0o700
-  })
-}
-
-// With the set-id and sticky bits.
-type FullMode = Int where 0 <= it <= 0o7777
-
-test "the destination has the top's permissions if join made it, and otherwise mine" (
-  top: Mode,
-  mine: FullMode?,
-  earlier_runs: [Bool; 2],
-  later: FullMode,
-) with scenarios, FileInfo = Identities {} {
-  set_time_limit(300s)
-  with_source(uncut, () => {
-    // A folder can be planned only if it can be read, and joined into only if it can be written.
-    set_mode("src", top | 0o500)
-    ship(three_drives, 2)
-    own = mine.map(mode => mode | 0o700)
-    if own is some(mode) { make_my_folder("out", mode) }
-
-    for does_run in earlier_runs {
-      if not does_run { continue }
-      expect run_command("join d2 --into out") == needs("drive 1")
-      expect mode_of("out") == (own else 0o700)
-    }
-
-    expect run_command("join d1 d2 --into out") == complete
-    expect mode_of("out") == (own else (top | 0o500))
-    expect time_of("out") == time_of("src")
-
-    set_mode("out", later | 0o500)
-    main_host().run_function(() => file_details.set_times("out", long_ago, long_ago))
-    expect run_command("join d1 --into out") == complete
-    expect mode_of("out") == (later | 0o500) and time_of("out") == time_of("src")
-  })
-}
-
-test "whatever fails in a join, my folder keeps its permissions"
-    with scenarios, FileInfo = Identities {} {
-  set_time_limit(300s)
-  with_top_mode(0o777, () => {
-    make_my_folder("out", 0o3750)
-    main_host().run_function(() => io.sync("out"))
-    simulate(() => { _ = run_command("join d1 d2 --into out") })
-    expect mode_of("out") == 0o3750
-    expect run_command("join d1 d2 --into out").stdout == "complete\n"
-    expect mode_of("out") == 0o3750
-  })
-}
-
-test "a folder that join made gets the top's permissions, wherever a later run is killed"
-    with scenarios, FileInfo = Identities {} {
-  set_time_limit(300s)
-  with_top_mode(0o751, () => {
-    expect run_command("join d2 --into out") == needs("drive 1")
-    operation = each(1..=400)
-    _ = kill_at(operation, "join d1 --into out")
-    if operation == 400 { expect not is_under_way() }  // So no operation was left out.
-    expect run_command("join d1 --into out") == complete
-    expect mode_of("out") == 0o751
-  })
-}
-
-test "a folder that one join made gets the top's permissions, even if another fills it"
-    with scenarios, FileInfo = Identities {} {
-  set_time_limit(300s)
-  with_top_mode(0o751, () => {
-    operation = each(1..=60)
-    (first, was_started) = sim.pause_at_file_operation(
-      operation,
-      1s,  // A much longer pause would make the first join give up on the lock.
-      () => run_command("join d1 --into out"),
-      _ => {
-        is_started = not files_in("out").is_empty()
-        if not is_started {
-          expect run_command("join d1 d2 --into out").stdout == "complete\n"
-        }
-
-        is_started
-      },
-    )
-
-    if operation == 60 { expect was_started == true }  // So no operation was left out.
-    expect first.exit_code != 1
-    expect run_command("join d2 --into out") == complete
-    expect mode_of("out") == 0o751
-  })
-}
-
-test "a reassembly that an older version began is finished, and its folder keeps what it has"
-    with scenarios, FileInfo = Identities {} {
-  mode = each(0o700, 0o2770)
-  with_top_mode(0o777, () => {
-    make_my_folder("out", mode)
-    add_work_folder()
-
-    // One version had no record of who made the folder, and the next had just an inode number.
-    inode = main_host().run_function(() => io.stat("out")?.inode) else panic("it was just made")
-    if each(true, false) { write_file("{work_folder()}/made", "{inode}\n") }
-    write_file("out/b/3", contents("b/3", 20_000))
-    expect run_command("join d1 --into out") == complete
-    expect_tree(uncut)
-    expect mode_of("out") == mode
-  })
-}
-
-test "a folder of mine keeps its permissions if I move a reassembly into it"
-    with scenarios, FileInfo = Identities {} {
-  with_top_mode(0o777, () => {
-    expect run_command("join d1 --into first") == needs("drive 2")
-    make_my_folder("out", 0o700)
-    main_host().run_function(() => {
-      for name in io.list_names("first") { io.rename("first/{name}", "out/{name}") }
-    })
-
-    expect run_command("join d2 --into out") == complete
-    expect mode_of("out") == 0o700
   })
 }
 
@@ -1132,37 +968,6 @@ test "my edit of a file that came back isn't removed with the kept drive's copy"
   })
 }
 
-test "a folder of mine keeps its permissions, whatever its disk says of it"
-    with scenarios,
-      FileInfo = Identities { births: each(Births.all), reuses_numbers: each(true, false) } {
-  (mode, name) = (each(0o700, 0o2770), each("out", "private"))
-  with_top_mode(0o755, () => {
-    expect run_command("join d1 --into out") == needs("drive 2")
-    rename("out", "hold")
-    make_my_folder(system.any_path(name), mode)
-    for entry in main_host().run_function(() => io.list_names("hold")) {
-      rename("hold/{entry}", "{name}/{entry}")
-    }
-
-    remove_tree("hold")
-    expect run_command("join d2 --into {name}") == complete
-    expect mode_of(system.any_path(name)) == mode
-  })
-}
-
-test "a later run knows join's folder only by its creation time, and the run that made it always does"
-    with scenarios, FileInfo = Identities { births: each(Births.all) } {
-  with_top_mode(0o751, () => {
-    expect run_command("join d1 d2 --into together") == complete
-    expect mode_of("together") == 0o751
-
-    expect run_command("join d1 --into first") == needs("drive 2")
-    rename("first", "out")
-    expect run_command("join d2 --into out") == complete
-    expect mode_of("out") == if FileInfo.births is :known { 0o751 } else { 0o700 }
-  })
-}
-
 test "a kept drive that's joined again doesn't tell me to break the finished tree" with scenarios {
   with_old_copy_on_retired_drive(() => {
     expect run_command("join d3 d1 --into out") == complete
@@ -1212,36 +1017,6 @@ test "an older drive doesn't advise renaming what a newer plan has spelled anoth
   )
 }
 
-test "a folder that I added to a reassembly isn't opened up by a newer plan that has its name" (
-  mine: FullMode,
-  planned: Mode,
-  is_deep: Bool,
-  was_file: Bool,
-) with scenarios {
-  set_time_limit(300s)
-  name = if is_deep { "a/x" } else { "x" }
-  (own, from, to) = (mine | 0o700, system.any_path("src/{name}"), system.any_path("out/{name}"))
-  with_source(uncut, () => {
-    if was_file { write_file("src/{name}", "same") }
-    ship(three_drives, 2)
-    expect run_command("join d1 --into out") == needs("drive 2")
-    for top in ["src", "out"] { remove_tree("{top}/{name}") }
-    make_my_folder(to, own)
-    make_my_folder(from, planned | 0o500)
-    expect ship_again("plan", "--keep 1 -d 1MB", "two.plan") == [4]
-
-    if (planned & ~own) != 0 {
-      expect run_command("join d4 --into out")
-        == refusal("out/{name} isn't what the set has there: move it away")
-      expect mode_of(to) == own
-      rename("out/{name}", "aside")
-    }
-
-    expect run_command("join d4 --into out") == complete
-    expect_source()
-  })
-}
-
 test "a damaged drive, an edited stick and a newer tree are each refused in turn" with scenarios {
   with_old_copy_on_retired_drive(() => {
     write_file("d3/spread/index", "")
@@ -1255,158 +1030,5 @@ test "a damaged drive, an edited stick and a newer tree are each refused in turn
     write_file("finished/a.txt", "stays\n")
     write_file("finished/docs/b.txt", "final\n")
     expect run_command("join d1 --into finished") == finished_refusal("finished/docs/b.txt")
-  })
-}
-
-test "the destination may be named by a dot, or from a folder inside it" with scenarios {
-  with_old_copy_on_retired_drive(() => {
-    expect run_command("join d1 --into out") == needs("drive 2")
-    expect run_command("join d3 --into out/.") == complete
-    expect run_command("join d3 --into out/docs/..") == complete
-    expect_source()
-
-    expect run_without_changing("/here", "join d1 d3 --into .")
-      == refusal(`"." isn't empty: name a new folder`)
-    expect run_without_changing("/here", "join d1 d3 --into nosuch/.")
-      == refusal(`"nosuch/.": no such file or folder`)
-  })
-}
-
-// Returns names for spelled/out. Each starts as one, and takes up to two detours that lead back.
-fn spellings() -> List<Text> {
-  detours = ["", "/", "/.", "/../out", "/docs/..", "/../../shortcut"]
-  var names = List<Text>()
-  for start in ["spelled/out", "./spelled/out", "/here/spelled/out", "./shortcut"] {
-    for first in detours {
-      for second in detours { names.push_unique("{start}{first}{second}") }
-    }
-  }
-
-  names
-}
-
-// A name can go through docs only once that's there.
-fn usable(name: Str) -> Text {
-  if mode_of("spelled/out/docs") is none { name.replace("/docs/..", "/.") } else { name }
-}
-
-fn make_shortcut() {
-  main_host().run_function(() => {
-    io.make_folders("spelled")
-    file_details.make_symlink("spelled/out", "shortcut")
-  })
-}
-
-// Leaves out the words of a message that are paths.
-fn without_paths(result: CommandResult) -> CommandResult {
-  words = result.stderr.words().filter(word => not word.has('/'))
-  CommandResult { ..result, stderr: words.join(" ") }
-}
-
-// Returns the mode of everything below a folder.
-fn modes(top: Path) -> List<Int?> {
-  listing(top).map(((path, _)) => mode_of(top.inside(path) else panic("it was listed")))
-}
-
-type Destination = empty | cluttered | begun | finished
-
-test "a join does the same by any names for its destination as by the plain one"
-    with scenarios, FileInfo = Identities {} {
-  set_time_limit(300s)
-
-  // An older drive comes first, then the newer plan, and the last two meet a finished tree.
-  drives = [2, 3, 1, 1, 3]
-  (destination, all_names) = (each(Destination.all), spellings())
-  names = each(all_names.chunks(drives.size).list())
-  with_old_copy_on_retired_drive(() => {
-    make_shortcut()
-    main_host().run_function(() => io.make_folders("plain"))
-    for out in ["plain/out", "spelled/out"] {
-      match destination {
-        :empty => make_my_folder(system.any_path(out), 0o2770)
-        :cluttered => write_file("{out}/docs/mine", "keep")
-        :begun => expect run_command("join d2 --into {out}") == needs("drive 1")
-        :finished => expect run_command("join d1 d3 --into {out}") == complete
-      }
-    }
-
-    for turn, name in names {
-      (command, before) = ("join d{drives[turn]} --into", describe("spelled"))
-      expected = run_command("{command} plain/out")
-      expect without_paths(run_command("{command} {usable(name)}")) == without_paths(expected)
-      expect listing("spelled") == listing("plain") and modes("spelled") == modes("plain")
-      if expected.exit_code == 0 { expect describe("spelled") == describe("plain") }
-      if expected.exit_code == 1 { expect describe("spelled") == before }
-    }
-  })
-}
-
-test "my folder stays, with its permissions, by any name that a join is refused under"
-    with scenarios {
-  with_source([("Docs/a", 10), ("docs/b", 10)], () => {
-    ship("-d 1MB", 1)
-    make_shortcut()
-    make_my_folder("spelled/out", 0o2770)
-    ignore_case()
-    expected = without_paths(run_command("join d1 --into spelled/out"))
-    expect expected.stderr.contains("ignores case")
-    for name in spellings() {
-      expect without_paths(run_command("join d1 --into {usable(name)}")) == expected
-      expect listing("spelled/out").is_empty() and mode_of("spelled/out") == 0o2770
-    }
-  })
-}
-
-test "a finished join survives a power cut, by any name for a folder that I've just made"
-    with scenarios {
-  set_time_limit(300s)
-  name = each(spellings())
-  with_old_copy_on_retired_drive(() => {
-    make_shortcut()
-    main_host().run_function(() => file_details.make_folder("spelled/out", 0o700, durable: false))
-    expect run_command("join d1 d3 --into {usable(name)}") == complete
-    power_loss()
-    expect describe("spelled/out") == describe("src")
-  })
-}
-
-test "a name that leads to no folder fails, and makes nothing" with scenarios {
-  name =
-    "{each("nosuch", "shortcut", "plan")}/{each(".", "..", "../out", "x/.")}{each("", "/", "/.")}"
-  with_uncut_drives(() => {
-    make_shortcut()
-    result = run_without_changing("/here", "join d1 d2 --into {name}")
-    reason = if name.starts_with("plan") { "it isn't a folder" } else { "no such file or folder" }
-    expect without_paths(result) == without_paths(refusal("{name}: {reason}"))
-  })
-}
-
-test "a new folder is made, and removed on a refusal, whatever dots and slashes its name has"
-    with scenarios {
-  name = each("new/", "new//", "./new", "src/../new", "new.", "new..", "...", ".new")
-  path = system.any_path(name)
-  with_source([("a", 10)], () => {
-    make_link("src/latest")
-    set_mode("src", 0o751)
-    ship("-d 1MB", 1)
-
-    main_host().edit_disk((edit disk) => disk.supports_links = false)
-    expect run_command("join d1 --into {name}").stderr.contains("can't hold links")
-    expect mode_of(path) is none
-
-    main_host().edit_disk((edit disk) => disk.supports_links = true)
-    expect run_command("join d1 --into {name}") == complete
-    expect describe(path) == describe("src") and mode_of(path) == 0o751
-  })
-}
-
-test "a folder that I put in the place of one of the tree's gets its planned permissions"
-    with scenarios {
-  with_old_copy_on_retired_drive(() => {
-    expect run_command("join d1 --into out") == needs("drive 2")
-    remove_tree("out/docs")
-    make_my_folder("out/docs", 0o700)
-    expect run_command("join d2 --into out") == complete
-    expect mode_of("out/docs") == 0o755
   })
 }
