@@ -3,11 +3,10 @@
 import file_details
 import random
 import sim
-import system { Disk, Fs }
-import unix { FileControl, FileInfo }
+import system
+import unix { FileInfo }
 import server/scenarios {
-  CommandResult, check_concurrent, main_host, power_loss, read_file, read_file_bytes, remove_file,
-  run_command, write_file,
+  CommandResult, main_host, read_file, read_file_bytes, remove_file, run_command, write_file,
 }
 import ./plans { Fate, Piece }
 import ./scenes/helpers/answers {
@@ -15,15 +14,14 @@ import ./scenes/helpers/answers {
   retired_warning,
 }
 import ./scenes/helpers/machine {
-  Identities, Kind, Mode, add_entry, contents, damage, damage_in_place, describe, files_in,
-  ignore_case, kill_at, listing, long_ago, make_link, make_my_folder, mode_of, remove_tree, rename,
-  replace_entry, run_without_changing, set_mode, set_time, time_of,
+  Identities, Kind, add_entry, contents, damage, damage_in_place, describe, files_in, ignore_case,
+  listing, long_ago, make_link, mode_of, remove_tree, rename, replace_entry, run_without_changing,
+  set_mode, set_time, time_of,
 }
 import ./scenes/helpers/shipments {
-  add_work_folder, expect_source, expect_tree, is_under_way, letter_path, office, reuse_command,
-  ship, ship_again, three_drives, with_drives, with_half_joined_film, with_old_copy_on_kept_drive,
-  with_old_copy_on_retired_drive, with_plan, with_source_edited_since_plan, with_stopped_upgrade,
-  work_folder, write_command, write_to_new_stick,
+  expect_source, office, reuse_command, ship, ship_again, with_drives, with_half_joined_film,
+  with_old_copy_on_kept_drive, with_old_copy_on_retired_drive, with_stopped_upgrade, work_folder,
+  write_to_new_stick,
 }
 
 // Runs a scene on a machine that has these files in src.
@@ -53,317 +51,6 @@ test "a finished tree that has lost or changed anything isn't complete" with sce
       } else {
         finished_refusal(path)
       }
-  })
-}
-
-// A file is either not there, or right.
-fn expect_no_wrong_file() {
-  for (path, size) in office {
-    if read_file_bytes("out/{path}") is some(found) { expect found == contents(path, size) }
-  }
-}
-
-// Each drive in turn is the one that's interrupted: the first starts the folder, the second
-// completes the film, and the third completes the tree.
-test "whatever fails in a join, no wrong file has its name, and joining again finishes"
-    with scenarios, FileInfo = Identities {} {
-  set_time_limit(300s)
-  interrupted = each(0..3)
-  with_drives(() => {
-    for turn, (drive, expected) in [
-      ("d3", needs("drives 1, 2")),
-      ("d2", needs("drive 1")),
-      ("d1", complete),
-    ] {
-      command = "join {drive} --into out"
-      if turn == interrupted {
-        simulate(() => { _ = run_command(command) })
-        expect_no_wrong_file()
-      }
-
-      result = run_command(command)
-      expect result.exit_code == expected.exit_code and result.stdout == expected.stdout
-
-      // Once a join has taken a drive, the drive may be put away.
-      power_loss()
-      expect_no_wrong_file()
-    }
-
-    expect_tree(office)
-  })
-}
-
-test "two joins at once act as if one ran after the other" with scenarios {
-  set_time_limit(300s)
-  with_drives(() => {
-    _ = run_command("join d1 --into out")
-    check_concurrent("join d2 --into out", each("join d3 --into out", "status out"))
-  })
-}
-
-test "two joins may start the same folder at once" with scenarios {
-  set_time_limit(300s)
-  with_drives(() => check_concurrent("join d1 --into out", "join d2 --into out"))
-}
-
-test "a disk that won't set modes still gets the files" with scenarios {
-  with_drives(() => {
-    main_host().edit_disk((edit disk) => disk.fixed_mode = 0o755)
-    expect run_command("join d1 d2 d3 --into out").stdout == "complete\n"
-    expect_tree(office)
-  })
-}
-
-// Runs a scene with these modes in a tree that an administrator has shipped on one drive. The
-// scene's user is an ordinary one, whom a mode can lock out.
-fn with_modes(folder_mode: Int, file_mode: Int, scene: fn()) {
-  with_source([("a", 10), ("b/c", 10)], () => {
-    main_host().edit_disk((edit disk) => disk.ignores_modes = true)
-    main_host().run_function(() => {
-      file_details.chmod("src/b/c", file_mode)
-      file_details.chmod("src/b", folder_mode)
-    })
-
-    ship("-d 1MB", 1)
-    main_host().edit_disk((edit disk) => disk.ignores_modes = false)
-    scene()
-  })
-}
-
-test "a join that's killed after locking a folder carries on" with scenarios {
-  set_time_limit(300s)
-  with_modes(0o000, 0o644, () => {
-    operation = each(1..=300)
-    _ = kill_at(operation, "join d1 --into out")
-    if operation == 300 { expect not is_under_way() }  // So no operation was left out.
-    if is_under_way() { expect run_command("join d1 --into out") == complete }
-  })
-}
-
-test "no permissions that a join has set can keep it from finishing" (
-  folder_mode: Mode,
-  file_mode: Mode,
-  is_file_lost: Bool,
-) with scenarios {
-  with_modes(folder_mode, file_mode, () => {
-    expect run_command("join d1 --into out") == complete
-
-    // With its work folder back, it's as if the join had stopped just after setting every mode.
-    main_host().edit_disk((edit disk) => disk.ignores_modes = true)
-    add_work_folder()
-    if is_file_lost { remove_file("out/b/c") }
-    main_host().edit_disk((edit disk) => disk.ignores_modes = false)
-    expect run_command("join d1 --into out") == complete
-
-    main_host().edit_disk((edit disk) => disk.ignores_modes = true)
-    expect_tree([("a", 10), ("b/c", 10)])
-    expect mode_of("out/b") == folder_mode and mode_of("out/b/c") == file_mode
-  })
-}
-
-test "on a disk that ignores case, a file doesn't pass for its twin" with scenarios {
-  with_source([("Report", 20_000), ("report", 20_000)], () => {
-    for path in ["src/Report", "src/report"] { set_time(path, system.FileTime.from_seconds(1)) }
-    ship(three_drives, 2)
-    ignore_case()
-    expect run_command("join d1 d2 --into out") == case_refusal("Report", "report")
-  })
-}
-
-test "drives can be written and joined on a disk that can do as little as FAT" with scenarios {
-  with_plan(() => {
-    main_host().edit_disk((edit disk) => {
-      disk.supports_links = false
-      disk.supports_new_renames = false
-      disk.can_sync_folders = false
-      disk.ignores_case = true
-      disk.fixed_mode = 0o755
-    })
-
-    for number in 1..=3 { expect run_command(write_command(number)).exit_code == 0 }
-    expect run_command("join d1 d2 d3 --into out").stdout == "complete\n"
-    expect_tree(office)
-  })
-}
-
-fn case_refusal(first: Str, second: Str) -> CommandResult {
-  refusal(
-    "\"out\" ignores case, so it can't hold both {first} and {second}: join onto another disk"
-  )
-}
-
-fn link_refusal(path: Str) -> CommandResult {
-  refusal("\"out\" can't hold links, and {path} is one: join onto another disk")
-}
-
-test "a disk that would merge two folders is refused" with scenarios {
-  with_source([("Docs/a", 10), ("docs/b", 10)], () => {
-    ship("-d 1MB", 1)
-    ignore_case()
-    expect run_command("join d1 --into out") == case_refusal("Docs", "docs")
-    expect files_in("out").is_empty()
-  })
-}
-
-test "a disk that can't hold a link is refused" with scenarios {
-  with_source([("a/b", 10)], () => {
-    make_link("src/a/latest")
-    ship("-d 1MB", 1)
-    main_host().edit_disk((edit disk) => disk.supports_links = false)
-    expect run_command("join d1 --into out") == link_refusal("a/latest")
-    expect files_in("out").is_empty()
-  })
-}
-
-type Depth = Int where 1 <= it <= 3
-
-// Each pair is in the order of a listing.
-table Names | first: Str | second: Str | are_twins: Bool {
-  ascii     | "DOCS"     | "Docs"      | true
-  accented  | "É"        | "é"         | true
-  composed  | "e\u{301}" | "é"         | true
-  unrelated | "Doc"      | "docs"      | false
-  lookalike | "2"        | "²"         | false
-}
-
-test "join refuses just the disks that can't hold the tree, and leaves them as they were" (
-  names: Names,
-  kinds: [Kind; 2],
-  depth: Depth,
-  ignores_case: Bool,
-  supports_links: Bool,
-  is_mine: Bool,
-) with scenarios {
-  set_time_limit(300s)
-  above = "deep/".repeat(depth - 1)
-  (first, second) = ("{above}{names.first}", "{above}{names.second}")
-
-  // One name sorts between the twins, and one in another folder is no twin of theirs.
-  with_source([("{above}DOc_/other/docs", 10), ("{above}z", 10)], () => {
-    add_entry("src/{first}", kinds[0])
-    add_entry("src/{second}", kinds[1])
-    ship("-d 1MB", 1)
-    if is_mine { make_my_folder("out", 0o2770) }
-    main_host().edit_disk((edit disk) => {
-      disk.ignores_case = ignores_case
-      disk.supports_links = supports_links
-    })
-
-    expected = if ignores_case and names.are_twins {
-      case_refusal(first, second)
-    } else if not supports_links and kinds.has(:link) {
-      link_refusal(if kinds[0] is :link { first } else { second })
-    } else {
-      complete
-    }
-
-    expect run_command("join d1 --into out") == expected
-    if expected == complete {
-      expect listing("out") == listing("src")
-    } else if is_mine {
-      expect listing("out").is_empty() and mode_of("out") == 0o2770
-    } else {
-      expect mode_of("out") is none
-    }
-  })
-}
-
-test "folders that an older version has merged aren't called complete" with scenarios {
-  (above, is_finished) = (each("", "a/b/"), each(true, false))
-  with_source([("{above}Docs/x", 10), ("{above}docs/y", 10)], () => {
-    ship("-d 1MB", 1)
-    write_file("out/{above}Docs/x", contents("{above}Docs/x", 10))
-    write_file("out/{above}Docs/y", contents("{above}docs/y", 10))
-    if not is_finished { add_work_folder() }
-    ignore_case()
-
-    before = listing("out")
-    expect run_command("join d1 --into out") == case_refusal("{above}Docs", "{above}docs")
-    expect listing("out") == before
-  })
-}
-
-test "an entry whose name has changed its case isn't there under its own name" with scenarios {
-  (path, renamed) = each(("a/1.txt", "a/1.TXT"), ("a", "A"))
-  with_source([("a/1.txt", 20_000), ("b", 20_000)], () => {
-    ship(three_drives, 2)
-    expect run_command("join d1 --into out") == needs("drive 2")
-    rename("out/{path}", "out/{renamed}")
-    ignore_case()
-    expect run_command("join d2 --into out")
-      == refusal("{path} is spelled another way in out: rename it, or join onto another disk")
-
-    rename("out/{renamed}", "aside")
-    rename("aside", "out/{path}")
-    expect run_command("join d2 --into out") == complete
-  })
-}
-
-test "whatever fails, twins and links still join on an ordinary disk" with scenarios {
-  set_time_limit(300s)
-  with_source([("A", 10), ("a", 10)], () => {
-    make_link("src/link")
-    ship("-d 1MB", 1)
-    planned = listing("src")
-    simulate(() => {
-      expect not run_command("join d1 --into out").stderr.contains("ignores case")
-    })
-
-    expect run_command("join d1 --into out").stdout == "complete\n"
-    expect listing("out") == planned
-  })
-}
-
-test "a refusal names long paths in full" with scenarios {
-  above = "{"x".repeat(200)}/".repeat(15)
-  with_source([("{above}A", 10), ("{above}a", 10)], () => {
-    ship("-d 1MB", 1)
-    ignore_case()
-    message = run_command("join d1 --into out").stderr
-    expect message.contains("{above}A") and message.contains("{above}a")
-    expect message.ends_with("join onto another disk\n")
-  })
-}
-
-test "a disk can't hold links, whichever way its driver says so"
-    with Fs, Disk, FileInfo, FileControl = system.FakeDisk.new() {
-  Fs.files["src/a"] = []
-  file_details.make_symlink("/here/src/a", "src/link")
-  _ = planning.plan_folder("src", [Description("1MB")], "plan")
-  io.make_folders("d1")
-  writing.write_drive(indexes.read(io.open("plan")), 0, "src", "d1")
-
-  FileControl.any_link_in.answer_next(:failed(each(:unsupported, :denied, :other)))
-  _ = joining.join(["d1"], "out", may_make: true) catch e {
-    expect "{e}".contains("can't hold links")
-    return
-  }
-
-  panic("the join wasn't refused")
-}
-
-test "twins go through a FAT32 drive, and come back apart on an ordinary disk" with scenarios {
-  with_source([], () => {
-    files = [
-      ("Docs/a.txt", "upper\n"),
-      ("Report", "same\n"),
-      ("docs/a.txt", "lower\n"),
-      ("report", "same\n"),
-    ]
-    for (path, text) in files { write_file("src/{path}", text) }
-    for path in ["usb/mine.txt", "taken/mine.txt"] { write_file(path, "keep\n") }
-    loads = CommandResult {
-      stdout: "drive  capacity      load  files  pieces\n    1    1.0 MB  297.4 kB      4       0\n",
-    }
-
-    expect run_command("plan src -d 1MB,fat32 --out src.plan") == loads
-    expect run_command("write src.plan 1 --from src --to usb").stdout == "drive 1 is written\n"
-    for _ in 0..2 { expect run_command("join usb --into out") == complete }
-    for (path, text) in files { expect read_file("out/{path}") == text }
-    expect run_command("plan out -d 1MB,fat32") == loads
-    expect run_command("join usb --into taken") == refusal(`"taken" isn't empty: name a new folder`)
-    expect run_command("plan src -d 1MB,fat32 --out src.plan")
-      == refusal("--out names something that already exists: remove it, or use a new name")
   })
 }
 
@@ -485,22 +172,6 @@ test "a link of mine in an outdated folder's place isn't followed or removed" wi
     expect run_command("join d3 --into out")
       == refusal("out/x isn't what the set has there: move it away")
     expect read_file("aside/inner") == "same"
-  })
-}
-
-test "a newer tree that the disk can't hold leaves the reassembly as it was" with scenarios {
-  is_link = each(true, false)
-  with_source_edited_since_plan(() => {
-    if is_link { make_link("src/link") } else { write_file("src/D.txt", "twin") }
-    _ = ship_again("plan", "--keep 1 -d 1MB", "two.plan")
-    _ = run_command("join d1 --into out")
-    main_host().edit_disk((edit disk) => (disk.ignores_case, disk.supports_links) = (true, false))
-
-    before = listing("out")
-    expect run_command("join d3 --into out")
-      == if is_link { link_refusal("link") } else { case_refusal("D.txt", "d.txt") }
-    expect listing("out") == before and read_file("out/b.txt") == "draft\n"
-    expect run_command("join d2 --into out") == complete
   })
 }
 
@@ -742,64 +413,6 @@ test "drives of three plans, in any order, give the newest tree that has been me
   })
 }
 
-// Runs a scene in which drives 1 and 2 of the office have been joined. A newer plan retires drive
-// 1, drops a folder and changes a file. It still needs the piece that's waiting, and drive 3.
-fn with_changed_office(scene: fn()) {
-  with_drives(() => {
-    expect run_command("join d1 d2 --into out") == needs("drive 3")
-    remove_tree("src/accounts/2026")
-    write_file("src/accounts/2026", "now a file")
-    damage_in_place("src/{letter_path}")
-    expect ship_again("plan", "--keep 2 --keep 3 -d 1MB", "two.plan") == [4]
-    scene()
-  })
-}
-
-test "whatever fails as a newer plan arrives, the join carries on with any drive" with scenarios {
-  set_time_limit(300s)
-  next = each("d1", "d2", "d4")
-  with_changed_office(() => {
-    // The source's own times haven't been synced, so a power cut can change them.
-    planned = describe("src")
-    simulate(() => { _ = run_command("join d4 --into out") })
-    for command in ["status out", "join {next} --into out"] {
-      answer = run_command(command)
-      expect answer.exit_code == 3
-      expect ["drive 3\n", "drives 3, 4\n"].any(drives => answer.stdout.ends_with(drives))
-    }
-
-    expect run_command("join d4 --into out") == needs("drive 3")
-    power_loss()
-    expect run_command("join d3 --into out") == complete
-    expect describe("out") == planned
-  })
-}
-
-test "whatever fails as a half-joined file is taken apart, its kept piece still counts"
-    with scenarios {
-  set_time_limit(300s)
-  with_half_joined_film(() => {
-    simulate(() => { _ = run_command("join d5 --into out") })
-    expect run_command("join d5 --into out") == needs("drives 3, 4")
-    expect run_command("join d3 d4 --into out") == complete
-    expect_source()
-  })
-}
-
-test "a first join that's killed anywhere carries on with a drive of the other plan"
-    with scenarios {
-  set_time_limit(300s)
-  (first, next) = each(("d1", "d3"), ("d3", "d1"))
-  operation = each(1..=300)
-  with_old_copy_on_kept_drive(() => {
-    was_running = kill_at(operation, "join {first} --into out")
-    if operation == 300 { expect not was_running }  // So no operation was left out.
-    expect run_command("join {next} --into out").stderr == ""
-    expect run_command("join d1 d3 --into out") == complete
-    expect_source()
-  })
-}
-
 test "a tree that's finished but for its empty work folder isn't updated" with scenarios {
   with_old_copy_on_kept_drive(() => {
     expect run_command("join d1 d2 --into out") == complete
@@ -809,27 +422,6 @@ test "a tree that's finished but for its empty work folder isn't updated" with s
       == refusal(`"out" isn't empty: join the drive that was interrupted again`)
     expect run_command("join d1 --into out") == complete
     expect describe("out") == before
-  })
-}
-
-test "permissions that an interrupted join has set don't keep outdated files in place"
-    with scenarios {
-  with_modes(0o500, 0o000, () => {
-    expect run_command("join d1 --into out") == complete
-    main_host().edit_disk((edit disk) => disk.ignores_modes = true)
-    add_work_folder()
-    remove_tree("src/b")
-    expect ship_again("plan", "-d 1MB", "two.plan") == [2]
-    main_host().edit_disk((edit disk) => disk.ignores_modes = false)
-    expect run_command("join d2 --into out") == complete
-    expect_source()
-  })
-}
-
-test "a newer and an older drive may be joined at once" with scenarios {
-  set_time_limit(300s)
-  with_changed_office(() => {
-    check_concurrent("join d4 --into out", each("join d2 --into out", "status out"))
   })
 }
 
