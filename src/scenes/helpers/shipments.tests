@@ -29,7 +29,7 @@ pub const uncut: List<(Text, Size)> = [("a/1", 15_000), ("a/2", 9000), ("b/3", 2
 
 pub fn write_command(number: Int) -> Text { "write plan {number} --from src --to d{number}" }
 
-// Mounts an empty stick as dN, apart from a file of the user's.
+// Mounts a stick as dN, with only a file of the user's on it.
 pub fn add_stick(number: Int) { write_file("d{number}/mine", "keep") }
 
 pub fn write_to_new_stick(plan: Str, number: Int) {
