@@ -5,6 +5,7 @@ import ./destinations
 import ./indexes { Index, PieceId }
 import ./ranges
 import ./tree { EntryId }
+import ./attributes
 
 // Gives a cut file its real name. Call it when every piece has arrived. If one has been damaged
 // since then, this returns its number instead, and it counts as missing again.
@@ -33,7 +34,7 @@ pub fn assemble(folder: io.Folder, index: Index, file: EntryId) -> Size? {
     io.File.resize,
     io.File.sync,
     io.File.close,
-    destinations.stamp,
+    attributes.stamp,
     io.Folder.open_to_write,
     io.Folder.remove,
     io.Folder.rename_new,
@@ -63,7 +64,7 @@ pub fn assemble(folder: io.Folder, index: Index, file: EntryId) -> Size? {
 
   // If an earlier run stopped here, the file may have been added to since.
   joined.resize(index.plan.assignment.tree.entries[file].size())
-  destinations.stamp(joined, index, file)
+  attributes.stamp(joined, index, file)
   joined.sync()
   joined.close()
   folder.rename_new(joined_path, index.plan.assignment.tree.path(file))

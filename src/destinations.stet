@@ -310,24 +310,3 @@ pub fn Progress.ready_files(self, index: Index) -> List<EntryId> {
 
   ready
 }
-
-// The link may lead anywhere, as it did in the source. No call on a Folder follows one.
-pub fn make_link(folder: io.Folder, path: Str, target: [u8]) {
-  folder.with_parent(path, (parent, name) => {
-    made = FileControl.any_link_in(target, parent.handle, system.raw_name_bytes(name))
-    if made is :failed(reason) { fail reason }
-  })
-}
-
-// Gives a file its time, which lets a survey recognize it without reading it.
-pub fn stamp(file: io.File, index: Index, id: EntryId) {
-  modified = index.plan.assignment.tree.entries[id].modified
-  _ = is_allowed(() => file_details.set_metadata(file, modified: modified))
-}
-
-// Some disks, such as FAT and many network shares, have no modes or won't set times. That's no
-// reason to withhold the files.
-pub fn is_allowed(change: fn() fails io.Error) -> Bool {
-  change() catch io.Error { reason: :denied | :unsupported, .. } { return false }
-  true
-}

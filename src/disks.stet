@@ -6,6 +6,7 @@ import system
 import unicode
 import ./destinations
 import ./tree { EntryId, Tree }
+import ./folders
 
 // Fails if the disk would merge two of the tree's names, or can't hold its links. It tries them in
 // the work folder, which has to be there.
@@ -44,7 +45,7 @@ fn find_refusal(
 // Linux denies a link on FAT. A FUSE driver that has none gives the same reason as a failing disk,
 // so the disk has to show that it still takes a file.
 fn holds_links(folder: io.Folder, trial: Str) -> Bool {
-  destinations.make_link(folder, "{trial}/link", "nowhere") catch io.Error {
+  folders.make_link(folder, "{trial}/link", "nowhere") catch io.Error {
     reason: :unsupported | :denied | :other,
     ..,
   } {

@@ -14,9 +14,10 @@ import ./lineups { Lineup }
 import ./reassemblies
 import ./receiving
 import ./report
-import ./tree { Entry, EntryId }
+import ./tree
 import ./upgrading
 import ./volumes { Volume }
+import ./attributes
 
 // `finished` is the plan whose tree is complete, if it is.
 pub data Outcome { needed: List<DriveId>, has_met_damage: Bool = false, finished: Index? = none }
@@ -194,7 +195,7 @@ fn join_drive(take own: Volume, folder: io.Folder, into: Path, is_new: Bool) -> 
 
   if work != destinations.work_name(index) { upgrading.begin(folder, work, met, index) }
   adopt_plan(folder, index)
-  unlock_entries(folder, index)
+  attributes.unlock_entries(folder, index)
   before = destinations.survey(folder, index, :size_and_time)
   make_folders_and_links(folder, index, before)
   wanted = index.pieces_on(volume.drive).filter(id => before.missing.has(id))
@@ -235,7 +236,7 @@ spec fn is_work(index: Index, path: Str) -> Bool { path.starts_with(destinations
 fn adopt_plan(folder: io.Folder, index: Index) {
   work = destinations.work_name(index)
   if reassemblies.older_plan(folder, work) is some(older) {
-    unlock_entries(folder, older)
+    attributes.unlock_entries(folder, older)
     upgrading.clear_outdated(folder, older, index)
   }
 
@@ -296,28 +297,6 @@ fn confirm_complete(folder: io.Folder, own: Volume, names: [Text]) -> Outcome
   Outcome { needed: [], finished: index }
 }
 
-// A run that stopped in `finish` may have left modes that keep even their owner out.
-fn unlock_entries(folder: io.Folder, index: Index) {
-  tree = index.plan.assignment.tree
-  for id in 1..tree.entries.size {
-    entry = tree.entries[id]
-    needed = match entry.kind {
-      :folder => 0o700
-      :file(_) => 0o400
-      :link(_) => continue
-    }
-
-    if (entry.mode & needed) == needed { continue }
-
-    // If a link is in a folder's place, the survey will name it.
-    path = tree.path(id)
-    found = file_details.metadata_in(folder, path) catch io.Error { reason: :link, .. } { none }
-    if found is some(metadata) and (metadata.mode & 0o777) == entry.mode {
-      _ = destinations.is_allowed(() => file_details.set_metadata(folder, path, needed))
-    }
-  }
-}
-
 // Folders stay private, and writable, until the tree is complete.
 fn make_folders_and_links(folder: io.Folder, index: Index, progress: Progress) {
   tree = index.plan.assignment.tree
@@ -325,7 +304,7 @@ fn make_folders_and_links(folder: io.Folder, index: Index, progress: Progress) {
     if progress.is_present[id] { continue }
     match entry.kind {
       :folder => folders.make_one(folder, tree.path(id), 0o700)
-      :link(target) => destinations.make_link(folder, tree.path(id), target)
+      :link(target) => folders.make_link(folder, tree.path(id), target)
       :file(_) => {}
     }
   }
@@ -345,22 +324,14 @@ fn assemble_ready_files(folder: io.Folder, index: Index) -> Bool {
 }
 
 fn finish(folder: io.Folder, index: Index, is_new: Bool) {
-  // Going backward reaches a folder after its contents, which its mode may lock.
   tree = index.plan.assignment.tree
-  var refused = 0
-  for id in reverse 1..tree.entries.size {
-    if not restore_metadata(folder, tree.path(id), tree.entries[id]) { refused += 1 }
-  }
-
-  if refused > 0 {
-    Log.line("spread: couldn't set the permissions or times of {refused} entries")
-  }
+  attributes.restore_entries(folder, tree)
 
   // The record goes with the work folder, so the top's mode is set first, unless it would keep that
   // folder from being removed.
   was_made = is_new or destinations.is_recorded_as_made(folder, index)
   top = tree.entries[0]
-  if was_made and (top.mode & 0o700) == 0o700 { _ = restore_metadata(folder, "", top) }
+  if was_made and (top.mode & 0o700) == 0o700 { _ = attributes.restore(folder, "", top) }
 
   folder.sync_tree()
   folder.remove_tree(destinations.work_name(index))
@@ -371,15 +342,9 @@ fn finish(folder: io.Folder, index: Index, is_new: Bool) {
 fn restore_root(folder: io.Folder, index: Index, was_made: Bool) {
   top = index.plan.assignment.tree.entries[tree.root]
   mode: Int? = if was_made { top.mode } else { none }
-  if not destinations.is_allowed(() => file_details.set_metadata(folder, "", mode, top.modified)) {
+  if not attributes.is_allowed(() => file_details.set_metadata(folder, "", mode, top.modified)) {
     Log.line("spread: couldn't set the permissions or time of {folder.name}")
   }
 
   folder.sync()
-}
-
-// Returns false if the disk refused.
-fn restore_metadata(folder: io.Folder, path: Str, entry: Entry) -> Bool {
-  mode: Int? = if entry.kind is :link(_) { none } else { entry.mode }
-  destinations.is_allowed(() => file_details.set_metadata(folder, path, mode, entry.modified))
 }

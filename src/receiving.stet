@@ -3,6 +3,7 @@ import io
 import ./destinations
 import ./indexes { Index, PieceId }
 import ./volumes { BadPiece, Volume }
+import ./attributes
 
 // Copies are synced in batches, since a sync for each small file would take most of the time.
 const batch_files = 4096
@@ -95,12 +96,12 @@ fn copy_piece(folder: io.Folder, volume: Volume, id: PieceId) {
     io.Folder.create_new,
     io.File.add,
     io.File.close,
-    destinations.stamp,
+    attributes.stamp,
   ]
 
   draft = folder.create_new(destinations.draft_path(volume.index, id), none, mode: 0o600)
   volume.read_piece(id, chunk => draft.add(chunk))
-  destinations.stamp(draft, volume.index, id.file)
+  attributes.stamp(draft, volume.index, id.file)
   draft.close()
 }
 

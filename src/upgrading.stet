@@ -8,6 +8,7 @@ import ./destinations { InTheWay }
 import ./indexes { Index }
 import ./reassemblies
 import ./tree { EntryId }
+import ./attributes
 
 // `work` is the work folder's present name, and `met` is its plan. If it has none yet, nothing has
 // arrived.
@@ -134,7 +135,7 @@ fn clear_entry(folder: io.Folder, older: Index, id: EntryId, newer: Index, count
     :right(other) => {
       // With its newer time, a survey recognizes a file without reading it.
       modified = newer.plan.assignment.tree.entries[other].modified
-      _ = destinations.is_allowed(() => file_details.set_metadata(folder, path, none, modified))
+      _ = attributes.is_allowed(() => file_details.set_metadata(folder, path, none, modified))
     }
     :outdated(found) if found.kind is :folder => {
       if folder.remove_folder_if_empty(path, durable: false) { return }
