@@ -1,11 +1,11 @@
 // Puts a cut file together from the pieces that have arrived. Each piece is removed once it's in
 // the joined file, so this needs room for only one piece more than the file.
 import io
-import ./destinations
+import ./attributes
 import ./indexes { Index, PieceId }
 import ./ranges
 import ./tree { EntryId }
-import ./attributes
+import ./work_folders
 
 // Gives a cut file its real name. Call it when every piece has arrived. If one has been damaged
 // since then, this returns its number instead, and it counts as missing again.
@@ -40,7 +40,7 @@ pub fn assemble(folder: io.Folder, index: Index, file: EntryId) -> Size? {
     io.Folder.rename_new,
   ]
 
-  joined_path = destinations.joined_path(index, file)
+  joined_path = work_folders.joined_path(index, file)
   joined = folder.open_to_write(joined_path, mode: 0o600)
   pieces = index.plan.assignment.pieces[file]
   for number, piece in pieces {
@@ -50,7 +50,7 @@ pub fn assemble(folder: io.Folder, index: Index, file: EntryId) -> Size? {
 
     invariant number == 0 or (file < index.checksums.size and number <= index.checksums[file].size)
 
-    piece_path = destinations.piece_path(index, PieceId { file, number })
+    piece_path = work_folders.piece_path(index, PieceId { file, number })
     if folder.exists(piece_path) {
       append(joined, piece.offset, folder.open(piece_path), piece.size)
     }
@@ -96,14 +96,14 @@ fn append(joined: io.File, offset: Size, piece: io.File, size: Size) {
 // Turns a file that's partly joined back into waiting pieces, since a newer plan may keep only some
 // of them. Going backward needs room for only one piece more.
 pub fn take_apart(folder: io.Folder, index: Index, file: EntryId) {
-  joined_path = destinations.joined_path(index, file)
+  joined_path = work_folders.joined_path(index, file)
   if not folder.exists(joined_path) { return }
 
   joined = folder.open_to_write(joined_path)
   for number, piece in reverse index.plan.assignment.pieces[file] {
     if joined.size() < piece.offset + piece.size { continue }
 
-    piece_path = destinations.piece_path(index, PieceId { file, number })
+    piece_path = work_folders.piece_path(index, PieceId { file, number })
     if not folder.exists(piece_path) {
       folder.save_with(
         piece_path,

@@ -1,71 +1,14 @@
 // The folder that a set is reassembled in. There's no record of progress to go stale: what has
-// arrived is whatever is there. Until the tree is complete, it has a work folder:
-//
-//   .spread-SET/index       the set's index
-//   .spread-SET/next…       a newer plan's index, until what it makes outdated has been removed
-//   .spread-SET/made        the destination's identity, if it was `join` that made it
-//   .spread-SET/trial/      names and a link, while they're tried out on the disk
-//   .spread-SET/incoming/   files that are being copied, which count for nothing
-//   .spread-SET/F.N         piece N of the cut file F, which has passed its checksum
-//   .spread-SET/F.joined    the first pieces of F, while it's being put together
-//
-// For a plan that was made from an earlier one, it's .spread-FIRST-SET, so that a drive of any plan
-// in the line can find it.
+// arrived is whatever is there.
 import file_details
 import io
 import system { FileTime }
-import unix { FileControl, FileInfo }
+import unix { FileInfo }
 import ./drives { DriveId }
 import ./indexes { Index, PieceId }
 import ./ranges
 import ./tree { EntryId, Tree }
-
-const work_prefix = ".spread-"
-
-pub fn line_name(index: Index) -> Text { "{work_prefix}{index.first_set_name()}" }
-
-// The tree can't have this name in it, since the name comes from a hash of the tree.
-pub fn work_name(index: Index) -> Text {
-  suffix = if index.history.ancestors.is_empty() { "" } else { "-{index.set_name()}" }
-  "{line_name(index)}{suffix}"
-}
-
-// Returns whether some plan of the same line could have this name for its work folder. `replan`
-// keeps such names out of a newer tree's top.
-pub fn is_work_name_in_line(index: Index, name: Str) -> Bool {
-  suffix = name.strip_prefix(line_name(index)) else return false
-  suffix.is_empty() or (suffix.strip_prefix("-") is some(set) and indexes.is_set_name(set))
-}
-
-pub fn is_work_name(name: Str) -> Bool { name.starts_with(work_prefix) }
-
-// Returns where a newer index waits in `work`. It counts only once that folder is named `renamed`.
-pub fn next_path(work: Str, renamed: Str) -> Text { "{work}/next{renamed}" }
-
-// A piece has the same name under every plan that keeps it, and no other piece of the line has that
-// name. So after the first plan, F.N is followed by the drive's number.
-pub fn piece_name(index: Index, id: PieceId) -> Text {
-  PieceId { file, number } = index.origin(id)
-  drive = index.piece(id).drive
-  is_of_first_plan = index.history.ancestors.is_empty() or drive < index.history.first_drives
-  if is_of_first_plan { "{file}.{number}" } else { "{file}.{number}.{drive + 1}" }
-}
-
-pub fn piece_path(index: Index, id: PieceId) -> Text {
-  "{work_name(index)}/{piece_name(index, id)}"
-}
-
-pub fn trial_path(work: Str) -> Text { "{work}/trial" }
-
-pub fn incoming_path(index: Index) -> Text { "{work_name(index)}/incoming" }
-
-pub fn draft_path(index: Index, id: PieceId) -> Text {
-  "{incoming_path(index)}/{id.file}.{id.number}"
-}
-
-pub fn joined_path(index: Index, file: EntryId) -> Text { "{work_name(index)}/{file}.joined" }
-
-fn made_path(work: Str) -> Text { "{work}/made" }
+import ./work_folders
 
 // The record says which folder was made, since the user may move or copy it into one of their own.
 // A removed folder's inode number is soon used again, so without a creation time there's no record.
@@ -82,11 +25,11 @@ fn made_record(folder: io.Folder) -> Text? {
 }
 
 pub fn record_as_made(folder: io.Folder, work: Str) {
-  if made_record(folder) is some(record) { folder.save(made_path(work), record) }
+  if made_record(folder) is some(record) { folder.save(work_folders.made_path(work), record) }
 }
 
 pub fn is_recorded_as_made(folder: io.Folder, index: Index) -> Bool {
-  path = made_path(work_name(index))
+  path = work_folders.made_path(work_folders.name_for(index))
   folder.exists(path) and made_record(folder) is some(record) and folder.read(path) == record.bytes
 }
 
@@ -198,8 +141,8 @@ spec fn is_piece_judged(progress: Progress, folder: io.Folder, index: Index, id:
 
 fn has_piece(folder: io.Folder, index: Index, id: PieceId) -> Bool {
   piece = index.piece(id)
-  folder.exists(piece_path(index, id))
-    or (folder.stat(joined_path(index, id.file)) is some(joined)
+  folder.exists(work_folders.piece_path(index, id))
+    or (folder.stat(work_folders.joined_path(index, id.file)) is some(joined)
       and joined.size >= piece.offset + piece.size)
 }
 

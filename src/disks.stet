@@ -5,8 +5,9 @@ import io
 import system
 import unicode
 import ./destinations
-import ./tree { EntryId, Tree }
 import ./folders
+import ./tree { EntryId, Tree }
+import ./work_folders
 
 // Fails if the disk would merge two of the tree's names, or can't hold its links. It tries them in
 // the work folder, which has to be there.
@@ -15,7 +16,7 @@ pub fn try_out(folder: io.Folder, work: Str, tree: Tree) {
   link = tree.entries.find_where(entry => entry.kind is :link(_))
   if groups.is_empty() and link is none { return }
 
-  trial = destinations.trial_path(work)
+  trial = work_folders.trial_path(work)
   folder.remove_tree(trial, durable: false)
   folder.make_folders(trial, durable: false)
   refusal = find_refusal(folder, trial, tree, groups, link)

@@ -4,6 +4,7 @@ import file_details
 import io
 import system { Disk }
 import unix { FileControl }
+import ./attributes
 import ./cut_files
 import ./destinations { InTheWay, Progress }
 import ./disks
@@ -17,7 +18,7 @@ import ./report
 import ./tree
 import ./upgrading
 import ./volumes { Volume }
-import ./attributes
+import ./work_folders
 
 // `finished` is the plan whose tree is complete, if it is.
 pub data Outcome { needed: List<DriveId>, has_met_damage: Bool = false, finished: Index? = none }
@@ -160,7 +161,7 @@ fn join_drive(take own: Volume, folder: io.Folder, into: Path, is_new: Bool) -> 
 
   _lock = folder.lock()
   names = folder.list_names()
-  found = reassemblies.find_work(folder, names, own.index)
+  found = work_folders.find_by_name(folder, names, own.index)
   if not names.is_empty() and found is none {
     outcome = confirm_complete(folder, own, names)
 
@@ -170,7 +171,7 @@ fn join_drive(take own: Volume, folder: io.Folder, into: Path, is_new: Bool) -> 
     return outcome
   }
 
-  work = found else destinations.work_name(own.index)
+  work = found else work_folders.name_for(own.index)
   met = reassemblies.other_plan(own, folder, work)
   volume = if met is some(newer) and newer.descends_from(own.index) {
     own.under(newer)
@@ -193,7 +194,7 @@ fn join_drive(take own: Volume, folder: io.Folder, into: Path, is_new: Bool) -> 
     fail refusal
   }
 
-  if work != destinations.work_name(index) { upgrading.begin(folder, work, met, index) }
+  if work != work_folders.name_for(index) { upgrading.begin(folder, work, met, index) }
   adopt_plan(folder, index)
   attributes.unlock_entries(folder, index)
   before = destinations.survey(folder, index, :size_and_time)
@@ -230,18 +231,18 @@ spec fn is_up_to_date() -> Bool {
     and (older is none or upgrading.clear_outdated returned _)
 }
 
-spec fn is_work(index: Index, path: Str) -> Bool { path.starts_with(destinations.line_name(index)) }
+spec fn is_work(index: Index, path: Str) -> Bool { path.starts_with(work_folders.line_name(index)) }
 
 // Makes this the work folder's index, once nothing of an older plan's is left that it doesn't have.
 fn adopt_plan(folder: io.Folder, index: Index) {
-  work = destinations.work_name(index)
+  work = work_folders.name_for(index)
   if reassemblies.older_plan(folder, work) is some(older) {
     attributes.unlock_entries(folder, older)
     upgrading.clear_outdated(folder, older, index)
   }
 
-  folder.save("{work}/index", index.encoded)
-  folder.remove(destinations.next_path(work, work), durable: false)
+  folder.save(work_folders.index_path(work), index.encoded)
+  folder.remove(work_folders.newer_index_path(work), durable: false)
 }
 
 // Returns false if it was there already.
@@ -286,7 +287,7 @@ fn confirm_complete(folder: io.Folder, own: Volume, names: [Text]) -> Outcome
   }
 
   if not is_finished {
-    if names.any(name => destinations.is_work_name(name)) {
+    if names.any(name => work_folders.has_prefix(name)) {
       fail reassemblies.another_set(folder, own)
     }
 
@@ -334,7 +335,7 @@ fn finish(folder: io.Folder, index: Index, is_new: Bool) {
   if was_made and (top.mode & 0o700) == 0o700 { _ = attributes.restore(folder, "", top) }
 
   folder.sync_tree()
-  folder.remove_tree(destinations.work_name(index))
+  folder.remove_tree(work_folders.name_for(index))
   restore_root(folder, index, was_made)
 }
 

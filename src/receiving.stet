@@ -1,9 +1,9 @@
 // Copies pieces from a drive into a reassembly. Each starts as a draft in the work folder.
 import io
-import ./destinations
+import ./attributes
 import ./indexes { Index, PieceId }
 import ./volumes { BadPiece, Volume }
-import ./attributes
+import ./work_folders
 
 // Copies are synced in batches, since a sync for each small file would take most of the time.
 const batch_files = 4096
@@ -15,7 +15,7 @@ pub fn receive(folder: io.Folder, volume: Volume, wanted: [PieceId]) -> Bool {
   claim before io.Folder.rename_new(place, from, to, _, into) {
     place.name == folder.name and into is none and any copy_piece(_, _, id) returned _ {
       is_copied(folder, volume, id)
-        and from == destinations.draft_path(volume.index, id)
+        and from == work_folders.draft_path(volume.index, id)
         and is_place_for(volume.index, id, to)
     }
   }
@@ -39,8 +39,8 @@ pub fn receive(folder: io.Folder, volume: Volume, wanted: [PieceId]) -> Bool {
   ]
 
   index = volume.index
-  folder.remove_tree(destinations.incoming_path(index))
-  folder.make_folders(destinations.incoming_path(index))
+  folder.remove_tree(work_folders.incoming_path(index))
+  folder.make_folders(work_folders.incoming_path(index))
 
   var batch = List<PieceId>(), size = 0, has_met_damage = false
   for id in wanted {
@@ -48,7 +48,7 @@ pub fn receive(folder: io.Folder, volume: Volume, wanted: [PieceId]) -> Bool {
 
     copy_piece(folder, volume, id) catch BadPiece(bad) {
       volume.log_bad_piece(id, bad)
-      folder.remove(destinations.draft_path(index, id), durable: false)
+      folder.remove(work_folders.draft_path(index, id), durable: false)
       has_met_damage = true
       continue
     }
@@ -75,7 +75,7 @@ spec fn is_copied(folder: io.Folder, volume: Volume, id: PieceId) -> Bool {
 spec fn is_place_for(index: Index, id: PieceId, path: Str) -> Bool {
   assignment = index.plan.assignment
   if assignment.tree.entries[id.file].kind is :file(_) and assignment.pieces[id.file].size > 1 {
-    path == destinations.piece_path(index, id)
+    path == work_folders.piece_path(index, id)
   } else {
     path == assignment.tree.path(id.file)
   }
@@ -87,7 +87,7 @@ fn copy_piece(folder: io.Folder, volume: Volume, id: PieceId) {
 
   // What's written goes to a new draft, and no write fails unnoticed.
   claim before io.File.add(file, _) {
-    file.name == folder.name_of(destinations.draft_path(volume.index, id))
+    file.name == folder.name_of(work_folders.draft_path(volume.index, id))
   }
 
   claim if succeeds { io.File.add never failed }
@@ -99,14 +99,14 @@ fn copy_piece(folder: io.Folder, volume: Volume, id: PieceId) {
     attributes.stamp,
   ]
 
-  draft = folder.create_new(destinations.draft_path(volume.index, id), none, mode: 0o600)
+  draft = folder.create_new(work_folders.draft_path(volume.index, id), none, mode: 0o600)
   volume.read_piece(id, chunk => draft.add(chunk))
   attributes.stamp(draft, volume.index, id.file)
   draft.close()
 }
 
 fn rename_when_durable(folder: io.Folder, index: Index, batch: [PieceId]) {
-  drafts = batch.map(id => destinations.draft_path(index, id))
+  drafts = batch.map(id => work_folders.draft_path(index, id))
   folder.sync_all(drafts)
   for at, id in batch {
     folder.rename_new(drafts[at], checked_path(index, id), durable: false)
@@ -117,7 +117,7 @@ fn rename_when_durable(folder: io.Folder, index: Index, batch: [PieceId]) {
 fn checked_path(index: Index, id: PieceId) -> Text {
   assignment = index.plan.assignment
   if assignment.is_cut(id.file) {
-    destinations.piece_path(index, id)
+    work_folders.piece_path(index, id)
   } else {
     assignment.tree.path(id.file)
   }

@@ -2,12 +2,12 @@
 import error
 import io
 import ./carryovers { Carryover }
-import ./destinations
 import ./drives { DriveId }
 import ./indexes { Index, PieceId }
 import ./plans { Fate }
 import ./ranges
 import ./tree { EntryId, Tree }
+import ./work_folders
 
 // The plan that a newer one is made from, and what's to become of each of its drives.
 pub type Basis { index: Index, fates: List<Fate> }
@@ -51,7 +51,7 @@ pub fn Basis.carry_over(self, top: io.Folder, tree: Tree) -> Carryover {
   claim if succeeds { result.fates.size == result.drives.size }
 
   for name in tree.top_names() {
-    if destinations.is_work_name_in_line(@index, name) {
+    if work_folders.is_name_in_line(@index, name) {
       fail error.other("join would take {top.name_of(name)} for its own work folder: move it away")
     }
   }

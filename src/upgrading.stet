@@ -3,30 +3,30 @@
 // away what's outdated before it adds anything. Only then is the older index replaced.
 import file_details
 import io
+import ./attributes
 import ./cut_files
 import ./destinations { InTheWay }
 import ./indexes { Index }
 import ./reassemblies
 import ./tree { EntryId }
-import ./attributes
+import ./work_folders
 
 // `work` is the work folder's present name, and `met` is its plan. If it has none yet, nothing has
 // arrived.
 pub fn begin(folder: io.Folder, work: Str, met: Index?, newer: Index) {
   claim before io.Folder.rename_new(_, from, to, _, into) {
-    from == work and to == destinations.work_name(newer) and into is none
+    from == work and to == work_folders.name_for(newer) and into is none
   }
 
-  renamed = destinations.work_name(newer)
   if met is some(older) {
     for file in older.cut_files() { cut_files.take_apart(folder, older, file) }
-    folder.save(destinations.next_path(work, renamed), newer.encoded)
+    folder.save(work_folders.staged_index_path(work, newer), newer.encoded)
   }
 
-  folder.rename_new(work, renamed)
+  folder.rename_new(work, work_folders.name_for(newer))
 
   // A plan that was still waiting for its turn is skipped.
-  folder.remove(destinations.next_path(renamed, work), durable: false)
+  folder.remove(work_folders.overtaken_index_path(newer, work), durable: false)
 }
 
 // The latest entry to be looked at has this path, and was found to be what the reassembly's older
@@ -55,7 +55,7 @@ pub fn clear_outdated(folder: io.Folder, older: Index, newer: Index) {
   still_wanted = Set.of(waiting_names(newer))
   for name in waiting_names(older) {
     if still_wanted.has(name) { continue }
-    folder.remove("{destinations.work_name(newer)}/{name}", durable: false)
+    folder.remove(work_folders.waiting_path(newer, name), durable: false)
   }
 
   folder.sync_tree()
@@ -168,5 +168,5 @@ pub fn find_outdated(folder: io.Folder, older: Index, newer: Index) -> Set<Entry
 fn waiting_names(index: Index) -> List<Text> {
   index.cut_files()
     .flat_map(file => index.pieces_of(file))
-    .map(id => destinations.piece_name(index, id))
+    .map(id => work_folders.piece_name(index, id))
 }
