@@ -4,8 +4,8 @@ import error
 import io
 import system
 import unicode
-import ./destinations
 import ./folders
+import ./surveys
 import ./tree { EntryId, Tree }
 import ./work_folders
 
@@ -109,12 +109,12 @@ fn shown(tree: Tree, id: EntryId) -> LogLine { system.unquoted_line(tree.path(id
 // Fails unless each folder lists each of its entries, by its very name. This changes nothing.
 // `advice` says what to do about an entry that's spelled another way.
 pub fn confirm_names(folder: io.Folder, tree: Tree, advice: LogLine) {
-  claim if succeeds { destinations.has_own_names(folder, tree) }
+  claim if succeeds { surveys.has_own_names(folder, tree) }
 
   var listed = Set<Text>()
   for id in 1..tree.entries.size {
     invariant every name in listed {
-      destinations.is_listed(folder, tree, tree.entries[id - 1].parent, name)
+      surveys.is_listed(folder, tree, tree.entries[id - 1].parent, name)
     }
 
     entry = tree.entries[id]

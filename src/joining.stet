@@ -6,7 +6,7 @@ import system { Disk }
 import unix { FileControl }
 import ./attributes
 import ./cut_files
-import ./destinations { InTheWay, Progress }
+import ./destinations
 import ./disks
 import ./drives { DriveId }
 import ./folders
@@ -15,6 +15,7 @@ import ./lineups { Lineup }
 import ./reassemblies
 import ./receiving
 import ./report
+import ./surveys { InTheWay, Progress }
 import ./tree
 import ./upgrading
 import ./volumes { Volume }
@@ -27,9 +28,9 @@ pub data Outcome { needed: List<DriveId>, has_met_damage: Bool = false, finished
 // are none only if every file, folder and link is there under its own name, and each file has
 // passed its checksums.
 pub spec fn is_still_needed(drives: [DriveId]) -> Bool {
-  last destinations.survey(folder, index, evidence) returned progress
+  last surveys.survey(folder, index, evidence) returned progress
     and (evidence is :checksums or not drives.is_empty())
-    and (destinations.has_own_names(folder, index.plan.assignment.tree) or not drives.is_empty())
+    and (surveys.has_own_names(folder, index.plan.assignment.tree) or not drives.is_empty())
     and drives.is_empty() == (every is_present in progress.is_present { is_present })
     and progress.lacks_just(index, drives)
 }
@@ -94,11 +95,11 @@ fn warn_if_retired(index: Index, drive: DriveId) {
 // `folder` is the destination, which was opened at `into`. `is_new` says whether this run made it.
 fn join_drive(take own: Volume, folder: io.Folder, into: Path, is_new: Bool) -> Outcome {
   claim if succeeds { is_still_needed(result.needed) }
-  claim before destinations.survey(place, index, _) {
+  claim before surveys.survey(place, index, _) {
     is_plan_for(own.index, index) and place.name == folder.name
   }
 
-  claim before destinations.survey(_, _, _, outdated) { outdated.is_empty() }
+  claim before surveys.survey(_, _, _, outdated) { outdated.is_empty() }
 
   // Permissions are set only on the tree's entries, and on a destination that a join made.
   claim before file_details.set_metadata(_, path, mode, _, _, _, _) {
@@ -197,7 +198,7 @@ fn join_drive(take own: Volume, folder: io.Folder, into: Path, is_new: Bool) -> 
   if work != work_folders.name_for(index) { upgrading.begin(folder, work, met, index) }
   adopt_plan(folder, index)
   attributes.unlock_entries(folder, index)
-  before = destinations.survey(folder, index, :size_and_time)
+  before = surveys.survey(folder, index, :size_and_time)
   make_folders_and_links(folder, index, before)
   wanted = index.pieces_on(volume.drive).filter(id => before.missing.has(id))
   was_drive_damaged = receiving.receive(folder, volume, wanted)
@@ -205,8 +206,8 @@ fn join_drive(take own: Volume, folder: io.Folder, into: Path, is_new: Bool) -> 
   was_piece_damaged = assemble_ready_files(folder, index)
 
   // Once the tree is called complete, the drives may be wiped. So every file is read back first.
-  var after = destinations.survey(folder, index, :size_and_time)
-  if after.missing.is_empty() { after = destinations.survey(folder, index, :checksums) }
+  var after = surveys.survey(folder, index, :size_and_time)
+  if after.missing.is_empty() { after = surveys.survey(folder, index, :checksums) }
   needed = after.needed_drives(index)
   if needed.is_empty() {
     // Someone may have removed a folder or a link during this run.
@@ -270,7 +271,7 @@ fn confirm_complete(folder: io.Folder, own: Volume, names: [Text]) -> Outcome
   claim if succeeds { is_still_needed(result.needed) }
 
   // This folder didn't begin empty, so a file's size and time aren't enough.
-  claim before destinations.survey(_, _, evidence) { evidence is :checksums }
+  claim before surveys.survey(_, _, evidence) { evidence is :checksums }
 
   // What differs from this drive's plan may be right by a newer one.
   advice: LogLine = "join a drive of the newest plan, or name a new folder"
@@ -281,7 +282,7 @@ fn confirm_complete(folder: io.Folder, own: Volume, names: [Text]) -> Outcome
   top_names = Set.of(tree.top_names())
   is_finished = (names.all(name => top_names.has(name))
       and top_names.all(name => folder.exists(name))
-      and destinations.survey(folder, index, :checksums).is_complete()) catch InTheWay(entry) {
+      and surveys.survey(folder, index, :checksums).is_complete()) catch InTheWay(entry) {
     path = system.unquoted_line(entry.path)
     fail error.other("{path} isn't what this drive's plan has there: {advice}")
   }
@@ -314,7 +315,7 @@ fn make_folders_and_links(folder: io.Folder, index: Index, progress: Progress) {
 // Returns whether any piece had been damaged while it waited.
 fn assemble_ready_files(folder: io.Folder, index: Index) -> Bool {
   var has_met_damage = false
-  for file in destinations.survey(folder, index, :size_and_time).ready_files(index) {
+  for file in surveys.survey(folder, index, :size_and_time).ready_files(index) {
     number = cut_files.assemble(folder, index, file) else continue
     label = report.piece_label(index.plan.assignment, file, number)
     Log.line("spread: {system.unquoted_line(label)} was damaged after it arrived")

@@ -4,7 +4,6 @@ import error
 import io
 import ./cut_files
 import ./drives { Description }
-import ./destinations { InTheWay }
 import ./indexes
 import ./joining
 import ./planning
@@ -12,6 +11,7 @@ import ./receiving
 import ./replanning { Basis }
 import ./report
 import ./status
+import ./surveys { InTheWay }
 import ./upgrading
 import ./volumes
 import ./writing

@@ -1,21 +1,20 @@
 // The `status` command, which changes nothing and needs no drive.
 import error
 import io
-import ./destinations
 import ./reassemblies
 import ./report
+import ./surveys
 import ./upgrading
 import ./work_folders
 
 // Describes a reassembly that's under way.
 pub fn describe(into: Path) -> Text {
   claim before report.needed(drives) {
-    last destinations.survey(_, index, _) returned progress and progress.lacks_just(index, drives)
+    last surveys.survey(_, index, _) returned progress and progress.lacks_just(index, drives)
   }
 
   claim if succeeds {
-    last destinations.survey returned progress
-      and (progress.missing.is_empty() or report.needed called)
+    last surveys.survey returned progress and (progress.missing.is_empty() or report.needed called)
   }
 
   folder = io.Folder.open_to_read(into)
@@ -28,7 +27,7 @@ pub fn describe(into: Path) -> Text {
     none => Set()
   }
 
-  progress = destinations.survey(folder, index, :size_and_time, outdated)
+  progress = surveys.survey(folder, index, :size_and_time, outdated)
   needed = progress.needed_drives(index)
   next = if needed.is_empty() {
     "has every piece: join any drive again to finish\n"

@@ -5,9 +5,9 @@ import file_details
 import io
 import ./attributes
 import ./cut_files
-import ./destinations { InTheWay }
 import ./indexes { Index }
 import ./reassemblies
+import ./surveys { InTheWay }
 import ./tree { EntryId }
 import ./work_folders
 
@@ -32,7 +32,7 @@ pub fn begin(folder: io.Folder, work: Str, met: Index?, newer: Index) {
 // The latest entry to be looked at has this path, and was found to be what the reassembly's older
 // plan has there. For a file, that was by its checksums.
 pub spec fn is_as_older_plan_had_it(folder: io.Folder, path: Str) -> Bool {
-  last destinations.has_entry(place, index, id, evidence) returned true
+  last surveys.has_entry(place, index, id, evidence) returned true
     and place.name == folder.name
     and path == index.plan.assignment.tree.path(id)
     and evidence is :checksums
@@ -121,11 +121,11 @@ fn judge(
     return :right(other)
   }
 
-  if destinations.has_entry(folder, older, id, :checksums) { :outdated(found) } else { :absent }
+  if surveys.has_entry(folder, older, id, :checksums) { :outdated(found) } else { :absent }
 }
 
 fn is_right(folder: io.Folder, newer: Index, id: EntryId) -> Bool {
-  destinations.has_entry(folder, newer, id, :checksums) catch InTheWay(_) { false }
+  surveys.has_entry(folder, newer, id, :checksums) catch InTheWay(_) { false }
 }
 
 fn clear_entry(folder: io.Folder, older: Index, id: EntryId, newer: Index, counterpart: EntryId?) {
