@@ -2,11 +2,11 @@
 import error
 import file_details
 import io
-import system { Disk }
+import system
 import unix { FileControl }
 import ./attributes
 import ./cut_files
-import ./destinations
+import ./destinations { Destination }
 import ./disks
 import ./drives { DriveId }
 import ./folders
@@ -16,7 +16,6 @@ import ./reassemblies
 import ./receiving
 import ./report
 import ./surveys { InTheWay, Progress }
-import ./tree
 import ./upgrading
 import ./volumes { Volume }
 import ./work_folders
@@ -35,14 +34,14 @@ pub spec fn is_still_needed(drives: [DriveId]) -> Bool {
     and progress.lacks_just(index, drives)
 }
 
-// Takes what's still needed from each drive in turn, and stops once the tree is complete. It makes
-// the destination if that's missing and `may_make` is true.
-pub fn join(mounts: [Path], into: Path, may_make: Bool) -> Outcome {
+// Takes what's still needed from each drive in turn, and stops once the tree is complete. The
+// destination is `into`, and `typed` is its name as the user gave it.
+pub fn join(mounts: [Path], into: Path, typed: Str) -> Outcome {
   proved require mounts.size > 0
   claim if succeeds { is_still_needed(result.needed) }
 
   // No drive is taken, and no answer given, until every one that's named has been identified.
-  claim before join_drive(_, _, _, _) {
+  claim before join_drive(_, _) {
     every mount in mounts { lineups.is_identified(mount) }
   }
 
@@ -51,11 +50,11 @@ pub fn join(mounts: [Path], into: Path, may_make: Bool) -> Outcome {
   }
 
   // Each drive goes into the folder that was named, which counts as new only if this run made it.
-  claim before join_drive(_, folder, path, is_new) {
-    path == into
-      and (not is_new or file_details.make_folder(into) returned _)
+  claim before join_drive(_, destination) {
+    destination.path == into
+      and (not destination.is_new or file_details.make_folder(into) returned _)
       and any io.Folder.open_to_edit(named) returned opened {
-        named == into and opened.name == folder.name
+        named == into and opened.name == destination.folder.name
       }
   }
 
@@ -68,18 +67,15 @@ pub fn join(mounts: [Path], into: Path, may_make: Bool) -> Outcome {
   ]
 
   Lineup { newest, others } = lineups.identify(mounts)
-  is_new = may_make and make_destination(into)
-  folder = io.Folder.open_to_edit(into)
-  if not is_new { sync_name(into) }
-
-  var outcome = join_drive(newest, folder, into, is_new)
+  destination = destinations.open(into, typed)
+  var outcome = join_drive(newest, destination)
   for other in others {
     if outcome.finished is some(index) {
       warn_if_retired(index, other.drive)
       continue
     }
 
-    latest = join_drive(volumes.open(io.Folder.open_to_read(other.mount)), folder, into, is_new)
+    latest = join_drive(volumes.open(io.Folder.open_to_read(other.mount)), destination)
     outcome = Outcome { ..latest, has_met_damage: outcome.has_met_damage or latest.has_met_damage }
   }
 
@@ -92,21 +88,23 @@ fn warn_if_retired(index: Index, drive: DriveId) {
   }
 }
 
-// `folder` is the destination, which was opened at `into`. `is_new` says whether this run made it.
-fn join_drive(take own: Volume, folder: io.Folder, into: Path, is_new: Bool) -> Outcome {
+fn join_drive(take own: Volume, destination: Destination) -> Outcome {
   claim if succeeds { is_still_needed(result.needed) }
   claim before surveys.survey(place, index, _) {
-    is_plan_for(own.index, index) and place.name == folder.name
+    is_plan_for(own.index, index) and place.name == destination.folder.name
   }
 
   claim before surveys.survey(_, _, _, outdated) { outdated.is_empty() }
 
   // Permissions are set only on the tree's entries, and on a destination that a join made.
   claim before file_details.set_metadata(_, path, mode, _, _, _, _) {
-    mode is none or path != "" or is_new or destinations.is_recorded_as_made returned true
+    mode is none
+      or path != ""
+      or destination.is_new
+      or destinations.is_recorded_as_made returned true
   }
 
-  claim before destinations.record_as_made(_, _) { is_new }
+  claim before destinations.record_as_made(_, _) { destination.is_new }
 
   // Nothing is copied, and no newer plan is taken up, until the disk has been tried out.
   claim before receiving.receive(_, _, _) { disks.try_out returned _ }
@@ -116,10 +114,12 @@ fn join_drive(take own: Volume, folder: io.Folder, into: Path, is_new: Bool) -> 
 
   // Nor is anything copied, or the tree finished, while an older plan has yet to be cleared away.
   claim before receiving.receive(_, _, _) { is_up_to_date() }
-  claim before finish(_, _, _) { is_up_to_date() }
+  claim before Destination.finish(_, _) { is_up_to_date() }
 
   // The destination itself is removed only if it's empty, and this run made it.
-  claim before io.remove_folder_if_empty(path, _) { path == into and is_new }
+  claim before io.remove_folder_if_empty(path, _) {
+    path == destination.path and destination.is_new
+  }
 
   // Files are written and removed only in the work folder, apart from the entries that a newer plan
   // has made outdated. Nothing else that it calls replaces one.
@@ -160,15 +160,13 @@ fn join_drive(take own: Volume, folder: io.Folder, into: Path, is_new: Bool) -> 
     FileControl.any_link_in,
   ]
 
+  folder = destination.folder
   _lock = folder.lock()
   names = folder.list_names()
   found = work_folders.find_by_name(folder, names, own.index)
   if not names.is_empty() and found is none {
     outcome = confirm_complete(folder, own, names)
-
-    // A run may have stopped just before this, its last step. The folder is new only if another
-    // join filled it before this one got the lock.
-    restore_root(folder, own.index, is_new)
+    destination.finish_again(own.index)
     return outcome
   }
 
@@ -183,15 +181,10 @@ fn join_drive(take own: Volume, folder: io.Folder, into: Path, is_new: Bool) -> 
   index = volume.index
   warn_if_retired(index, volume.drive)
 
-  folder.make_folders(work, mode: 0o700)
-  if is_new { destinations.record_as_made(folder, work) }
+  destination.begin(work)
   disks.try_out(folder, work, index.plan.assignment.tree) catch error.Error(refusal) {
     // Leave the destination as it was found, so that another tree can be joined there.
-    if names.is_empty() {
-      folder.remove_tree(work)
-      if is_new { _ = io.remove_folder_if_empty(into) }
-    }
-
+    if names.is_empty() { destination.abandon(work) }
     fail refusal
   }
 
@@ -213,7 +206,7 @@ fn join_drive(take own: Volume, folder: io.Folder, into: Path, is_new: Bool) -> 
     // Someone may have removed a folder or a link during this run.
     if not after.is_complete() { fail folder.error("", :changed) }
     disks.confirm_names(folder, index.plan.assignment.tree, "rename it, or join onto another disk")
-    finish(folder, index, is_new)
+    destination.finish(index)
     return Outcome { needed, finished: index }
   }
 
@@ -244,24 +237,6 @@ fn adopt_plan(folder: io.Folder, index: Index) {
 
   folder.save(work_folders.index_path(work), index.encoded)
   folder.remove(work_folders.newer_index_path(work), durable: false)
-}
-
-// Returns false if it was there already.
-fn make_destination(into: Path) -> Bool {
-  file_details.make_folder(into, 0o700) catch io.Error { reason: :exists, .. } { return false }
-  true
-}
-
-// Makes a folder's own name durable, since whoever made it may not have. `sync_parent` goes by the
-// end of the path, which may be a dot or a link, so it's given the real one.
-fn sync_name(folder: Path) {
-  match Disk.real_path(folder) {
-    :ok(real) => io.sync_parent(system.any_path(real))
-
-    // The real path is too long for Linux.
-    :failed(:invalid) => if folder.name() is not none { io.sync_parent(folder) }
-    :failed(reason) => fail io.error(folder, reason)
-  }
 }
 
 // A folder that has files, and no work folder, is accepted only if it's the finished tree. This
@@ -323,30 +298,4 @@ fn assemble_ready_files(folder: io.Folder, index: Index) -> Bool {
   }
 
   has_met_damage
-}
-
-fn finish(folder: io.Folder, index: Index, is_new: Bool) {
-  tree = index.plan.assignment.tree
-  attributes.restore_entries(folder, tree)
-
-  // The record goes with the work folder, so the top's mode is set first, unless it would keep that
-  // folder from being removed.
-  was_made = is_new or destinations.is_recorded_as_made(folder, index)
-  top = tree.entries[0]
-  if was_made and (top.mode & 0o700) == 0o700 { _ = attributes.restore(folder, "", top) }
-
-  folder.sync_tree()
-  folder.remove_tree(work_folders.name_for(index))
-  restore_root(folder, index, was_made)
-}
-
-// The destination gets the top's time, and its mode only if a join made the folder.
-fn restore_root(folder: io.Folder, index: Index, was_made: Bool) {
-  top = index.plan.assignment.tree.entries[tree.root]
-  mode: Int? = if was_made { top.mode } else { none }
-  if not attributes.is_allowed(() => file_details.set_metadata(folder, "", mode, top.modified)) {
-    Log.line("spread: couldn't set the permissions or time of {folder.name}")
-  }
-
-  folder.sync()
 }

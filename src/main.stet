@@ -95,14 +95,6 @@ fn parse_drives(descriptions: [Text]) -> List<Description> {
   })
 }
 
-// A name that ends in . or .. can only lead to a folder that's there already. This goes by what was
-// typed, since a Path has new/ for new/./.
-fn can_be_new(name: Str) -> Bool {
-  name.split('/').filter(part => not part.is_empty()).last() is some(last)
-    and last != "."
-    and last != ".."
-}
-
 // Returns the exit code.
 fn join(mounts: Mounts, options: JoinOptions) -> u8 {
   // It says "complete" only when nothing is missing, and otherwise names just the drives needed.
@@ -122,7 +114,7 @@ fn join(mounts: Mounts, options: JoinOptions) -> u8 {
   }
 
   into = options.into
-  outcome = joining.join(mounts.map(mount => mount.path()), into.path(), can_be_new(into.text()))
+  outcome = joining.join(mounts.map(mount => mount.path()), into.path(), into.text())
   if not outcome.needed.is_empty() {
     io.write_stdout(report.needed(outcome.needed))
     return if outcome.has_met_damage { 1 } else { incomplete }

@@ -162,7 +162,7 @@ test "a disk can't hold links, whichever way its driver says so"
   writing.write_drive(indexes.read(io.open("plan")), 0, "src", "d1")
 
   FileControl.any_link_in.answer_next(:failed(each(:unsupported, :denied, :other)))
-  _ = joining.join(["d1"], "out", may_make: true) catch e {
+  _ = joining.join(["d1"], "out", typed: "out") catch e {
     expect "{e}".contains("can't hold links")
     return
   }
