@@ -88,6 +88,8 @@ fn warn_if_retired(index: Index, drive: DriveId) {
   }
 }
 
+// Takes one drive. Its claims cover all of the steps below, which follow in the order that they
+// run.
 fn join_drive(take own: Volume, destination: Destination) -> Outcome {
   claim if succeeds { is_still_needed(result.needed) }
   claim before surveys.survey(place, index, _) {
@@ -172,45 +174,14 @@ fn join_drive(take own: Volume, destination: Destination) -> Outcome {
 
   work = found else work_folders.name_for(own.index)
   met = reassemblies.other_plan(own, folder, work)
-  volume = if met is some(newer) and newer.descends_from(own.index) {
-    own.under(newer)
-  } else {
-    take own
-  }
+  volume = under_newest_plan(own, met)
+  warn_if_retired(volume.index, volume.drive)
 
-  index = volume.index
-  warn_if_retired(index, volume.drive)
-
-  destination.begin(work)
-  disks.try_out(folder, work, index.plan.assignment.tree) catch error.Error(refusal) {
-    // Leave the destination as it was found, so that another tree can be joined there.
-    if names.is_empty() { destination.abandon(work) }
-    fail refusal
-  }
-
-  if work != work_folders.name_for(index) { upgrading.begin(folder, work, met, index) }
-  adopt_plan(folder, index)
-  attributes.unlock_entries(folder, index)
-  before = surveys.survey(folder, index, :size_and_time)
-  make_folders_and_links(folder, index, before)
-  wanted = index.pieces_on(volume.drive).filter(id => before.missing.has(id))
-  was_drive_damaged = receiving.receive(folder, volume, wanted)
-  folder.sync_tree()
-  was_piece_damaged = assemble_ready_files(folder, index)
-
-  // Once the tree is called complete, the drives may be wiped. So every file is read back first.
-  var after = surveys.survey(folder, index, :size_and_time)
-  if after.missing.is_empty() { after = surveys.survey(folder, index, :checksums) }
-  needed = after.needed_drives(index)
-  if needed.is_empty() {
-    // Someone may have removed a folder or a link during this run.
-    if not after.is_complete() { fail folder.error("", :changed) }
-    disks.confirm_names(folder, index.plan.assignment.tree, "rename it, or join onto another disk")
-    destination.finish(index)
-    return Outcome { needed, finished: index }
-  }
-
-  Outcome { needed, has_met_damage: was_drive_damaged or was_piece_damaged }
+  begin_if_disk_suits(destination, work, volume.index, was_empty: names.is_empty())
+  adopt_plan(folder, work, met, volume.index)
+  was_drive_damaged = copy_missing_pieces(folder, volume)
+  was_piece_damaged = assemble_ready_files(folder, volume.index)
+  finish_if_complete(destination, volume.index, was_drive_damaged or was_piece_damaged)
 }
 
 // A drive is read by its own plan, or by the reassembly's if that was made from it.
@@ -226,18 +197,6 @@ spec fn is_up_to_date() -> Bool {
 }
 
 spec fn is_work(index: Index, path: Str) -> Bool { path.starts_with(work_folders.line_name(index)) }
-
-// Makes this the work folder's index, once nothing of an older plan's is left that it doesn't have.
-fn adopt_plan(folder: io.Folder, index: Index) {
-  work = work_folders.name_for(index)
-  if reassemblies.older_plan(folder, work) is some(older) {
-    attributes.unlock_entries(folder, older)
-    upgrading.clear_outdated(folder, older, index)
-  }
-
-  folder.save(work_folders.index_path(work), index.encoded)
-  folder.remove(work_folders.newer_index_path(work), durable: false)
-}
 
 // A folder that has files, and no work folder, is accepted only if it's the finished tree. This
 // can't fail with `InTheWay`, since nothing would take the place of what the user then moved.
@@ -274,6 +233,48 @@ fn confirm_complete(folder: io.Folder, own: Volume, names: [Text]) -> Outcome
   Outcome { needed: [], finished: index }
 }
 
+// `met` is the reassembly's plan, if that isn't the drive's own.
+fn under_newest_plan(take own: Volume, met: Index?) -> Volume {
+  if met is some(newer) and newer.descends_from(own.index) { own.under(newer) } else { own }
+}
+
+// Makes the work folder, and tries out the disk there.
+fn begin_if_disk_suits(destination: Destination, work: Str, index: Index, was_empty: Bool) {
+  destination.begin(work)
+  disks.try_out(destination.folder, work, index.plan.assignment.tree) catch error.Error(refusal) {
+    // Leave the destination as it was found, so that another tree can be joined there.
+    if was_empty { destination.abandon(work) }
+    fail refusal
+  }
+}
+
+// Makes this the work folder's index, once nothing of an older plan's is left that it doesn't have.
+// The folder was found as `found_as`, with the plan `met`.
+fn adopt_plan(folder: io.Folder, found_as: Str, met: Index?, index: Index) {
+  work = work_folders.name_for(index)
+  if found_as != work { upgrading.begin(folder, found_as, met, index) }
+  if reassemblies.older_plan(folder, work) is some(older) {
+    attributes.unlock_entries(folder, older)
+    upgrading.clear_outdated(folder, older, index)
+  }
+
+  folder.save(work_folders.index_path(work), index.encoded)
+  folder.remove(work_folders.newer_index_path(work), durable: false)
+}
+
+// Makes the tree's folders and links, and copies what the drive has that hasn't arrived. Returns
+// whether any of that was damaged.
+fn copy_missing_pieces(folder: io.Folder, volume: Volume) -> Bool {
+  index = volume.index
+  attributes.unlock_entries(folder, index)
+  progress = surveys.survey(folder, index, :size_and_time)
+  make_folders_and_links(folder, index, progress)
+  wanted = index.pieces_on(volume.drive).filter(id => progress.missing.has(id))
+  has_met_damage = receiving.receive(folder, volume, wanted)
+  folder.sync_tree()
+  has_met_damage
+}
+
 // Folders stay private, and writable, until the tree is complete.
 fn make_folders_and_links(folder: io.Folder, index: Index, progress: Progress) {
   tree = index.plan.assignment.tree
@@ -298,4 +299,19 @@ fn assemble_ready_files(folder: io.Folder, index: Index) -> Bool {
   }
 
   has_met_damage
+}
+
+fn finish_if_complete(destination: Destination, index: Index, has_met_damage: Bool) -> Outcome {
+  // Once the tree is called complete, the drives may be wiped. So every file is read back first.
+  folder = destination.folder
+  var progress = surveys.survey(folder, index, :size_and_time)
+  if progress.missing.is_empty() { progress = surveys.survey(folder, index, :checksums) }
+  needed = progress.needed_drives(index)
+  if not needed.is_empty() { return Outcome { needed, has_met_damage } }
+
+  // Someone may have removed a folder or a link during this run.
+  if not progress.is_complete() { fail folder.error("", :changed) }
+  disks.confirm_names(folder, index.plan.assignment.tree, "rename it, or join onto another disk")
+  destination.finish(index)
+  Outcome { needed, finished: index }
 }
