@@ -1,6 +1,7 @@
 // The permissions and times of the entries in a reassembly.
 import file_details
 import io
+import ./folders
 import ./indexes { Index }
 import ./tree { Entry, EntryId, Tree }
 
@@ -42,9 +43,8 @@ pub fn unlock_entries(folder: io.Folder, index: Index) {
 
     if (entry.mode & needed) == needed { continue }
 
-    // If a link is in a folder's place, the survey will name it.
     path = tree.path(id)
-    found = file_details.metadata_in(folder, path) catch io.Error { reason: :link, .. } { none }
+    found = folders.unless_below_link(() => file_details.metadata_in(folder, path))
     if found is some(metadata) and (metadata.mode & 0o777) == entry.mode {
       _ = is_allowed(() => file_details.set_metadata(folder, path, needed))
     }

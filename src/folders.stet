@@ -16,3 +16,9 @@ pub fn make_link(folder: io.Folder, path: Str, target: [u8]) {
     if made is :failed(reason) { fail reason }
   })
 }
+
+// Returns what `look` finds at a path, or none if a link is in the place of a folder above it. The
+// fault is then that folder's, and it's named when its own turn comes, or by the survey.
+pub fn unless_below_link<T>(look: fn() -> T? fails io.Error) -> T? {
+  look() catch io.Error { reason: :link, .. } { none }
+}

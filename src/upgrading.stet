@@ -5,10 +5,11 @@ import file_details
 import io
 import ./attributes
 import ./cut_files
+import ./folders
 import ./indexes { Index }
 import ./reassemblies
 import ./surveys { InTheWay }
-import ./tree { EntryId }
+import ./tree { EntryId, Tree }
 import ./work_folders
 
 // `work` is the work folder's present name, and `met` is its plan. If it has none yet, nothing has
@@ -45,8 +46,10 @@ pub fn clear_outdated(folder: io.Folder, older: Index, newer: Index) {
   tree = older.plan.assignment.tree
   counterparts = tree.counterparts(newer.plan.assignment.tree)
   for id in reverse 1..tree.entries.size {
-    if not is_unchanged(older, id, newer, counterparts[id]) {
-      clear_entry(folder, older, id, newer, counterparts[id])
+    match judge(folder, older, id, newer, counterparts[id]) {
+      :unchanged | :absent => {}
+      :right(other) => set_newer_time(folder, newer.plan.assignment.tree, other)
+      :outdated(found) => remove_outdated(folder, tree.path(id), found)
     }
   }
 
@@ -61,6 +64,25 @@ pub fn clear_outdated(folder: io.Folder, older: Index, newer: Index) {
   folder.sync_tree()
 }
 
+// With its newer time, a survey recognizes a file without reading it.
+fn set_newer_time(folder: io.Folder, newer: Tree, id: EntryId) {
+  modified = newer.entries[id].modified
+  _ = attributes.is_allowed(() => file_details.set_metadata(folder, newer.path(id), none, modified))
+}
+
+// `found` is how the entry was when it was judged.
+fn remove_outdated(folder: io.Folder, path: Str, found: io.Stat) {
+  if found.kind is :folder {
+    if folder.remove_folder_if_empty(path, durable: false) { return }
+    name = folder.list_names(path).first() else fail folder.error(path, :changed)
+    fail InTheWay { path: folder.name_of("{path}/{name}") }
+  }
+
+  // Reading a large file takes long enough for the user to edit it.
+  if folder.stat(path) != found { fail InTheWay { path: folder.name_of(path) } }
+  folder.remove(path, durable: false)
+}
+
 // No join has yet made a folder that only the newer plan has, so one that's there is the user's.
 // It's in the way if its planned permissions would open it up.
 fn check_new_folders(folder: io.Folder, older: Index, newer: Index) {
@@ -70,25 +92,32 @@ fn check_new_folders(folder: io.Folder, older: Index, newer: Index) {
     was_folder = counterpart is some(other) and older_tree.entries[other].kind is :folder
     if entry.kind is not :folder or was_folder { continue }
 
-    // If a link is in a folder's place, the survey will name it.
     path = tree.path(id)
-    found = file_details.metadata_in(folder, path) catch io.Error { reason: :link, .. } { none }
+    found = folders.unless_below_link(() => file_details.metadata_in(folder, path))
     if found is some(metadata) and (entry.mode & ~metadata.mode) != 0 {
       fail InTheWay { path: folder.name_of(path) }
     }
   }
 }
 
-// Returns whether the two indexes alone show that an entry needs nothing done. They can't for a
-// file that has been cut in other places.
-fn is_unchanged(older: Index, id: EntryId, newer: Index, counterpart: EntryId?) -> Bool {
-  other = counterpart else return false
+// What the two indexes alone say of an older plan's entry. Each id is the newer plan's for that
+// path.
+type Change =
+  | unchanged            // nothing needs to be done
+  | dropped              // the newer plan has nothing there
+  | changed(EntryId)     // it may still be right, such as a file that's only cut in other places
+  | superseded(EntryId)  // the older plan's copy has to go, even if it's right
+
+fn change_of(older: Index, id: EntryId, newer: Index, counterpart: EntryId?) -> Change {
+  other = counterpart else return :dropped
+  if is_superseded(older, id, newer, other) { return :superseded(other) }
+
   was = older.plan.assignment.tree.entries[id]
   now = newer.plan.assignment.tree.entries[other]
-  was.kind == now.kind
-    and not is_superseded(older, id, newer, other)
+  is_same = was.kind == now.kind
     and (was.kind is not :file(_)
       or (older.checksums[id] == newer.checksums[other] and was.modified == now.modified))
+  if is_same { :unchanged } else { :changed(other) }
 }
 
 // Returns whether the older plan has a file on drives that are all kept, and the newer one takes it
@@ -101,8 +130,9 @@ fn is_superseded(older: Index, id: EntryId, newer: Index, other: EntryId) -> Boo
     and pieces != newer.plan.assignment.pieces[other]
 }
 
-// What's at the path of an older plan's entry. It's right if it's what the newer plan has there.
-type Verdict = absent | right(EntryId) | outdated(io.Stat)
+// What's at the path of an older plan's entry. It's right if it's what the newer plan has there,
+// and an unchanged one isn't looked at.
+type Verdict = unchanged | absent | right(EntryId) | outdated(io.Stat)
 
 // Fails if it's as neither plan has it.
 fn judge(
@@ -112,51 +142,33 @@ fn judge(
   newer: Index,
   counterpart: EntryId?,
 ) -> Verdict {
-  // If a link is in the place of a folder above it, that folder's turn or the survey names it.
+  change = change_of(older, id, newer, counterpart)
+  if change is :unchanged { return :unchanged }
+
   path = older.plan.assignment.tree.path(id)
-  found = (folder.stat(path) catch io.Error { reason: :link, .. } { none }) else return :absent
-  if counterpart is some(other)
-      and is_right(folder, newer, other)
-      and not (is_superseded(older, id, newer, other) and is_right(folder, older, id)) {
-    return :right(other)
+  found = folders.unless_below_link(() => folder.stat(path)) else return :absent
+
+  // What's there may be as both plans have it. A changed entry then stays and a superseded one
+  // goes, so the newer plan is tried first for the one, and last for the other.
+  if change is :changed(other) and is_as_planned(folder, newer, other) { return :right(other) }
+
+  is_there = surveys.has_entry(folder, older, id, :checksums) catch InTheWay(entry) {
+    if change is :superseded(other) and is_as_planned(folder, newer, other) { return :right(other) }
+    fail entry
   }
 
-  if surveys.has_entry(folder, older, id, :checksums) { :outdated(found) } else { :absent }
+  if is_there { :outdated(found) } else { :absent }
 }
 
-fn is_right(folder: io.Folder, newer: Index, id: EntryId) -> Bool {
-  surveys.has_entry(folder, newer, id, :checksums) catch InTheWay(_) { false }
-}
-
-fn clear_entry(folder: io.Folder, older: Index, id: EntryId, newer: Index, counterpart: EntryId?) {
-  path = older.plan.assignment.tree.path(id)
-  match judge(folder, older, id, newer, counterpart) {
-    :absent => {}
-    :right(other) => {
-      // With its newer time, a survey recognizes a file without reading it.
-      modified = newer.plan.assignment.tree.entries[other].modified
-      _ = attributes.is_allowed(() => file_details.set_metadata(folder, path, none, modified))
-    }
-    :outdated(found) if found.kind is :folder => {
-      if folder.remove_folder_if_empty(path, durable: false) { return }
-      name = folder.list_names(path).first() else fail folder.error(path, :changed)
-      fail InTheWay { path: folder.name_of("{path}/{name}") }
-    }
-    :outdated(found) => {
-      // Reading a large file takes long enough for the user to edit it.
-      if folder.stat(path) != found { fail InTheWay { path: folder.name_of(path) } }
-      folder.remove(path, durable: false)
-    }
-  }
+fn is_as_planned(folder: io.Folder, index: Index, id: EntryId) -> Bool {
+  surveys.has_entry(folder, index, id, :checksums) catch InTheWay(_) { false }
 }
 
 // Returns the newer plan's entries whose names something outdated still has. This changes nothing.
 pub fn find_outdated(folder: io.Folder, older: Index, newer: Index) -> Set<EntryId> {
   var outdated = Set<EntryId>()
   for id, counterpart in older.plan.assignment.tree.counterparts(newer.plan.assignment.tree) {
-    if not is_unchanged(older, id, newer, counterpart)
-        and judge(folder, older, id, newer, counterpart) is :outdated(_)
-        and counterpart is some(other) {
+    if judge(folder, older, id, newer, counterpart) is :outdated(_) and counterpart is some(other) {
       outdated.add(other)
     }
   }

@@ -119,6 +119,19 @@ test "a newer plan that arrives partway keeps what's right, and replaces what's 
   })
 }
 
+test "a kept drive's outdated file stays if I've already made it what the newer plan has"
+    with scenarios {
+  with_old_copy_on_kept_drive(() => {
+    expect run_command("join d1 --into out") == needs("drive 2")
+    write_file("out/b.txt", "final\n")
+
+    // The new drive's copy isn't needed, so it isn't read.
+    damage("d3/spread/drive-3/b.txt")
+    expect run_command("join d3 --into out") == complete
+    expect_source()
+  })
+}
+
 test "a name may be dropped, or change its kind" with scenarios {
   with_changed_entry(each(Kind.all), each(none, :file, :empty_folder, :full_folder, :link), () => {
     expect run_command("join d3 --into out") == complete
