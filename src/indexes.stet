@@ -197,22 +197,26 @@ fn name_of(set: SetId) -> Text { codec.hex(set.be_bytes()) }
 
 pub fn is_set_name(text: Str) -> Bool { codec.from_hex(text)?.size == 8 }
 
-// Returns the sets that this plan descends from, oldest first, and then its own.
-pub fn Index.lineage(self) -> List<SetId> { @history.ancestors + [@set_id()] }
+// A plan's place in its line: the sets that it descends from, oldest first, and its own.
+pub data Lineage { ancestors: List<SetId>, own: SetId }
+
+fn Lineage.sets(self) -> List<SetId> { @ancestors + [@own] }
+
+// Returns whether this plan was made from the other, however many came between.
+pub fn Lineage.descends_from(self, other: Lineage) -> Bool { @ancestors.starts_with(other.sets()) }
+
+pub fn Index.lineage(self) -> Lineage { Lineage { ancestors: @history.ancestors, own: @set_id() } }
+
+pub fn Index.descends_from(self, other: Index) -> Bool { @lineage().descends_from(other.lineage()) }
 
 // Returns the history of a plan that's made from this one.
 pub fn Index.next_history(self, take origins: List<PieceId>) -> History {
   is_first = @history.ancestors.is_empty()
   History {
-    ancestors: @lineage(),
+    ancestors: @lineage().sets(),
     first_drives: if is_first { @plan.assignment.drives.size } else { @history.first_drives },
     origins,
   }
-}
-
-// Returns whether this plan was made from the other, however many came between.
-pub fn Index.descends_from(self, other: Index) -> Bool {
-  @history.ancestors.starts_with(other.lineage())
 }
 
 // One piece of a file. A file that isn't cut has only piece 0.

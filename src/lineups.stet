@@ -2,7 +2,7 @@
 // might have a newer plan than the rest.
 import io
 import ./drives { DriveId }
-import ./indexes { SetId }
+import ./indexes { Lineage }
 import ./refusals
 import ./volumes { Volume }
 
@@ -11,7 +11,7 @@ import ./volumes { Volume }
 pub data Lineup { newest: Volume, others: List<Member> }
 
 // An index can be large, so a drive that waits for its turn isn't kept open.
-pub data Member { mount: Path, name: Text, drive: DriveId, lineage: List<SetId> }
+pub data Member { mount: Path, name: Text, drive: DriveId, lineage: Lineage }
 
 // The drive that's mounted here has been opened, which takes a sound index.
 pub spec fn is_identified(mount: Path) -> Bool {
@@ -49,8 +49,9 @@ pub fn identify(mounts: [Path]) -> Lineup {
   }
 
   for member in members {
-    if not members[first].lineage.starts_with(member.lineage) {
-      reasons.push("{member.name} is from another set than {members[first].name}")
+    lead = members[first]
+    if lead.lineage != member.lineage and not lead.lineage.descends_from(member.lineage) {
+      reasons.push("{member.name} is from another set than {lead.name}")
     }
   }
 

@@ -103,7 +103,7 @@ pub fn Loading.remove(edit self, branch: [EntryId], children: [List<EntryId>]) {
   vacated = @assignment.pieces[branch[0]].map(piece => piece.drive)
   for id in branch { @assignment.pieces[id].clear() }
 
-  above = @assignment.tree.lineage(branch[0])[1..]
+  above = @assignment.tree.up_to_root(branch[0])[1..]
   for drive in vacated {
     for folder in above {
       if children[folder].any(child => @assignment.is_on(child, drive)) { break }

@@ -284,6 +284,11 @@ pub fn Assignment.is_new(self, drive: DriveId) -> Bool { drive >= @fates.size }
 
 pub fn Assignment.is_retired(self, drive: DriveId) -> Bool { @fates.get(drive) is :retired }
 
+// Returns whether the drive is no earlier plan's, and this one puts nothing on it.
+pub fn Assignment.is_unused(self, drive: DriveId) -> Bool {
+  @is_new(drive) and not @is_on(tree.root, drive)
+}
+
 pub fn Assignment.is_on(self, id: EntryId, drive: DriveId) -> Bool {
   @pieces[id].any(piece => piece.drive == drive)
 }

@@ -18,9 +18,7 @@ pub fn Basis.new(take index: Index, keep: [DriveId]) -> Basis {
   for drive in keep {
     if drive >= assignment.drives.size { fail cant_keep(drive, "isn't in the plan") }
     if assignment.is_retired(drive) { fail cant_keep(drive, "is retired") }
-    if assignment.is_new(drive) and not assignment.is_on(tree.root, drive) {
-      fail cant_keep(drive, "is unused")
-    }
+    if assignment.is_unused(drive) { fail cant_keep(drive, "is unused") }
   }
 
   fates = List.filled_by(assignment.drives.size, drive => if keep.has(drive) {

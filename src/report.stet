@@ -19,7 +19,7 @@ pub fn loads(assignment: Assignment) -> Text {
 
 fn load_cells(assignment: Assignment, drive: DriveId) -> List<Text> {
   if assignment.is_retired(drive) { return ["retired"] }
-  if assignment.is_new(drive) and not assignment.is_on(tree.root, drive) { return ["unused"] }
+  if assignment.is_unused(drive) { return ["unused"] }
 
   var files = 0, pieces = 0
   for id, entry in assignment.tree.entries {

@@ -22,7 +22,7 @@ pub fn StoredNames.new(tree: Tree) -> StoredNames {
 
 // Returns the path of a folder or a whole file, below the drive's copy of the root.
 pub fn StoredNames.path(self, tree: Tree, id: EntryId) -> Text {
-  tree.lineage(id).reversed()[1..].map(step => @names[step][..]).join("/")
+  tree.up_to_root(id).reversed()[1..].map(step => @names[step][..]).join("/")
 }
 
 // Returns the path of one piece of a cut file.

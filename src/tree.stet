@@ -69,19 +69,19 @@ pub fn Tree.top_names(self) -> List<Text> {
 }
 
 // Returns the entry and the folders above it, ending with the root.
-pub fn Tree.lineage(self, id: EntryId) -> List<EntryId> {
-  var lineage: List<EntryId> = [id], at = id
+pub fn Tree.up_to_root(self, id: EntryId) -> List<EntryId> {
+  var steps: List<EntryId> = [id], at = id
   while at != root {
     at = @entries[at].parent
-    lineage.push(at)
+    steps.push(at)
   }
 
-  lineage
+  steps
 }
 
 // Returns the entry's path below the root, such as a/b.txt. The root's is empty.
 pub fn Tree.path(self, id: EntryId) -> Text {
-  @lineage(id).reversed()[1..].map(step => @entries[step].name[..]).join("/")
+  @up_to_root(id).reversed()[1..].map(step => @entries[step].name[..]).join("/")
 }
 
 // Returns, for each entry, the one that has the same path in the other tree, whatever its kind.

@@ -7,7 +7,7 @@ fn is_tree(below_root: [Entry]) -> Bool {
 test "a tree knows its paths and its size" {
   tree = tree_of([("b/c/d", 5), ("a", 2)])
   expect List.filled_by(5, id => tree.path(id)) == ["", "a", "b", "b/c", "b/c/d"]
-  expect tree.lineage(id_of(tree, "b/c/d")) == [4, 3, 2, 0]
+  expect tree.up_to_root(id_of(tree, "b/c/d")) == [4, 3, 2, 0]
   expect tree.total_size == 7
 }
 

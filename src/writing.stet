@@ -95,7 +95,7 @@ pub fn write_drive(
     }
   }
 
-  if not index.drives_in_use().has(drive) {
+  if index.plan.assignment.is_unused(drive) {
     fail error.other("the plan puts nothing on drive {drive + 1}")
   }
 
