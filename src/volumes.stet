@@ -14,6 +14,9 @@ import ./report
 pub const top_name = "spread"
 pub const index_name = "index"
 
+// Returns the name that the folder has instead while this plan writes it, or clears it off.
+pub fn draft_name(index: Index) -> Text { "spread-unfinished-{index.set_name()}" }
+
 pub fn files_name(drive: DriveId) -> Text { "drive-{drive + 1}" }
 
 // `name` is where the drive is mounted. `index` is the plan that it's read by, and `paths` says

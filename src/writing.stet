@@ -1,17 +1,17 @@
 // The `write` command. A drive's folder is built under another name and renamed once it's durable,
-// so a drive that was pulled out early can't pass for a finished one. A retired drive is given
-// that other name before any of it is removed, so a half-cleared one can't either.
+// so a drive that was pulled out early can't pass for a finished one.
 import error
 import io
 import system { Disk }
 import ./drives { DriveId }
 import ./folders
 import ./indexes { Index, PieceId }
+import ./plans { Assignment }
 import ./ranges
-import ./refusals
+import ./reusing
 import ./source
 import ./stored_names { StoredNames }
-import ./volumes { Volume }
+import ./volumes { Volume, draft_name }
 
 pub fn write_drive(
   index: Index,
@@ -88,17 +88,7 @@ pub fn write_drive(
     io.File.close,
   ]
 
-  if index.plan.assignment.fates.get(drive) is some(fate) {
-    fail match fate {
-      :kept => error.other("drive {drive + 1} is kept from an earlier plan, and stays as it is")
-      :retired => error.other("drive {drive + 1} is retired, and is no longer needed")
-    }
-  }
-
-  if index.plan.assignment.is_unused(drive) {
-    fail error.other("the plan puts nothing on drive {drive + 1}")
-  }
-
+  check_writable(index.plan.assignment, drive)
   if source.contains(source_path, mount) {
     fail error.other("the drive can't be inside the source")
   }
@@ -106,7 +96,6 @@ pub fn write_drive(
   from = io.Folder.open_to_read(source_path)
   to = io.Folder.open_to_edit(mount)
   _lock = to.lock()
-  draft = draft_name(index)
   if to.exists(volumes.top_name) {
     held = volumes.open(to)
 
@@ -116,57 +105,39 @@ pub fn write_drive(
       return to.sync()
     }
 
-    check_reusable(index, held, to, may_reuse)
-    if source.contains("{mount}/{volumes.top_name}", source_path) {
-      fail error.other("the source can't be inside the drive that's to be cleared")
-    }
-
-    to.remove_tree(draft)
-    to.rename_new(volumes.top_name, draft)
+    reusing.put_aside(index, held, to, mount, source_path, may_reuse)
   }
 
-  // If a run was killed just after that rename, a power cut could still undo it.
-  if to.exists(draft) { to.sync() }
-  to.remove_tree(draft)
-  check_free_space(to, index.plan.assignment.load(drive))
-  write_draft(index, drive, from, to, draft) catch failure {
-    to.remove_tree(draft) catch e { Log.line("spread: couldn't clean up: {e}") }
+  write_afresh(index, drive, from, to)
+}
+
+fn check_writable(assignment: Assignment, drive: DriveId) {
+  if assignment.fates.get(drive) is some(fate) {
+    fail match fate {
+      :kept => error.other("drive {drive + 1} is kept from an earlier plan, and stays as it is")
+      :retired => error.other("drive {drive + 1} is retired, and is no longer needed")
+    }
+  }
+
+  if assignment.is_unused(drive) {
+    fail error.other("the plan puts nothing on drive {drive + 1}")
+  }
+}
+
+// Writes to a stick that has no drive, though it may have this plan's unfinished folder.
+fn write_afresh(index: Index, drive: DriveId, source: io.Folder, mount: io.Folder) {
+  // If a run was killed just after it put a drive aside, a power cut could still undo that.
+  draft = draft_name(index)
+  if mount.exists(draft) { mount.sync() }
+  mount.remove_tree(draft)
+
+  check_free_space(mount, index.plan.assignment.load(drive))
+  write_draft(index, drive, source, mount, draft) catch failure {
+    mount.remove_tree(draft) catch e { Log.line("spread: couldn't clean up: {e}") }
     fail failure
   }
 
-  to.rename_new(draft, volumes.top_name)
-}
-
-fn draft_name(index: Index) -> Text { "spread-unfinished-{index.set_name()}" }
-
-// Fails unless the drive that's on the stick may be cleared off.
-fn check_reusable(index: Index, held: Volume, mount: io.Folder, may_reuse: Bool) {
-  // A number says nothing about a drive from outside the plan's line.
-  fate = if index.descends_from(held.index) {
-    index.plan.assignment.fates.get(held.drive)
-  } else {
-    none
-  }
-
-  holds: LogLine =
-    "{mount.name} already holds drive {held.drive + 1} of set {held.index.set_name()}"
-  match (fate, may_reuse) {
-    (:retired, true) => {}
-    (:retired, false) => fail error.other("{holds} (retired): add --reuse to clear it off")
-    (:kept, true) => fail error.other("{holds} (kept): use another stick")
-    else => fail error.other(holds)
-  }
-
-  changes = held.find_changes(mount)
-  var reasons: List<LogLine> = changes.edited.map(path => {
-    "{system.unquoted_line(path)} isn't as it was written: move it away"
-  })
-
-  if changes.added is some(path) {
-    reasons.push("{system.unquoted_line(path)} isn't part of drive {held.drive + 1}: move it away")
-  }
-
-  refusals.refuse_for(reasons)
+  mount.rename_new(draft, volumes.top_name)
 }
 
 fn check_free_space(mount: io.Folder, load: Int) {

@@ -283,6 +283,17 @@ test "a source that's inside the retired drive isn't cleared with it" with scena
   })
 }
 
+test "of several reasons not to clear a stick, the drive's fate comes first and the source last"
+    with scenarios {
+  with_old_copy_on_kept_drive(() => {
+    for stick in ["d1", "d2"] { write_file("{stick}/spread/notes", "mine") }
+    expect run_without_changing("d1", "write two.plan 3 --from d1/spread --to d1 --reuse")
+      == refusal("\"d1\" already holds drive 1 of {set_of("plan")} (kept): use another stick")
+    expect run_without_changing("d2", "write two.plan 3 --from d2/spread --to d2 --reuse")
+      == refusal("d2/spread/notes isn't part of drive 2: move it away")
+  })
+}
+
 test "nothing of mine is cleared with a retired drive, and the write goes on once it's moved"
     with scenarios {
   path = "d2/spread/" + each("notes", "drive-1", "drive-2/a.txt", "drive-2/docs/2026/notes")
