@@ -85,33 +85,14 @@ pub data Changes { edited: List<Text>, added: Text? }
 pub fn Volume.find_changes(self, mount: io.Folder) -> Changes {
   claim if succeeds and result.edited.is_empty() and result.added is none { has_no_edits(self) }
 
-  share = files_name(@drive)
-  pieces = Map.of(@paths.keys(), id => (@path_in_top(id), id))
-  var written = Map<Text, system.FileKind>()
-  written[index_name] = :file
-  written[share] = :folder
-  for path, _ in pieces { written[path] = :file }
-  for path in stored_folders(@index, StoredNames(@index.plan.assignment.tree), @drive) {
-    written["{share}/{path}"] = :folder
-  }
-
   top = mount.subfolder(top_name)
-  var intact = Map<Text, io.Stat>()
-  for entry in top.walk("", path => written.get(path) is :folder) {
-    invariant every path, _ in intact { path == index_name or is_checked(self, path) }
-
-    if entry.stat.kind is not :file { continue }
-    if entry.name != index_name {
-      @check_piece(pieces.get(entry.name) else continue) catch _ { continue }
-    }
-
-    intact[entry.name] = entry.stat
-  }
+  written = @written()
+  intact = @read_intact_files(top, written)
 
   // Reading a drive takes long enough for the user to change it, so it's listed again.
   var changes = Changes { edited: [], added: none }
-  for entry in top.walk("", path => written.get(path) is :folder) {
-    if written.get(entry.name) != entry.stat.kind {
+  for entry in list_top(top, written) {
+    if written.get(entry.name)?.kind() != entry.stat.kind {
       if changes.added is none { changes.added = top.name_of(entry.name) }
     } else if entry.stat.kind is :file and intact.get(entry.name) != entry.stat {
       changes.edited.push(top.name_of(entry.name))
@@ -119,6 +100,61 @@ pub fn Volume.find_changes(self, mount: io.Folder) -> Changes {
   }
 
   changes
+}
+
+// What `write` put at a path in the drive's folder.
+type Written = folder | index | piece(PieceId)
+
+fn Written.kind(self) -> system.FileKind {
+  if self is :folder { :folder } else { :file }
+}
+
+// Returns all that the drive was written with, by its path in the drive's folder.
+fn Volume.written(self) -> Map<Text, Written> {
+  share = files_name(@drive)
+  var written = Map.of(@paths.keys(), id => (@path_in_top(id), Written.piece(id)))
+  written[index_name] = :index
+  written[share] = :folder
+  for path in stored_folders(@index, StoredNames(@index.plan.assignment.tree), @drive) {
+    written["{share}/{path}"] = :folder
+  }
+
+  written
+}
+
+// Lists the drive's folder, without going into any folder that the user has added.
+fn list_top(top: io.Folder, written: Map<Text, Written>) -> List<io.Entry> {
+  top.walk("", path => written.get(path) is :folder)
+}
+
+// Returns the files that are as they were written, each with its size and time from before it was
+// read. The index passed its own checksum when the drive was opened.
+fn Volume.read_intact_files(
+  self,
+  top: io.Folder,
+  written: Map<Text, Written>,
+) -> Map<Text, io.Stat> {
+  var intact = Map<Text, io.Stat>()
+  for entry in list_top(top, written) {
+    invariant every path, _ in intact { path == index_name or is_checked(self, path) }
+
+    is_intact = entry.stat.kind is :file and match written.get(entry.name) {
+      :index => true
+      :piece(id) => @is_piece_intact(id)
+      :folder | none => false
+    }
+
+    if is_intact { intact[entry.name] = entry.stat }
+  }
+
+  intact
+}
+
+// Why a piece fails doesn't matter here. One that can't be read may have been edited too, so it's
+// named with the others, and the search goes on so that the user hears of them all at once.
+fn Volume.is_piece_intact(self, id: PieceId) -> Bool {
+  @check_piece(id) catch _ { return false }
+  true
 }
 
 // Every file that the latest listing found, apart from the index, has been read as a piece of the
