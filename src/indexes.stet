@@ -207,7 +207,11 @@ pub fn Lineage.descends_from(self, other: Lineage) -> Bool { @ancestors.starts_w
 
 pub fn Index.lineage(self) -> Lineage { Lineage { ancestors: @history.ancestors, own: @set_id() } }
 
-pub fn Index.descends_from(self, other: Index) -> Bool { @lineage().descends_from(other.lineage()) }
+pub fn Index.descends_from(self, other: Index) -> Bool {
+  claim if result { @first_set_name() == other.first_set_name() }
+
+  @lineage().descends_from(other.lineage())
+}
 
 // Returns the history of a plan that's made from this one.
 pub fn Index.next_history(self, take origins: List<PieceId>) -> History {

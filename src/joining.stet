@@ -235,6 +235,10 @@ fn confirm_complete(folder: io.Folder, own: Volume, names: [Text]) -> Outcome
 
 // `met` is the reassembly's plan, if that isn't the drive's own.
 fn under_newest_plan(take own: Volume, met: Index?) -> Volume {
+  claim if succeeds {
+    work_folders.line_name(result.index) == work_folders.line_name((old own).index)
+  }
+
   if met is some(newer) and newer.descends_from(own.index) { own.under(newer) } else { own }
 }
 

@@ -111,6 +111,8 @@ fn Written.kind(self) -> system.FileKind {
 
 // Returns all that the drive was written with, by its path in the drive's folder.
 fn Volume.written(self) -> Map<Text, Written> {
+  claim has_right_paths(self, result)
+
   share = files_name(@drive)
   var written = Map.of(@paths.keys(), id => (@path_in_top(id), Written.piece(id)))
   written[index_name] = :index
@@ -120,6 +122,16 @@ fn Volume.written(self) -> Map<Text, Written> {
   }
 
   written
+}
+
+spec fn has_right_paths(volume: Volume, written: Map<Text, Written>) -> Bool {
+  every path, what in written {
+    match what {
+      :folder => true
+      :index => path == index_name
+      :piece(id) => path == volume.path_in_top(id)
+    }
+  }
 }
 
 // Lists the drive's folder, without going into any folder that the user has added.
@@ -134,6 +146,8 @@ fn Volume.read_intact_files(
   top: io.Folder,
   written: Map<Text, Written>,
 ) -> Map<Text, io.Stat> {
+  proved require has_right_paths(self, written)
+
   var intact = Map<Text, io.Stat>()
   for entry in list_top(top, written) {
     invariant every path, _ in intact { path == index_name or is_checked(self, path) }
