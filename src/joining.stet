@@ -88,8 +88,7 @@ fn warn_if_retired(index: Index, drive: DriveId) {
   }
 }
 
-// Takes one drive. Its claims cover all of the steps below, which follow in the order that they
-// run.
+// Takes one drive. Its claims cover all of its steps, which follow it in the order that they run.
 fn join_drive(take own: Volume, destination: Destination) -> Outcome {
   claim if succeeds { is_still_needed(result.needed) }
   claim before surveys.survey(place, index, _) {
@@ -235,6 +234,13 @@ fn confirm_complete(folder: io.Folder, own: Volume, names: [Text]) -> Outcome
 
 // `met` is the reassembly's plan, if that isn't the drive's own.
 fn under_newest_plan(take own: Volume, met: Index?) -> Volume {
+  claim if succeeds {
+    identical(result.index, (old own).index)
+      or (met is some(newer)
+        and identical(result.index, newer)
+        and newer.descends_from((old own).index))
+  }
+
   claim if succeeds {
     work_folders.line_name(result.index) == work_folders.line_name((old own).index)
   }
