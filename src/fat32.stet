@@ -59,6 +59,7 @@ fn count_entries(assignment: Assignment, names: [List<Text>], drive: DriveId) ->
 
   var counts = List.filled(assignment.pieces.size, 2)
   for id in 1..assignment.pieces.size {
+    // Every entry has a count, so every folder does.
     invariant counts.size == assignment.pieces.size
 
     // Each count covers the entries before this one.

@@ -116,6 +116,7 @@ pub proof fn bytes_fit(plan: Plan, id: EntryId, drive: DriveId) {
   prove every other in 1..assignment.pieces.size {
     bytes_on(assignment, other, drive) <= planned_room(assignment, other, drive)
   } by {
+    // The lemma is about one entry, so it's used for each.
     room_covers_bytes(assignment, other, drive)
   }
 

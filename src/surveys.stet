@@ -53,6 +53,7 @@ pub fn survey(
   assignment = index.plan.assignment
   var progress = Progress { is_present: [true], missing: Set() }
   for id in 1..assignment.pieces.size {
+    // The entries before this one have been judged, and its folder is among them.
     invariant progress.is_present.size == id and progress.is_present[0]
 
     entry = assignment.tree.entries[id]
