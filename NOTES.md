@@ -37,7 +37,7 @@ These are the ones that neither SPEC.md nor README.md gives.
 - The allowances are generous: 256 bytes for a name and 4 more for each of its bytes, and a block for
   a folder on each drive that has some of it. Each drive in use is also charged for the index as a
   file, and for the two folders that hold it and the tree.
-- A new drive that isn't needed is listed as unused, and gets no index.
+- An unused drive gets no index.
 - `plan` refuses a drive whose limit for one file is below the room that's set aside for the index,
   even if that drive wouldn't have been used.
 - `block=` and `max-file=` override `fat32` and `exfat`, in any order. A drive that says `fat32`
