@@ -30,7 +30,7 @@ pub fn restore(folder: io.Folder, path: Str, entry: Entry) -> Bool {
   is_allowed(() => file_details.set_metadata(folder, path, mode, entry.modified))
 }
 
-// A run that stopped after `restore_entries` may have left modes that keep even their owner out.
+// A run that stopped as it finished the tree may have left modes that keep even their owner out.
 pub fn unlock_entries(folder: io.Folder, index: Index) {
   tree = index.plan.assignment.tree
   for id in 1..tree.entries.size {
